@@ -1,0 +1,24 @@
+import random
+import ./grid { Cell }
+import ./sketch
+import ./source { Source }
+import ./tile { Tile }
+import ./village { Village }
+
+pub fn at(x: Int, y: Int) -> Cell { grid.cell_at(x, y) else panic("off the map") }
+
+// A village with these rows in its top left corner, and woods everywhere else.
+pub fn clearing(rows: [Str]) -> Village {
+  text = rows.map(row => row.pad_end(grid.columns, fill: 't')).join("")
+  sketch.parse(text.pad_end(grid.cell_count, fill: 't')) else panic("not a village")
+}
+
+// A busy village, with every kind of ground and most of the buildings.
+pub fn scattered(seed: u32) -> Village {
+  grounds: List<Tile> = [:lawn, :lawn, :lawn, :lawn, :cobbles, :cobbles, :stream, :bridge, :tree]
+  var dice = random.new(seed)
+  var village = Village(dice.below(grid.cell_count))
+  for cell in 0..grid.cell_count { village.put(cell, grounds[dice.below(grounds.size)]) }
+  for source in Source.all { village.put(dice.below(grid.cell_count), :door(source)) }
+  village
+}

@@ -1,0 +1,41 @@
+// A village as text, with a letter for each cell. The letters are all safe in a link.
+import ./grid { Cell, cell_count }
+import ./source { Source }
+import ./tile { Tile }
+import ./village { Village }
+
+const scenery: List<Tile> = [:lawn, :cobbles, :stream, :bridge, :tree, :kennel]
+const every_tile = scenery + Source.all.map(source => Tile.door(source))
+
+fn letter_of(tile: Tile) -> u8 {
+  match tile {
+    :lawn => '.'
+    :cobbles => 'o'
+    :stream => '~'
+    :bridge => 'H'
+    :tree => 't'
+    :kennel => 'k'
+    :door(source) => source.letter
+  }
+}
+
+pub fn write(village: Village) -> Text {
+  var text = ""
+  for cell in 0..cell_count { text.push(letter_of(village.at(cell))) }
+  text
+}
+
+// Line breaks are ignored. Returns none unless the text is a whole village, with a kennel and with
+// no building twice.
+pub fn parse(text: Str) -> Village? {
+  letters = text.replace("\n", "")
+  if letters.size != cell_count { return none }
+
+  var village = Village(try Cell.of(try letters.find('k')))
+  for cell in 0..cell_count {
+    village.put(cell, try every_tile.first_where(tile => letter_of(tile) == letters[cell]))
+  }
+
+  if write(village) != letters { return none }
+  village
+}

@@ -1,0 +1,11 @@
+import ./helpers { scattered }
+
+test "a village reads back as it was written" (seed: u32) {
+  expect parse(write(scattered(seed))) == scattered(seed)
+}
+
+test "text that isn't a whole village is refused" {
+  expect parse("kK" + ".".repeat(174)) is not none
+  expect parse("kK") is none
+  expect parse(each("..K", "kkK", "kKK", "k?K", "ké") + ".".repeat(173)) is none
+}
