@@ -1,0 +1,71 @@
+// The scent that feet leave on the ground.
+import ./grid { Cell }
+import ./source { Source }
+import ./tile { Ground }
+
+pub const full_strength = 1000
+
+pub type Strength = Int where 0 <= it <= full_strength
+
+// What one footstep left of one scent. The carrier came to `cell` from `from`, and went on to `to`.
+pub data Print {
+  scent: Source,
+  carrier: Source,
+  from: Cell,
+  cell: Cell,
+  to: Cell,
+  ground: Ground,
+  strength: Strength,
+}
+
+// The same print, one tick later.
+pub fn Print.faded(self) -> Print {
+  claim result == Print { ..self, strength: result.strength }
+  claim result.strength < @strength or result.strength == 0
+
+  Print { ..self, strength: max(0, @strength - @ground.fading) }
+}
+
+// Of two prints that start out alike, the one on grass stays ahead for as long as the other lasts.
+pub proof fn grass_outlasts_stone(on_grass: Print, on_stone: Print) {
+  require on_grass.ground == :grass and on_stone.ground == :stone
+  require on_grass.strength >= on_stone.strength
+  claim on_stone.faded().strength == 0 or on_grass.faded().strength > on_stone.faded().strength
+}
+
+// The prints are in the order that they were made. One that has faded away stays, with no strength.
+pub type Trails { pub readonly prints: List<Print> }
+  // Water breaks a trail.
+  claim every print in @prints { print.ground != :water }
+
+pub fn Trails.new() -> Trails { Trails { prints: [] } }
+
+pub fn Trails.add(edit self, print: Print) {
+  if print.ground != :water { @prints.push(print) }
+}
+
+pub fn Trails.fade(edit self) {
+  claim @prints == (old @prints).map(print => print.faded())
+
+  @prints = @prints.map(print => print.faded())
+}
+
+// Takes the scent out of a cell that has been dug up.
+pub fn Trails.wipe(edit self, cell: Cell) {
+  claim @prints == (old @prints).filter(print => print.cell != cell)
+
+  @prints.retain(print => print.cell != cell)
+}
+
+pub data Whiff { key scent: Source, strength: Strength }
+
+// What can be smelled on a cell, strongest first. A scent is as strong as its strongest print.
+pub fn Trails.sniff(self, cell: Cell) -> List<Whiff> {
+  here = @prints.filter(print => print.cell == cell and print.strength > 0)
+  whiffs = Source.all.filter_map(scent => {
+    strongest = try here.filter(print => print.scent == scent).max_by(print => print.strength)
+    some(Whiff { scent, strength: strongest.strength })
+  })
+
+  whiffs.sorted_by(whiff => -whiff.strength)
+}
