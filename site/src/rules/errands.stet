@@ -1,0 +1,68 @@
+// Where each resident means to go, and the outing that comes of it in a given village.
+import ./clock
+import ./grid { Cell }
+import ./routes
+import ./source { Source }
+import ./village { Village }
+
+const ticks_per_call = 3
+
+data Habit { resident: Source, hour: Int, calls_at: List<Source> }
+
+const habits: List<Habit> = [
+  Habit { resident: :ada, hour: 9, calls_at: [:bakery, :fish_stall] },
+  Habit { resident: :bram, hour: 10, calls_at: [:butcher, :bakery, :ada] },
+  Habit { resident: :cora, hour: 12, calls_at: [:dairy, :fish_stall, :bram] },
+  Habit { resident: :dev, hour: 14, calls_at: [:fish_stall, :butcher, :cora] },
+  Habit { resident: :elsie, hour: 16, calls_at: [:bakery, :dairy, :dev] },
+  Habit { resident: :finn, hour: 17, calls_at: [:dairy, :butcher, :elsie] },
+]
+
+pub type Outcome = done | not_built | no_way | no_time
+
+pub data Errand { key place: Source, outcome: Outcome }
+
+// The route has a cell for each tick, so it repeats a door for as long as the resident stays there.
+pub data Outing { key resident: Source, leaves_at: Int, errands: List<Errand>, route: List<Cell> }
+  where route.size > 0
+
+pub fn plan_outings(village: Village) -> List<Outing> {
+  habits.filter_map(habit => plan_outing(village, habit))
+}
+
+// Returns none for someone who has no home here.
+fn plan_outing(village: Village, habit: Habit) -> Outing? {
+  home = try village.door_of(habit.resident)
+  leaves_at = clock.tick_at(habit.hour)
+  var outing = Outing { resident: habit.resident, leaves_at, errands: [], route: [home] }
+  for place in habit.calls_at {
+    outcome = outing.call_at(village, place)
+    outing.errands.push(Errand { place, outcome })
+  }
+
+  outing.route.append(way_home(village, outing.route))
+  outing
+}
+
+// Extends the route to a place, so long as the resident could still be home by bedtime.
+fn Outing.call_at(edit self, village: Village, place: Source) -> Outcome {
+  door = village.door_of(place) else return :not_built
+  there = routes.easiest(village, @route[@route.size - 1], door) else return :no_way
+  longer = @route + there + List.filled(ticks_per_call, door)
+  if @leaves_at + longer.size + way_home(village, longer).size > clock.bedtime { return :no_time }
+
+  @route = longer
+  :done
+}
+
+// If the only way home is through a place that they called at, they go back the way they came.
+fn way_home(village: Village, route: [Cell]) -> List<Cell> {
+  if routes.easiest(village, route[route.size - 1], route[0]) is some(direct) { return direct }
+
+  var back = List<Cell>()
+  for i in reverse 1..route.size {
+    if route[i - 1] != route[i] { back.push(route[i - 1]) }
+  }
+
+  back
+}
