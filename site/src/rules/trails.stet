@@ -40,8 +40,8 @@ pub type Trails { pub readonly prints: List<Print> }
 
 pub fn Trails.new() -> Trails { Trails { prints: [] } }
 
-pub fn Trails.add(edit self, print: Print) {
-  if print.ground != :water { @prints.push(print) }
+pub fn Trails.add(edit self, prints: [Print]) {
+  @prints.append(prints.filter(print => print.ground != :water))
 }
 
 pub fn Trails.fade(edit self) {

@@ -1,0 +1,73 @@
+// A day of errands and the night after it, a tick at a time.
+import ./clock
+import ./errands
+import ./grid { Cell }
+import ./trails { Print, Trails }
+import ./village { Village }
+import ./walker { Walker, is_footstep }
+
+pub type Day {
+  pub readonly village: Village,
+  pub readonly tick: Int,
+  pub readonly walkers: List<Walker>,
+  pub readonly trails: Trails,
+}
+  // A resident carries only scents from places already visited that day.
+  claim every walker in @walkers { walker.carries_only_visited(@village) }
+
+// A shower after breakfast has rinsed the village, so the day starts with no trails.
+pub fn Day.new(village: Village) -> Day {
+  claim result.trails.prints.is_empty()
+  claim every walker in result.walkers { walker.steps == 0 and walker.carried.is_empty() }
+
+  walkers = errands.plan_outings(village).map(outing => Walker(outing))
+  Day { village, tick: 0, walkers, trails: Trails() }
+}
+
+pub fn Day.is_over(self) -> Bool { @tick >= clock.dawn }
+
+pub fn Day.is_anyone_out(self) -> Bool { @walkers.any(walker => walker.is_out(@tick)) }
+
+// Trails never strengthen without a new footstep.
+pub fn Day.advance(edit self) {
+  spec earlier = old @trails.prints
+
+  // The prints that were there all fade.
+  claim @trails.prints.size >= earlier.size
+  claim every i in 0..earlier.size { @trails.prints[i] == earlier[i].faded() }
+
+  // Any other print is under the foot of someone who has just stepped there.
+  claim @walkers.size == old @walkers.size
+  claim every i in earlier.size..@trails.prints.size {
+    any w in 0..@walkers.size {
+      is_footstep(@trails.prints[i], (old @walkers)[w], @walkers[w], @village)
+    }
+  }
+
+  fresh = step_all(edit @walkers, @village, @tick)
+  @trails.fade()
+  @trails.add(fresh)
+  @tick += 1
+}
+
+fn step_all(edit walkers: List<Walker>, village: Village, tick: Int) -> List<Print> {
+  proved require every walker in walkers { walker.carries_only_visited(village) }
+  claim every walker in walkers { walker.carries_only_visited(village) }
+  claim walkers.size == old walkers.size
+  claim every print in result {
+    any w in 0..walkers.size { is_footstep(print, (old walkers)[w], walkers[w], village) }
+  }
+
+  var prints = List<Print>()
+  for i in 0..walkers.size {
+    if walkers[i].is_out(tick) { prints.append(walkers[i].step(village)) }
+  }
+
+  prints
+}
+
+pub fn Day.finish(edit self) {
+  while not @is_over() { @advance() }
+}
+
+pub fn Day.dig_up(edit self, cell: Cell) { @trails.wipe(cell) }

@@ -1,0 +1,58 @@
+import ./grid
+import ./helpers { clearing, scattered }
+import ./source { Source }
+
+fn day_after(ticks: Int, rows: [Str]) -> Day {
+  var day = Day(clearing(rows))
+  for _ in 0..ticks { day.advance() }
+  day
+}
+
+fn smells(day: Day, cell: Cell) -> List<(Source, Int)> {
+  day.trails.sniff(cell).map(whiff => (whiff.scent, Int(whiff.strength)))
+}
+
+// Ada leaves at tick 12. She takes three steps to the bakery, and stays for three ticks.
+test "there's no bread on the way to the bakery, only on the way back" {
+  expect smells(day_after(12, ["A..Kk"]), 1) == []
+  expect smells(day_after(14, ["A..Kk"]), 2) == [(:ada, 940)]
+  expect smells(day_after(19, ["A..Kk"]), 2) == [(:bakery, 970), (:ada, 935)]
+}
+
+test "standing at a door leaves no more prints" {
+  expect day_after(each(15, 16, 17, 18), ["A..Kk"]).trails.prints.size == 3
+}
+
+test "by dawn a morning's trail is left on the grass, but not on cobbles or water" {
+  day = day_after(clock.dawn, ["A.o~.Kk"])
+  expect [1, 2, 3, 4].map(cell => smells(day, cell).size) == [2, 0, 0, 2]
+}
+
+test "an evening's trail is still on the cobbles at dawn" {
+  // Finn steps out at tick 108 and loses 12, and then 155 ticks take 4 each.
+  expect smells(day_after(clock.dawn, ["FooYk"]), 1).has((:finn, 368))
+}
+
+test "a smell grows only underfoot, and only if that walker has been to its source" (seed: u32) {
+  village = scattered(seed)
+  var day = Day(village)
+  var visited = day.walkers.map(walker => Set.of([village.at(walker.cell())]))
+  watched = day.walkers.map(walker => walker.outing.route[walker.outing.route.size / 3])
+  while day.tick < clock.bedtime {
+    (before, was_at) = (watched.map(cell => smells(day, cell)), day.walkers.map(w => w.cell()))
+    day.advance()
+    for w, walker in day.walkers { visited[w].add(village.at(walker.cell())) }
+    for i, cell in watched {
+      for (scent, strength) in smells(day, cell) {
+        if before[i].any(smell => smell.0 == scent and smell.1 > strength) { continue }
+        expect List
+          .filled_by(was_at.size, w => w)
+          .any(
+            w => was_at[w] != cell
+              and day.walkers[w].cell() == cell
+              and visited[w].has(:door(scent))
+          )
+      }
+    }
+  }
+}

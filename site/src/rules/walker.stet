@@ -1,0 +1,79 @@
+// A resident partway through the day's outing, and the scents on their shoes.
+import ./errands { Outing }
+import ./grid { Cell }
+import ./source { Source }
+import ./trails { Print, Whiff, full_strength }
+import ./village { Village }
+
+pub type Walker {
+  pub readonly outing: Outing,
+  pub readonly steps: Size,
+  pub readonly carried: List<Whiff>,
+}
+  claim @steps < @outing.route.size
+
+// Everyone starts the day with clean shoes.
+pub fn Walker.new(outing: Outing) -> Walker { Walker { outing, steps: 0, carried: [] } }
+
+pub fn Walker.cell(self) -> Cell { @outing.route[@steps] }
+
+pub fn Walker.next_cell(self) -> Cell { @outing.route.get(@steps + 1) else @cell() }
+
+pub fn Walker.is_out(self, tick: Int) -> Bool {
+  tick >= @outing.leaves_at and @steps + 1 < @outing.route.size
+}
+
+// Whether the part of the route that's been walked so far includes this source's door.
+pub spec fn Walker.has_visited(self, village: Village, source: Source) -> Bool {
+  any i in 0..=@steps { village.at(@outing.route[i]) == :door(source) }
+}
+
+pub spec fn Walker.carries_only_visited(self, village: Village) -> Bool {
+  every whiff in @carried { @has_visited(village, whiff.scent) }
+}
+
+// Takes the next step of the route, and returns a print for each scent that it leaves.
+pub fn Walker.step(edit self, village: Village) -> List<Print> {
+  require @steps + 1 < @outing.route.size
+  proved require @carries_only_visited(village)
+  claim @carries_only_visited(village)
+  claim every print in result { is_footstep(print, old self, self, village) }
+
+  from = @cell()
+  if village.at(from) is :door(source) {
+    @carried.retain(whiff => whiff.scent != source)
+    @carried.push(Whiff { scent: source, strength: full_strength })
+  }
+
+  @steps += 1
+  (cell, to, carrier) = (@cell(), @next_cell(), @outing.resident)
+  if cell == from { return [] }
+
+  ground = village.at(cell).ground()
+  @carried = worn(@carried, ground.wear)
+  @carried.map(whiff => Print {
+    scent: whiff.scent,
+    carrier,
+    from,
+    cell,
+    to,
+    ground,
+    strength: whiff.strength,
+  })
+}
+
+fn worn(carried: [Whiff], wear: Size) -> List<Whiff> {
+  claim every whiff in result {
+    any before in carried { before.scent == whiff.scent }
+  }
+
+  lasting = carried.filter(whiff => whiff.strength > wear)
+  lasting.map(whiff => Whiff { ..whiff, strength: whiff.strength - wear })
+}
+
+// Whether a walker has just moved on to the print's cell, having been where its scent comes from.
+pub spec fn is_footstep(print: Print, before: Walker, after: Walker, village: Village) -> Bool {
+  before.cell() != print.cell
+    and after.cell() == print.cell
+    and after.has_visited(village, print.scent)
+}
