@@ -1,0 +1,81 @@
+// How the beagle decides which way to go.
+import ./grid { Cell }
+import ./source { Source }
+import ./tally { Tally }
+import ./trails { Print, Trails }
+import ./village { Village }
+
+// With no trail under his nose, he'll go this many paces to find one.
+pub const casting_range = 3
+
+// The ground between two neighboring cells, for one scent. It's the same in either direction.
+pub data Stretch { scent: Source, low: Cell, high: Cell }
+
+pub fn stretch_of(print: Print) -> Stretch {
+  Stretch {
+    scent: print.scent,
+    low: min(print.cell, print.from),
+    high: max(print.cell, print.from),
+  }
+}
+
+// What there is to smell this morning, and what he has made of it so far.
+pub data Nose { village: Village, trails: Trails, tally: Tally, followed: Set<Stretch> }
+
+pub fn Nose.new(village: Village, trails: Trails) -> Nose {
+  Nose { village, trails, tally: Tally(), followed: Set() }
+}
+
+// A lead is a print that he could follow back the way it came. He won't swim. Nor does he go over a
+// stretch twice for the same scent, or a broken trail would hold him all morning.
+pub fn Nose.is_lead(self, print: Print) -> Bool {
+  print.strength > 0
+    and not @tally.has(print.scent)
+    and @village.at(print.from) != :stream
+    and not @followed.has(stretch_of(print))
+}
+
+pub fn Nose.leads_at(self, cell: Cell) -> List<Print> {
+  @trails.prints.filter(print => print.cell == cell and @is_lead(print))
+}
+
+pub fn Nose.strongest_lead(self, cell: Cell) -> Print? {
+  @leads_at(cell).max_by(print => print.strength)
+}
+
+data Cast { cell: Cell, first_step: Cell, paces: Int }
+
+// The first step toward the richest cell in range, which is the one with most scents to follow.
+// Between equals he picks the nearer.
+pub fn Nose.cast_about(self, start: Cell) -> Cell? {
+  claim if result is some(cell) { @village.at(cell) != :stream }
+
+  casts = casts_from(@village, start)
+  richest = try casts.max_by(cast => (@richness(cast.cell), -cast.paces))
+  if @richness(richest.cell) == 0 { return none }
+  richest.first_step
+}
+
+fn Nose.richness(self, cell: Cell) -> Int { Set.of(@leads_at(cell).map(lead => lead.scent)).size }
+
+fn casts_from(village: Village, start: Cell) -> List<Cast> {
+  claim every cast in result { village.at(cast.first_step) != :stream }
+
+  var casts = open_neighbors(village, start).map(cell => Cast { cell, first_step: cell, paces: 1 })
+  var next = 0
+  while next < casts.size and casts[next].paces < casting_range {
+    cast = copy casts[next]
+    for cell in open_neighbors(village, cast.cell) {
+      if casts.any(other => other.cell == cell) { continue }
+      casts.push(Cast { cell, first_step: cast.first_step, paces: cast.paces + 1 })
+    }
+
+    next += 1
+  }
+
+  casts
+}
+
+fn open_neighbors(village: Village, cell: Cell) -> List<Cell> {
+  grid.neighbors(cell).filter(other => village.at(other) is :lawn | :cobbles | :bridge)
+}

@@ -1,0 +1,41 @@
+import ./helpers { clearing }
+import ./tally { Find }
+import ./trails { Strength }
+
+fn print_of(scent: Source, from: Cell, cell: Cell, strength: Strength) -> Print {
+  Print { scent, carrier: :ada, from, cell, to: cell, ground: :grass, strength }
+}
+
+fn nose_over(rows: [Str], prints: [Print]) -> Nose {
+  var trails = Trails()
+  trails.add(prints)
+  Nose(clearing(rows), trails)
+}
+
+test "at a fork he takes the strongest scent, until he has traced it" {
+  var nose = nose_over(["k..."], [print_of(:bakery, 1, 2, 400), print_of(:dairy, 3, 2, 401)])
+  expect nose.strongest_lead(2)?.from == 3
+  nose.tally.add(Find { source: :dairy, story: 0 })
+  expect nose.strongest_lead(2)?.from == 1
+}
+
+test "of two scents that are just as strong, he takes the one that was laid first" {
+  nose = nose_over(["k..."], [print_of(:dairy, 3, 2, 400), print_of(:bakery, 1, 2, 400)])
+  expect nose.strongest_lead(2)?.scent == :dairy
+}
+
+test "a print that has faded, or that came out of the water, is no lead" {
+  nose = nose_over(["k~.."], [print_of(:bakery, 1, 2, 900), print_of(:dairy, 3, 2, 0)])
+  expect nose.strongest_lead(2) is none
+}
+
+test "he casts toward two faint scents rather than one strong one" {
+  prints = [print_of(:ada, 1, 2, 5), print_of(:dairy, 1, 2, 5), print_of(:bakery, 7, 6, 900)]
+  expect nose_over([".....k.."], prints).cast_about(5) == 4
+}
+
+test "he casts three paces, and not across water" {
+  expect nose_over(["k....."], [print_of(:ada, 4, 3, 500)]).cast_about(0) == 1
+  expect nose_over(["k....."], [print_of(:ada, 5, 4, 500)]).cast_about(0) is none
+  expect nose_over(["k.~..."], [print_of(:ada, 4, 3, 500)]).cast_about(0) is none
+}
