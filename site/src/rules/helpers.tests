@@ -1,5 +1,7 @@
 import random
+import ./day { Day }
 import ./grid { Cell }
+import ./walk { Walk }
 import ./sketch
 import ./source { Source }
 import ./tile { Tile }
@@ -21,4 +23,17 @@ pub fn scattered(seed: u32) -> Village {
   for cell in 0..grid.cell_count { village.put(cell, grounds[dice.below(grounds.size)]) }
   for source in Source.all { village.put(dice.below(grid.cell_count), :door(source)) }
   village
+}
+
+// The beagle at his kennel, after a whole day of errands.
+pub fn at_dawn(village: Village) -> Walk {
+  var day = Day(village)
+  day.finish()
+  Walk(village, day.trails)
+}
+
+pub fn morning_in(village: Village) -> Walk {
+  var walk = at_dawn(village)
+  walk.finish()
+  walk
 }

@@ -1,0 +1,133 @@
+// The beagle's morning, a pace at a time.
+import ./grid { Cell }
+import ./nose { Nose }
+import ./source { Source }
+import ./tally { Find }
+import ./trails { Print, Trails }
+import ./village { Village }
+
+pub const paces_before_breakfast = 120
+
+// The story that he's in the middle of. It goes on even if he turns off after a stronger scent.
+// `passed_over` is the last scent that led another way at a fork, and was the weaker.
+pub data Chase { scent: Source, carrier: Source, passed_over: Source?, paces: Int, story: Int }
+
+pub type Ending = found(points: Int) | water | faded | circled
+
+pub data Chapter { chase: Chase, cell: Cell, ending: Ending }
+
+pub type Walk {
+  pub readonly nose: Nose,
+  pub readonly cell: Cell,
+  pub readonly cells_behind: List<Cell> = [],
+  pub readonly chase: Chase? = none,
+  pub readonly chapters: List<Chapter> = [],
+  pub readonly is_over: Bool = false,
+}
+  // He never gets his paws wet, and he's never late for breakfast.
+  claim @nose.village.at(@cell) != :stream
+  claim @cells_behind.size <= 120
+
+pub fn Walk.new(village: Village, trails: Trails) -> Walk {
+  claim result.score() == 0
+
+  Walk { nose: Nose(village, trails), cell: village.kennel }
+}
+
+pub fn Walk.paces(self) -> Int { @cells_behind.size }
+
+pub fn Walk.score(self) -> Int { @nose.tally.score() }
+
+pub fn Walk.has_traced(self, source: Source) -> Bool { @nose.tally.has(source) }
+
+spec fn Walk.could_follow(self, print: Print) -> Bool {
+  print.cell == @cell
+    and print.strength > 0
+    and (every find in @nose.tally.finds { find.source != print.scent })
+    and @nose.village.at(print.from) != :stream
+    and not @nose.followed.has(nose.stretch_of(print))
+}
+
+pub fn Walk.advance(edit self) {
+  spec before = old self
+  spec prints = before.nose.trails.prints
+
+  // At a fork, he follows the strongest scent that he hasn't yet traced to its source.
+  claim if before.paces() < 120 and any print in prints { before.could_follow(print) } {
+    any taken in prints {
+      before.could_follow(taken) and @cell == taken.from and every other in prints {
+        not before.could_follow(other) or other.strength <= taken.strength
+      }
+    }
+  }
+
+  // The tally changes only at the door of a source that's new to him, and then gains just that one.
+  claim @nose.tally == before.nose.tally or any find in @nose.tally.finds {
+    @nose.tally.finds == before.nose.tally.finds + [find]
+      and @nose.village.at(@cell) == :door(find.source)
+      and not before.has_traced(find.source)
+  }
+
+  // His own paws leave the trails as they were.
+  claim @nose.trails == before.nose.trails
+
+  if @paces() >= paces_before_breakfast {
+    @is_over = true
+  } else if @nose.strongest_lead(@cell) is some(lead) {
+    @follow(lead)
+  } else if @nose.cast_about(@cell) is some(cell) {
+    @cells_behind.push(@cell)
+    @cell = cell
+  } else {
+    @is_over = true
+  }
+}
+
+pub fn Walk.finish(edit self) {
+  while not @is_over { @advance() }
+}
+
+fn Walk.follow(edit self, lead: Print) {
+  proved require @nose.is_lead(lead) and @paces() < paces_before_breakfast
+
+  chase = @chase_along(lead)
+  @nose.followed.add(nose.stretch_of(lead))
+  @cells_behind.push(@cell)
+  @cell = lead.from
+  @chase = chase
+
+  if @nose.village.at(@cell) == :door(lead.scent) {
+    find = Find { source: lead.scent, story: chase.story }
+    @nose.tally.add(find)
+    @end_chapter(chase, :found(find.points()))
+  } else if @nose.leads_at(@cell).all(next => next.scent != lead.scent) {
+    @end_chapter(chase, @why_lost(lead.scent))
+  }
+}
+
+fn Walk.chase_along(self, lead: Print) -> Chase {
+  rivals =
+    @nose.leads_at(@cell).filter(other => other.scent != lead.scent and other.from != lead.from)
+  var passed_over = rivals.max_by(rival => rival.strength)?.scent
+  if passed_over is none and @chase is some(chase) and chase.scent == lead.scent {
+    passed_over = chase.passed_over
+  }
+
+  paces = (@chase?.paces else 0) + 1
+  story = (@chase?.story else 0) + @nose.trails.sniff(@cell).size
+  Chase { scent: lead.scent, carrier: lead.carrier, passed_over, paces, story }
+}
+
+fn Walk.why_lost(self, scent: Source) -> Ending {
+  prints = @nose.trails.prints.filter(print => print.cell == @cell and print.scent == scent)
+  if prints.any(print => print.strength > 0 and @nose.village.at(print.from) == :stream) {
+    return :water
+  }
+
+  if prints.any(print => print.strength == 0) { :faded } else { :circled }
+}
+
+fn Walk.end_chapter(edit self, chase: Chase, ending: Ending) {
+  @chapters.push(Chapter { chase, cell: @cell, ending })
+  @chase = none
+}
