@@ -12,7 +12,7 @@ pub fn at(x: Int, y: Int) -> Cell { grid.cell_at(x, y) else panic("off the map")
 // A village with these rows in its top left corner, and woods everywhere else.
 pub fn clearing(rows: [Str]) -> Village {
   text = rows.map(row => row.pad_end(grid.columns, fill: 't')).join("")
-  sketch.parse(text.pad_end(grid.cell_count, fill: 't')) else panic("not a village")
+  sketch.drawn(text.pad_end(grid.cell_count, fill: 't'))
 }
 
 // A busy village, with every kind of ground and most of the buildings.

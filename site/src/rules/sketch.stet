@@ -39,3 +39,6 @@ pub fn parse(text: Str) -> Village? {
   if write(village) != letters { return none }
   village
 }
+
+// For a sketch that's written in the source.
+pub fn drawn(text: Str) -> Village { parse(text) else panic("that isn't a whole village") }
