@@ -70,8 +70,13 @@ pub fn Brush.dot(self, x: F64, y: F64, radius: F64, color: Str) {
 }
 
 pub fn Brush.box(self, x: F64, y: F64, width: F64, height: F64, color: Str, round: F64 = 0.015) {
+  (right, bottom) = (x + width, y + height)
   @pen.begin_path()
-  @pen.round_rect(x, y, width, height, [round])
+  @pen.move_to(x + round, y)
+  @pen.arc_to(right, y, right, bottom, round)
+  @pen.arc_to(right, bottom, x, bottom, round)
+  @pen.arc_to(x, bottom, x, y, round)
+  @pen.arc_to(x, y, right, y, round)
   @fill(color)
 }
 

@@ -2,8 +2,10 @@
 import browser
 import ../rules/village { Village }
 import ./brush { Brush }
+import ./buildings
+import ../rules/grid
 import ./ground
-import ./space
+import ./space { center }
 
 // The ground takes thousands of strokes, so it's kept on a second canvas until the village changes.
 pub type Easel { front: Brush, backdrop: Brush, backdrop_shows: Village? = none }
@@ -28,4 +30,7 @@ pub fn Easel.draw(edit self, village: Village) {
   }
 
   @front.pen.draw_image(@backdrop.pen.canvas, 0, 0, space.width, space.height)
+  for cell in 0..grid.cell_count {
+    @front.at(center(cell), () => buildings.draw(@front, village.at(cell), cell, 0.0))
+  }
 }
