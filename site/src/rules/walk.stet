@@ -127,7 +127,9 @@ fn Walk.why_lost(self, scent: Source) -> Ending {
   if prints.any(print => print.strength == 0) { :faded } else { :circled }
 }
 
+// After losing a scent he often circles over what's left of it, which isn't worth a chapter.
 fn Walk.end_chapter(edit self, chase: Chase, ending: Ending) {
-  @chapters.push(Chapter { chase, cell: @cell, ending })
+  is_old_news = ending == :circled and @chapters.any(chapter => chapter.chase.scent == chase.scent)
+  if not is_old_news { @chapters.push(Chapter { chase, cell: @cell, ending }) }
   @chase = none
 }
