@@ -1,20 +1,17 @@
-import browser
-import ./paint/picture { Easel }
-import ./rules/first_village { first_village }
-
-fn paint(canvas: HTMLCanvasElement) {
-  var easel = Easel.on(canvas) else return
-  easel.draw(first_village)
-}
+// A village that's scored by its smells, as a beagle follows the trails of yesterday's errands.
+import ./views/controls { Controls }
+import ./views/map { VillageMap }
 
 view Page() {
-  <main>
-    <canvas
-      id="map"
-      style.width="1020px"
-      role="img"
-      aria-label="The village"
-      on.mount={paint(element)}
-    ></canvas>
-  </main>
+  <div class="page">
+    <header>
+      <h1>"A Village for a Beagle"</h1>
+    </header>
+    <main>
+      <section class="stage" aria-label="Village">
+        <Controls/>
+        <VillageMap/>
+      </section>
+    </main>
+  </div>
 }

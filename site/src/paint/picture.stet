@@ -4,6 +4,9 @@ import ../rules/village { Village }
 import ./brush { Brush }
 import ./buildings
 import ../rules/grid
+import ./figures
+import ./scene { Scene }
+import ./weather
 import ./ground
 import ./space { center }
 
@@ -23,14 +26,51 @@ fn brush_for(canvas: HTMLCanvasElement) -> Brush? {
   Brush { pen }
 }
 
-pub fn Easel.draw(edit self, village: Village) {
-  if @backdrop_shows != village {
-    ground.draw(@backdrop, village)
-    @backdrop_shows = village
+pub fn Easel.draw(edit self, scene: Scene) {
+  if @backdrop_shows != scene.village {
+    ground.draw(@backdrop, scene.village)
+    @backdrop_shows = scene.village
   }
 
   @front.pen.draw_image(@backdrop.pen.canvas, 0, 0, space.width, space.height)
+  draw_ripples(@front, scene)
+  weather.darkness(@front, scene)
+  for row in 0..grid.rows { draw_row(@front, scene, row) }
+  figures.draw_beagle(@front, scene)
+  weather.sky(@front, scene)
+  draw_names(@front, scene)
+}
+
+fn draw_ripples(brush: Brush, scene: Scene) {
   for cell in 0..grid.cell_count {
-    @front.at(center(cell), () => buildings.draw(@front, village.at(cell), cell, 0.0))
+    if scene.village.at(cell) != :stream { continue }
+    brush.at(center(cell), () => ground.ripples(brush, cell, scene.seconds))
+  }
+}
+
+// Rows are drawn from the back, so that people pass behind roofs and trees.
+fn draw_row(brush: Brush, scene: Scene, row: Int) {
+  for cell in row * grid.columns..(row + 1) * grid.columns {
+    shaded = brush.shaded(scene.shade_at(center(cell)))
+    shaded.at(
+      center(cell),
+      () => buildings.draw(shaded, scene.village.at(cell), cell, scene.night()),
+    )
+  }
+
+  figures.draw_residents(brush, scene, row)
+}
+
+fn draw_names(brush: Brush, scene: Scene) {
+  for cell in 0..grid.cell_count {
+    :door(source) = scene.village.at(cell) else continue
+    is_traced = scene.round.walk?.has_traced(source) else false
+    (words, color) = if is_traced {
+      ("✓ {source.title}", source.color)
+    } else {
+      ("{source.title}", "#fffaf0")
+    }
+
+    brush.tag(center(cell).moved(0.0, -1.08), words, 0.21, color)
   }
 }

@@ -2,9 +2,9 @@
 import ../rules/grid { Cell }
 
 pub const width = 17.0
-pub const height = 12.0
+pub const height = 12.1
 pub const left_margin = 0.5
-pub const top_margin = 0.6
+pub const top_margin = 0.75
 pub const pixels_per_unit = 90.0
 
 pub data Point { x: F64, y: F64 }
@@ -19,6 +19,13 @@ pub fn Point.distance_to(self, other: Point) -> F64 { (other.x - @x).hypot(other
 
 pub fn center(cell: Cell) -> Point {
   Point { x: left_margin + F64(grid.column(cell)) + 0.5, y: top_margin + F64(grid.row(cell)) + 0.5 }
+}
+
+// A point on a path through `cell` that rounds the corner. `share` runs from one edge to the other.
+pub fn along(from: Cell, cell: Cell, to: Cell, share: F64) -> Point {
+  middle = center(cell)
+  entering = middle.toward(center(from), (1.0 - share) / 2.0)
+  entering.toward(middle.toward(center(to), share / 2.0), share)
 }
 
 // The cell that's these shares of the way across the picture and down it.

@@ -17,6 +17,8 @@ pub fn Walker.new(outing: Outing) -> Walker { Walker { outing, steps: 0, carried
 
 pub fn Walker.cell(self) -> Cell { @outing.route[@steps] }
 
+pub fn Walker.previous_cell(self) -> Cell { @outing.route[max(@steps, 1) - 1] }
+
 pub fn Walker.next_cell(self) -> Cell { @outing.route.get(@steps + 1) else @cell() }
 
 pub fn Walker.is_out(self, tick: Int) -> Bool {

@@ -1,0 +1,24 @@
+import test_tabs { BrowserTab, TestColor, css, open_blank_tab, wait }
+
+pub fn open_page(address: Str = "/") -> BrowserTab {
+  tab = open_blank_tab()
+  tab.resize(1360, 860)
+  tab.set_frame_rate(2)
+  tab.visit(address)
+  tab
+}
+
+// The pixel at the center of a cell, or between cells if the numbers aren't whole.
+pub fn pixel_of(tab: BrowserTab, x: F64, y: F64) -> (F64, F64) {
+  cell_width = tab.bounding_box(css("#map")).width / 17.0
+  ((x + 1.0) * cell_width, (y + 1.25) * cell_width)
+}
+
+pub fn color_of(tab: BrowserTab, x: F64, y: F64) -> TestColor {
+  pixel = pixel_of(tab, x, y)
+  tab.color_at(css("#map"), pixel.0, pixel.1)
+}
+
+pub fn wait_for_paint() { wait(1100ms) }
+
+pub fn text_of(tab: BrowserTab, selector: Str) -> Text { tab.texts(css(selector)).join(" | ") }

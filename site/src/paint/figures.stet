@@ -1,0 +1,66 @@
+// Where the residents and the beagle are in this frame, and what they're doing.
+import browser
+import ../rules/grid { Cell }
+import ../rules/walk { Walk }
+import ./beagle { Pose }
+import ./brush { Brush }
+import ./resident
+import ./scene { Scene }
+import ./space { Point, center }
+
+const beagle_size = 1.45
+
+pub fn draw_residents(brush: Brush, scene: Scene, row: Int) {
+  for walker in scene.round.day.walkers {
+    (from, cell, to) = (walker.previous_cell(), walker.cell(), walker.next_cell())
+    if grid.row(cell) != row or not walker.is_out(scene.round.day.tick) { continue }
+    swing = if from == to and cell == to { 0.0 } else { (scene.ticks() * 2.5).sin() }
+    brush.at(space.along(from, cell, to, scene.round.stride).moved(0.0, 0.25), () => {
+      brush.pen.scale(facing([from, to]) * 1.25, 1.25)
+      is_wading = scene.village.at(cell) == :stream
+      resident.draw(brush.shaded(scene.night() * 0.25), walker.outing.resident, swing, is_wading)
+    })
+  }
+}
+
+// This is -1 if the path last moved to the left, and otherwise 1.
+fn facing(path: [Cell]) -> F64 {
+  end = grid.column(path[path.size - 1])
+  earlier = path.last_where(cell => grid.column(cell) != end) else return 1.0
+  if grid.column(earlier) > end { -1.0 } else { 1.0 }
+}
+
+// He's at his kennel during the day, and goes back there once the village is being changed.
+fn walk_on_show(scene: Scene) -> read Walk? {
+  if scene.village == scene.round.day.village and scene.round.walk is some(walk) { return walk }
+  none
+}
+
+pub fn beagle_position(scene: Scene) -> Point {
+  walk = walk_on_show(scene) else return center(scene.village.kennel)
+  center(walk.cells_behind.last() else walk.cell).toward(center(walk.cell), scene.round.stride)
+}
+
+fn pose_in(scene: Scene) -> Pose {
+  walk = walk_on_show(scene) else return :sleeping
+  if walk.is_over or walk.paces() == 0 { return :waiting }
+  if scene.round.pause is none {
+    return if walk.chase is none { :trotting } else { :sniffing }
+  }
+
+  if scene.round.stride < 1.0 { return :sniffing }
+  if walk.chapters.last()?.ending is some(:found(_)) { :baying } else { :puzzled }
+}
+
+pub fn draw_beagle(brush: Brush, scene: Scene) {
+  side = if walk_on_show(scene) is some(walk) {
+    facing(walk.cells_behind + [walk.cell])
+  } else {
+    1.0
+  }
+
+  brush.at(beagle_position(scene).moved(0.0, 0.38), () => {
+    brush.pen.scale(side * beagle_size, beagle_size)
+    beagle.draw(brush.shaded(scene.night() * 0.3), pose_in(scene), scene.seconds)
+  })
+}

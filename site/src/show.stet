@@ -1,0 +1,29 @@
+// The round that's being watched, and the controls for watching it.
+import ./rules/first_village { first_village }
+import ./rules/round { Round }
+import ./rules/village { Village }
+
+const hurry_factor = 3.0
+
+pub var round = Round.at_dawn(first_village)
+pub var is_playing = false
+pub var is_hurrying = false
+
+pub live phase = @round.phase()
+
+pub fn start_day(village: Village) {
+  @round = Round(village)
+  @is_playing = true
+}
+
+pub fn toggle_playing() { @is_playing = not @is_playing }
+
+pub fn toggle_hurrying() { @is_hurrying = not @is_hurrying }
+
+pub fn skip() { @round.skip_phase() }
+
+pub fn pass_time(seconds: F64) {
+  if @is_playing and @phase != :breakfast {
+    @round.play(seconds * (if @is_hurrying { hurry_factor } else { 1.0 }))
+  }
+}

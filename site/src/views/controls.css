@@ -1,0 +1,9 @@
+.controls { display: flex; flex-wrap: wrap; align-items: center; gap: 0.25rem }
+
+.play { min-width: 9.5rem }
+
+.time {
+  margin: 0 0.5rem 0 auto;
+  font: italic 700 1.1rem var(--font-heading);
+  font-variant-numeric: tabular-nums;
+}
