@@ -10,7 +10,7 @@
   --rule: light-dark(#e4d8bf, #3d3747);
 }
 
-body { background: var(--paper) }
+html, body { background: var(--paper) }
 
 /* The page is as wide as it can be while the whole map still fits in the window. */
 .page {
@@ -34,4 +34,13 @@ main { display: grid; grid-template: "tools stage notebook" auto / 8.5rem minmax
   border-radius: 14px;
   background: #7fae5c;
   box-shadow: 0 6px 22px rgb(50 35 10 / 0.22);
+}
+
+.swatch {
+  display: inline-block;
+  width: 0.95em;
+  height: 0.7em;
+  margin-right: 0.35em;
+  border-radius: 0.6em 0.1em;
+  box-shadow: 0 0 0 1px rgb(0 0 0 / 0.2);
 }

@@ -1,4 +1,5 @@
 // A village that's scored by its smells, as a beagle follows the trails of yesterday's errands.
+import ./views/legend { Legend }
 import ./views/controls { Controls }
 import ./views/map { VillageMap }
 
@@ -11,6 +12,7 @@ view Page() {
       <section class="stage" aria-label="Village">
         <Controls/>
         <VillageMap/>
+        <Legend/>
       </section>
     </main>
   </div>

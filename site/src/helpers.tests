@@ -22,3 +22,15 @@ pub fn color_of(tab: BrowserTab, x: F64, y: F64) -> TestColor {
 pub fn wait_for_paint() { wait(1100ms) }
 
 pub fn text_of(tab: BrowserTab, selector: Str) -> Text { tab.texts(css(selector)).join(" | ") }
+
+// Whether there's a pixel of this color on the line down the middle of a cell.
+pub fn shows_color(tab: BrowserTab, x: Int, y: Int, color: Str) -> Bool {
+  (left, top) = pixel_of(tab, F64(x), F64(y) - 0.5)
+  (_, bottom) = pixel_of(tab, F64(x), F64(y) + 0.5)
+  for step in 0..50 {
+    found = tab.color_at(css("#map"), left, top + (bottom - top) * F64(step) / 50.0)
+    if "#{found.r.hex(2)}{found.g.hex(2)}{found.b.hex(2)}" == color { return true }
+  }
+
+  false
+}

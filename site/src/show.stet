@@ -10,6 +10,7 @@ pub var is_playing = false
 pub var is_hurrying = false
 
 pub live phase = @round.phase()
+pub live is_at_kennel = @phase == :morning and @round.walk?.paces() == 0
 
 pub fn start_day(village: Village) {
   @round = Round(village)

@@ -70,13 +70,8 @@ pub fn Brush.dot(self, x: F64, y: F64, radius: F64, color: Str) {
 }
 
 pub fn Brush.box(self, x: F64, y: F64, width: F64, height: F64, color: Str, round: F64 = 0.015) {
-  (right, bottom) = (x + width, y + height)
   @pen.begin_path()
-  @pen.move_to(x + round, y)
-  @pen.arc_to(right, y, right, bottom, round)
-  @pen.arc_to(right, bottom, x, bottom, round)
-  @pen.arc_to(x, bottom, x, y, round)
-  @pen.arc_to(x, y, right, y, round)
+  @pen.round_rect(x, y, width, height, [round])
   @fill(color)
 }
 
@@ -97,6 +92,15 @@ pub fn Brush.line(self, corners: [(F64, F64)], width: F64, color: Str) {
 
 pub fn Brush.shadow(self, y: F64, across: F64) {
   @faintly(0.2, () => @oval(0.03, y, across, across * 0.28, midnight))
+}
+
+pub fn Brush.glow(self, point: Point, radius: F64, color: Str) {
+  light = @pen.create_radial_gradient(point.x, point.y, 0, point.x, point.y, radius)
+  light.add_color_stop(0, color)
+  light.add_color_stop(0.55, "{color}40")
+  light.add_color_stop(1, "{color}00")
+  @pen.fill_style = light
+  @pen.fill_rect(point.x - radius, point.y - radius, radius * 2.0, radius * 2.0)
 }
 
 // Words on a rounded tag. They're set large and scaled down, since browsers enlarge tiny fonts.

@@ -30,19 +30,8 @@ fn facing(path: [Cell]) -> F64 {
   if grid.column(earlier) > end { -1.0 } else { 1.0 }
 }
 
-// He's at his kennel during the day, and goes back there once the village is being changed.
-fn walk_on_show(scene: Scene) -> read Walk? {
-  if scene.village == scene.round.day.village and scene.round.walk is some(walk) { return walk }
-  none
-}
-
-pub fn beagle_position(scene: Scene) -> Point {
-  walk = walk_on_show(scene) else return center(scene.village.kennel)
-  center(walk.cells_behind.last() else walk.cell).toward(center(walk.cell), scene.round.stride)
-}
-
 fn pose_in(scene: Scene) -> Pose {
-  walk = walk_on_show(scene) else return :sleeping
+  walk = scene.walk() else return :sleeping
   if walk.is_over or walk.paces() == 0 { return :waiting }
   if scene.round.pause is none {
     return if walk.chase is none { :trotting } else { :sniffing }
@@ -53,13 +42,9 @@ fn pose_in(scene: Scene) -> Pose {
 }
 
 pub fn draw_beagle(brush: Brush, scene: Scene) {
-  side = if walk_on_show(scene) is some(walk) {
-    facing(walk.cells_behind + [walk.cell])
-  } else {
-    1.0
-  }
+  side = if scene.walk() is some(walk) { facing(walk.cells_behind + [walk.cell]) } else { 1.0 }
 
-  brush.at(beagle_position(scene).moved(0.0, 0.38), () => {
+  brush.at(scene.beagle().moved(0.0, 0.38), () => {
     brush.pen.scale(side * beagle_size, beagle_size)
     beagle.draw(brush.shaded(scene.night() * 0.3), pose_in(scene), scene.seconds)
   })

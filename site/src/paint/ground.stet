@@ -48,8 +48,10 @@ fn patches(brush: Brush, village: Village, tiles: [Tile], width: F64, color: Str
     for (right, down) in [(0, 0), (1, 0), (0, 1), (1, 1), (-1, 0), (0, -1)] {
       corners = [(right, 0), (0, down), (right, down)]
       if not corners.all(((dx, dy)) => continues(village, tiles, cell, dx, dy)) { continue }
-      (left, top) = (x + F64(min(right, 0)) - width / 2.0, y + F64(min(down, 0)) - width / 2.0)
-      brush.box(left, top, width + F64(right.abs()), width + F64(down.abs()), color, round: round)
+      reach = if grid.shifted(cell, right, down) is none { 2.0 } else { 1.0 }
+      (across, along) = (F64(right) * reach, F64(down) * reach)
+      (left, top) = (x + min(across, 0.0) - width / 2.0, y + min(along, 0.0) - width / 2.0)
+      brush.box(left, top, width + across.abs(), width + along.abs(), color, round: round)
     }
   }
 }

@@ -1,5 +1,6 @@
 // Puts the layers of the picture together.
 import browser
+import ./ribbons
 import ../rules/village { Village }
 import ./brush { Brush }
 import ./buildings
@@ -35,6 +36,8 @@ pub fn Easel.draw(edit self, scene: Scene) {
   @front.pen.draw_image(@backdrop.pen.canvas, 0, 0, space.width, space.height)
   draw_ripples(@front, scene)
   weather.darkness(@front, scene)
+  draw_glows(@front, scene)
+  ribbons.draw(@front, scene)
   for row in 0..grid.rows { draw_row(@front, scene, row) }
   figures.draw_beagle(@front, scene)
   weather.sky(@front, scene)
@@ -48,14 +51,25 @@ fn draw_ripples(brush: Brush, scene: Scene) {
   }
 }
 
+// To a nose, each source glows with its own scent.
+fn draw_glows(brush: Brush, scene: Scene) {
+  for cell in 0..grid.cell_count {
+    :door(source) = scene.village.at(cell) else continue
+    radius = 1.35 + (scene.seconds * 1.5 + F64(cell)).sin() * 0.1
+    brush.faintly(
+      scene.nose_at(center(cell)) * 0.75,
+      () => brush.glow(center(cell).moved(0.0, -0.2), radius, source.color),
+    )
+  }
+}
+
 // Rows are drawn from the back, so that people pass behind roofs and trees.
 fn draw_row(brush: Brush, scene: Scene, row: Int) {
   for cell in row * grid.columns..(row + 1) * grid.columns {
-    shaded = brush.shaded(scene.shade_at(center(cell)))
-    shaded.at(
-      center(cell),
-      () => buildings.draw(shaded, scene.village.at(cell), cell, scene.night()),
-    )
+    tile = scene.village.at(cell)
+    if tile != :tree and not tile.is_building() { continue }
+    shaded = brush.shaded(scene.shade_at(center(cell)) * (if tile == :tree { 1.0 } else { 0.6 }))
+    shaded.at(center(cell), () => buildings.draw(shaded, tile, cell, scene.night()))
   }
 
   figures.draw_residents(brush, scene, row)

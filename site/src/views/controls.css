@@ -7,3 +7,5 @@
   font: italic 700 1.1rem var(--font-heading);
   font-variant-numeric: tabular-nums;
 }
+
+.nose[aria-pressed="true"] { border-color: #b388ff; background: #2a2356; color: #ffe9a8 }

@@ -1,13 +1,12 @@
 // The buttons that run the day.
 import icons { Icon }
+import ../senses
 import ../rules/clock
 import ../show
 
-live is_at_kennel = show.phase == :morning and show.round.walk?.paces() == 0
-
 live time_of_day = match show.phase {
   :errands => clock.time_text(show.round.day.tick)
-  :morning => if @is_at_kennel { "Dawn" } else { "Morning" }
+  :morning => if show.is_at_kennel { "Dawn" } else { "Morning" }
   :breakfast => "Breakfast"
 }
 
@@ -26,7 +25,7 @@ pub view Controls() {
         <Icon name={icons.sun}/>"Start a new day"
       } else if show.is_playing {
         <Icon name={icons.pause}/>"Pause"
-      } else if @is_at_kennel {
+      } else if show.is_at_kennel {
         <Icon name={icons.paw_print}/>"Let Biscuit out"
       } else {
         <Icon name={icons.play}/>"Carry on"
@@ -40,5 +39,8 @@ pub view Controls() {
       if show.phase == :errands { "Skip to dawn" } else { "Skip to breakfast" }
     </button>
     <p class="time">{@time_of_day}</p>
+    <button class="nose" aria-pressed={senses.is_nose_view} on.click={senses.toggle_nose_view()}>
+      <Icon name={icons.wind}/>"Nose’s view"
+    </button>
   </div>
 }

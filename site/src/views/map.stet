@@ -1,5 +1,6 @@
 // The canvas, and the loop that keeps it up to date.
 import browser
+import ../senses
 import ../paint/picture { Easel }
 import ../paint/scene { Scene }
 import ../show
@@ -13,10 +14,18 @@ fn animate(canvas: HTMLCanvasElement) {
   loop {
     is_calm = Window.matches_media("(prefers-reduced-motion: reduce)")
     seconds = if is_calm { 0.0 } else { last_frame / 1000.0 }
-    easel.draw(Scene { village: show.round.day.village, round: show.round, seconds })
+    easel.draw(Scene {
+      village: show.round.day.village,
+      round: show.round,
+      seconds,
+      nose_radius: senses.nose_radius,
+      spotlight: senses.spotlight,
+    })
 
     now = await Window.next_frame()
-    show.pass_time(min((now - last_frame) / 1000.0, longest_frame))
+    elapsed = min((now - last_frame) / 1000.0, longest_frame)
+    show.pass_time(elapsed)
+    senses.ease(elapsed, is_calm)
     last_frame = now
   }
 }
