@@ -44,3 +44,5 @@ main { display: grid; grid-template: "tools stage notebook" auto / 8.5rem minmax
   border-radius: 0.6em 0.1em;
   box-shadow: 0 0 0 1px rgb(0 0 0 / 0.2);
 }
+
+.aside { margin: 0.2rem 0 0.6rem; font: 1.05rem / 1.45 var(--font-heading) }

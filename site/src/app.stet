@@ -1,4 +1,5 @@
 // A village that's scored by its smells, as a beagle follows the trails of yesterday's errands.
+import ./views/notebook { Notebook }
 import ./views/legend { Legend }
 import ./views/controls { Controls }
 import ./views/map { VillageMap }
@@ -14,6 +15,7 @@ view Page() {
         <VillageMap/>
         <Legend/>
       </section>
+      <Notebook/>
     </main>
   </div>
 }

@@ -1,5 +1,6 @@
 // Puts the layers of the picture together.
 import browser
+import ./cues
 import ./ribbons
 import ../rules/village { Village }
 import ./brush { Brush }
@@ -38,10 +39,12 @@ pub fn Easel.draw(edit self, scene: Scene) {
   weather.darkness(@front, scene)
   draw_glows(@front, scene)
   ribbons.draw(@front, scene)
+  cues.paw_prints(@front, scene)
   for row in 0..grid.rows { draw_row(@front, scene, row) }
+  draw_names(@front, scene)
   figures.draw_beagle(@front, scene)
   weather.sky(@front, scene)
-  draw_names(@front, scene)
+  cues.thoughts(@front, scene)
 }
 
 fn draw_ripples(brush: Brush, scene: Scene) {

@@ -1,0 +1,58 @@
+// The panel beside the map: the score, the diary and the errands.
+import widgets/tabs
+import ../rules/walk { paces_before_breakfast }
+import ../show
+import ../words
+import ./diary { Diary }
+import ./errand_list { ErrandList }
+import ./whiffs { Whiffs }
+
+table Leaf | title: Str {
+  diary    | "Biscuit’s diary"
+  errands  | "Errands"
+}
+
+pub view Notebook() {
+  var leaf = Leaf.diary
+
+  <aside class="notebook" aria-label="Notebook">
+    <Score/>
+    <tabs.Tabs
+      id="leaves"
+      class="tabs"
+      aria-label="Notebook"
+      items={Leaf.all}
+      selected={@leaf}
+      on.select={@leaf = value}
+    >
+      view label(each_leaf) { {each_leaf.title} }
+    </tabs.Tabs>
+    <tabs.Panel id="leaves" class="leaf">
+      match @leaf {
+        :diary => <Diary/>
+        :errands => <ErrandList outings={show.round.day.walkers.map(walker => walker.outing)}/>
+      }
+    </tabs.Panel>
+    <Whiffs
+      heading="Under his nose"
+      cell={show.round.walk?.cell else show.round.day.village.kennel}
+    />
+  </aside>
+}
+
+view Score() {
+  live score = show.round.walk?.score() else 0
+  live traced = show.round.walk?.nose.tally.finds.size else 0
+  live sources = show.round.day.village.sources().size
+  live paces = show.round.walk?.paces() else 0
+
+  <div class="scoreboard">
+    <p class="score"><span class="sr-only">"Score: "</span>"{@score}"</p>
+    <p class="verdict" role="status">
+      if show.phase == :breakfast { {words.verdict(@score)} } else { "Points so far" }
+    </p>
+    <p class="progress">
+      "{@traced} of {@sources} traced · {@paces} of {paces_before_breakfast} paces"
+    </p>
+  </div>
+}

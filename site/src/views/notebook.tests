@@ -1,0 +1,36 @@
+import test_tabs { css }
+import ../helpers { open_page, text_of }
+
+with test_tabs
+
+test "the diary tells the first morning, and its points add up to the score" {
+  tab = open_page()
+  expect text_of(tab, ".score") == "Score: 0"
+  tab.click("Skip to breakfast")
+  expect tab.texts(css(".chapters p")) == [
+    "Traced the woodsmoke to Bram’s door.",
+    "Traced the lavender to Ada’s door.",
+    "Traced the warm bread to the bakery.",
+    "Traced the sausages to the butcher’s.",
+    "Traced the mint tea to Dev’s door.",
+    "Traced the roses to Cora’s door.",
+    "Lost the herring where the trail had faded.",
+    "Lost the herring at the water’s edge.",
+  ]
+  expect text_of(tab, ".chapters b") == "+11 | +41 | +37 | +37 | +23 | +52"
+  expect text_of(tab, ".scoreboard p")
+    == "Score: 201 | A decent walk | 6 of 7 traced · 46 of 120 paces"
+  expect text_of(tab, ".missed li") == "Missed the fish stall: he lost its trail."
+}
+
+test "the errands say who goes where, and what they have to skip" {
+  tab = open_page()
+  tab.click("Errands")
+  expect tab.is_visible("Cora leaves at 12:00, with roses")
+  expect tab.texts(css(".errands small")) == [
+    "Bakery → Fish stall",
+    "Butcher → Bakery → Ada",
+    "Dairy (not here) → Fish stall → Bram",
+    "Fish stall → Butcher → Cora",
+  ]
+}

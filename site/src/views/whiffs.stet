@@ -1,0 +1,23 @@
+// The scents on one cell, as bars.
+import ../rules/grid { Cell }
+import ../show
+import ../words
+
+pub view Whiffs(heading: Str, cell: Cell) {
+  live whiffs = show.round.day.trails.sniff(cell)
+
+  <section class="whiffs">
+    <h2>{heading}</h2>
+    if @whiffs.is_empty() { <p class="muted">"No trails here."</p> }
+    <ul>
+      for whiff in @whiffs {
+        percent = words.percent(whiff.strength)
+        <li>
+          <span>{whiff.scent.smell}" "</span>
+          <span>"{percent}%"</span>
+          <i style.width="{percent}%" style.background-color={whiff.scent.color}></i>
+        </li>
+      }
+    </ul>
+  </section>
+}

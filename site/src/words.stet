@@ -1,0 +1,56 @@
+// The sentences that tell what happened.
+import ./rules/errands { Errand, Outcome }
+import ./rules/source { Source }
+import ./rules/trails { Strength }
+import ./rules/walk { Chapter, Walk, paces_before_breakfast }
+
+pub table verdict(score: Int) -> Str {
+  0         => "Nothing to wag about"
+  1..=119   => "Worth a sniff"
+  120..=249 => "A decent walk"
+  250..=399 => "Tail up, nose down"
+  400..=549 => "Worth baying about"
+  550..=699 => "Best in show"
+  else      => "Beagle heaven"
+}
+
+// It's rounded up, so that a scent that's there never reads as 0.
+pub fn percent(strength: Strength) -> Int { strength.ceil_div(10) }
+
+pub fn headline(chapter: Chapter) -> Text {
+  scent = chapter.chase.scent
+  match chapter.ending {
+    :found(_) => "Traced the {scent.smell} to {scent.place}."
+    :water => "Lost the {scent.smell} at the water’s edge."
+    :faded => "Lost the {scent.smell} where the trail had faded."
+    :circled => "Followed the {scent.smell} round in a circle."
+  }
+}
+
+pub fn detail(chapter: Chapter) -> Text {
+  chase = chapter.chase
+  paces = "{chase.paces.with_noun("pace", "paces")}, ending in {chase.carrier.title}’s footsteps."
+  rival = chase.passed_over else return paces
+  "{paces} It beat the {rival.smell} at a fork."
+}
+
+pub fn why_missed(walk: Walk, source: Source) -> Str {
+  prints = walk.nose.trails.prints.filter(print => print.scent == source)
+  if prints.is_empty() { return "nobody carried its scent" }
+  if prints.all(print => print.strength == 0) { return "its trail had gone by dawn" }
+  if walk.chapters.any(chapter => chapter.chase.scent == source) { return "he lost its trail" }
+  if walk.paces() == paces_before_breakfast {
+    "breakfast came first"
+  } else {
+    "he never got on to its trail"
+  }
+}
+
+pub fn errand_text(errand: Errand) -> Text { "{errand.place.title}{excuse(errand.outcome)}" }
+
+table excuse(outcome: Outcome) -> Str {
+  :done      => ""
+  :not_built => " (not here)"
+  :no_way    => " (no way through)"
+  :no_time   => " (too far)"
+}
