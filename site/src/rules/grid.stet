@@ -28,6 +28,18 @@ pub fn neighbors(cell: Cell) -> List<Cell> {
 // How many paces apart two cells are, with nothing in the way.
 pub fn distance(a: Cell, b: Cell) -> Int { (column(a) - column(b)).abs() + (row(a) - row(b)).abs() }
 
+// The cells after `start` on a direct way to `goal`.
+pub fn line(start: Cell, goal: Cell) -> List<Cell> {
+  var cells = List<Cell>(), cell = start
+  while cell != goal {
+    (right, down) = (column(goal) - column(cell), row(goal) - row(cell))
+    cell += if right.abs() >= down.abs() { right.clamp(-1, 1) } else { down.clamp(-1, 1) * columns }
+    cells.push(cell)
+  }
+
+  cells
+}
+
 expect neighbors(0) == [16, 1]
 expect neighbors(31) == [47, 30, 15]
 expect cell_at(16, 0) is none and cell_at(15, 10) == 175

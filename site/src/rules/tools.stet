@@ -1,0 +1,75 @@
+// The player's tools, and what a stroke of each does to a village.
+import ./grid { Cell }
+import ./source
+import ./tile { Tile }
+import ./village { Village }
+
+pub table Tool | title: Str   | hint: Str {
+  move         | "Move"       | "Drag a building, or pick it and then its new spot."
+  clear        | "Clear"      | "Turns anything but the kennel back into lawn."
+  lawn         | "Lawn"       | "Grass holds a trail all night, but soon wipes shoes clean."
+  cobbles      | "Cobbles"    | "People prefer them, but only late trails last. Over a stream, they make a bridge."
+  stream       | "Stream"     | "Water breaks a trail. People wade if they must, but Biscuit won’t."
+  tree         | "Tree"       | "Everyone has to go round a tree."
+  home         | "Home"       | "Each of the six neighbors has a scent, and errands to run."
+  kennel       | "Kennel"     | "Biscuit starts here, and can find a trail up to three paces off."
+  bakery       | "Bakery"     | "Warm bread, for Ada, Bram and Elsie."
+  fish_stall   | "Fish stall" | "Herring, for Ada, Cora and Dev."
+  butcher      | "Butcher"    | "Sausages, for Bram, Dev and Finn."
+  dairy        | "Dairy"      | "Ripe cheese, for Cora, Elsie and Finn."
+}
+
+// What the tool puts down. It's none for a home once everyone has moved in.
+pub fn Tool.tile(self, village: Village) -> Tile? {
+  match self {
+    :move | :clear => none
+    :lawn => Tile.lawn
+    :cobbles => Tile.cobbles
+    :stream => Tile.stream
+    :tree => Tile.tree
+    :kennel => Tile.kennel
+    :home => Tile.door(try source.homes.first_where(home => village.door_of(home) is none))
+    :bakery => Tile.door(:bakery)
+    :fish_stall => Tile.door(:fish_stall)
+    :butcher => Tile.door(:butcher)
+    :dairy => Tile.door(:dairy)
+  }
+}
+
+pub type Work = paint(Tile) | carry(Tile) | clear
+
+// What a press on this cell would start. A tool for buildings picks up any building that it's on.
+pub fn Tool.work_at(self, village: Village, cell: Cell) -> Work? {
+  if self == :clear { return :clear }
+  if @tile(village) is some(tile) and not tile.is_building() { return :paint(tile) }
+  :carry(if village.at(cell).is_building() { village.at(cell) } else { try @tile(village) })
+}
+
+// One press and drag. `after` is the village as it would be if the stroke ended now.
+pub data Stroke { work: Work, before: Village, after: Village, start: Cell, cell: Cell }
+
+pub fn Stroke.new(village: Village, work: Work, cell: Cell) -> Stroke {
+  var stroke = Stroke { work, before: village, after: village, start: cell, cell }
+  stroke.reach(cell)
+  stroke
+}
+
+pub fn Stroke.reach(edit self, cell: Cell) {
+  @cell = cell
+  match @work {
+    :clear => @after.clear(cell)
+    :paint(:cobbles) if @after.at(cell) is :stream | :bridge => @after.put(cell, :bridge)
+    :paint(tile) => @after.put(cell, tile)
+    :carry(building) => {
+      // A building doesn't flatten what it's carried over.
+      @after = @before
+      @after.put(cell, building)
+    }
+  }
+}
+
+// The cells to reach on the way to `goal`. A fast pointer skips some, and paint has to fill them
+// in.
+pub fn Stroke.way_to(self, goal: Cell) -> List<Cell> {
+  if @work is :carry(_) { [goal] } else { grid.line(@cell, goal) }
+}
