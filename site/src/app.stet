@@ -1,15 +1,20 @@
 // A village that's scored by its smells, as a beagle follows the trails of yesterday's errands.
+import widgets/toasts
+import widgets/tooltips
+import ./views/toolbox { Toolbox }
+import ./workshop
 import ./views/notebook { Notebook }
 import ./views/legend { Legend }
 import ./views/controls { Controls }
 import ./views/map { VillageMap }
 
 view Page() {
-  <div class="page">
+  <div class="page" on.keydown.escape={workshop.cancel_stroke()}>
     <header>
       <h1>"A Village for a Beagle"</h1>
     </header>
     <main>
+      <Toolbox/>
       <section class="stage" aria-label="Village">
         <Controls/>
         <VillageMap/>
@@ -17,5 +22,7 @@ view Page() {
       </section>
       <Notebook/>
     </main>
+    <toasts.ToastList/>
+    <tooltips.Tooltips/>
   </div>
 }

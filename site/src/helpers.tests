@@ -34,3 +34,34 @@ pub fn shows_color(tab: BrowserTab, x: Int, y: Int, color: Str) -> Bool {
 
   false
 }
+
+pub fn point(tab: BrowserTab, x: Int, y: Int) {
+  pixel = pixel_of(tab, F64(x), F64(y))
+  tab.point_at(css("#map"), pixel.0, pixel.1)
+}
+
+// Presses on the first cell and moves through the rest, without letting go.
+pub fn press_along(tab: BrowserTab, cells: [(Int, Int)]) {
+  for i, (x, y) in cells {
+    point(tab, x, y)
+    if i == 0 { tab.pointer_down() }
+  }
+}
+
+pub fn use_tool(tab: BrowserTab, tool: Str, cells: [(Int, Int)]) {
+  tab.click(tool)
+  press_along(tab, cells)
+  tab.pointer_up()
+}
+
+// What the page calls a cell when it's pointed at.
+pub fn name_at(tab: BrowserTab, x: Int, y: Int) -> Text {
+  point(tab, x, y)
+  text_of(tab, ".whiffs h2")
+}
+
+pub fn play_a_day(tab: BrowserTab) {
+  tab.click("Start a new day")
+  tab.click("Skip to dawn")
+  tab.click("Skip to breakfast")
+}

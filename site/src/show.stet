@@ -1,4 +1,5 @@
 // The round that's being watched, and the controls for watching it.
+import ./rules/grid { Cell }
 import ./rules/first_village { first_village }
 import ./rules/round { Round }
 import ./rules/village { Village }
@@ -22,6 +23,16 @@ pub fn toggle_playing() { @is_playing = not @is_playing }
 pub fn toggle_hurrying() { @is_hurrying = not @is_hurrying }
 
 pub fn skip() { @round.skip_phase() }
+
+pub fn finish() {
+  while @phase != :breakfast { skip() }
+}
+
+// The scent on these cells is gone for good, even if the change is undone.
+pub fn dig_up(cells: [Cell]) {
+  finish()
+  for cell in cells { @round.day.dig_up(cell) }
+}
 
 pub fn pass_time(seconds: F64) {
   if @is_playing and @phase != :breakfast {

@@ -1,4 +1,5 @@
 // The sentences that tell what happened.
+import ./rules/tile { Tile }
 import ./rules/errands { Errand, Outcome }
 import ./rules/source { Source }
 import ./rules/trails { Strength }
@@ -16,6 +17,18 @@ pub table verdict(score: Int) -> Str {
 
 // It's rounded up, so that a scent that's there never reads as 0.
 pub fn percent(strength: Strength) -> Int { strength.ceil_div(10) }
+
+pub fn whereabouts(tile: Tile) -> Text {
+  match tile {
+    :lawn => "On this lawn"
+    :cobbles => "On these cobbles"
+    :stream => "In the stream"
+    :bridge => "On this bridge"
+    :tree => "Under this tree"
+    :kennel => "At the kennel"
+    :door(source) => "At {source.place}"
+  }
+}
 
 pub fn headline(chapter: Chapter) -> Text {
   scent = chapter.chase.scent

@@ -6,15 +6,18 @@ import ../rules/village { Village }
 import ./brush { Brush, mix }
 import ./space { center, jitter }
 
+pub const mortar = "#a59c8b"
+pub const shallows = "#62b4d0"
+
 pub fn draw(brush: Brush, village: Village) {
   brush.box(0.0, 0.0, space.width, space.height, "#7fae5c", round: 0.0)
   for cell in 0..grid.cell_count { brush.at(center(cell), () => lawn(brush, cell)) }
 
-  for (width, color) in [(1.0, "#d9cf9a"), (0.86, "#62b4d0"), (0.52, "#54a5c9")] {
+  for (width, color) in [(1.0, "#d9cf9a"), (0.86, shallows), (0.52, "#54a5c9")] {
     patches(brush, village, [:stream, :bridge], width, color)
   }
 
-  patches(brush, village, [:cobbles], 0.98, "#a59c8b")
+  patches(brush, village, [:cobbles], 0.98, mortar)
   for cell in 0..grid.cell_count {
     brush.at(center(cell), () => match village.at(cell) {
       :cobbles => cobbles(brush, cell)
@@ -79,7 +82,7 @@ fn spans_sideways(village: Village, cell: Cell) -> Bool {
 fn bridge(brush: Brush, is_sideways: Bool) {
   if not is_sideways { brush.pen.transform(0, 1, 1, 0, 0, 0) }
   brush.faintly(0.25, () => brush.box(-0.44, 0.4, 0.88, 0.2, "#17405c", round: 0.1))
-  brush.box(-0.53, -0.46, 1.06, 0.92, "#a59c8b")
+  brush.box(-0.53, -0.46, 1.06, 0.92, mortar)
   cobbles(brush, 0)
   for y in [-0.52, 0.37] {
     brush.box(-0.56, y + 0.04, 1.12, 0.12, "#857a69", round: 0.05)

@@ -1,5 +1,6 @@
 // Puts the layers of the picture together.
 import browser
+import ./plans
 import ./cues
 import ./ribbons
 import ../rules/village { Village }
@@ -38,8 +39,9 @@ pub fn Easel.draw(edit self, scene: Scene) {
   draw_ripples(@front, scene)
   weather.darkness(@front, scene)
   draw_glows(@front, scene)
-  ribbons.draw(@front, scene)
+  draw_trails(@front, scene)
   cues.paw_prints(@front, scene)
+  if scene.cursor is some(cell) { plans.cursor(@front, cell) }
   for row in 0..grid.rows { draw_row(@front, scene, row) }
   draw_names(@front, scene)
   figures.draw_beagle(@front, scene)
@@ -52,6 +54,14 @@ fn draw_ripples(brush: Brush, scene: Scene) {
     if scene.village.at(cell) != :stream { continue }
     brush.at(center(cell), () => ground.ripples(brush, cell, scene.seconds))
   }
+}
+
+// Once the village has changed, yesterday's trails matter less than tomorrow's routes.
+fn draw_trails(brush: Brush, scene: Scene) {
+  if scene.village == scene.round.day.village { return ribbons.draw(brush, scene) }
+
+  brush.faintly(0.3, () => ribbons.draw(brush, scene))
+  plans.routes(brush, scene.planned)
 }
 
 // To a nose, each source glows with its own scent.

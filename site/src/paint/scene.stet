@@ -1,4 +1,6 @@
 // All that one frame of the picture shows.
+import ../rules/errands { Outing }
+import ../rules/grid { Cell }
 import ../rules/source { Source }
 import ../rules/walk { Walk }
 import ../rules/clock
@@ -17,6 +19,8 @@ pub data Scene {
   seconds: F64,
   nose_radius: F64,
   spotlight: Source?,
+  cursor: Cell?,
+  planned: [Outing],
 }
 
 pub fn Scene.ticks(self) -> F64 {

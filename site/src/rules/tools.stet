@@ -46,15 +46,16 @@ pub fn Tool.work_at(self, village: Village, cell: Cell) -> Work? {
 }
 
 // One press and drag. `after` is the village as it would be if the stroke ended now.
-pub data Stroke { work: Work, before: Village, after: Village, start: Cell, cell: Cell }
+pub data Stroke { work: Work, before: Village, after: Village, cell: Cell, has_moved: Bool = false }
 
 pub fn Stroke.new(village: Village, work: Work, cell: Cell) -> Stroke {
-  var stroke = Stroke { work, before: village, after: village, start: cell, cell }
+  var stroke = Stroke { work, before: village, after: village, cell }
   stroke.reach(cell)
   stroke
 }
 
 pub fn Stroke.reach(edit self, cell: Cell) {
+  if cell != @cell { @has_moved = true }
   @cell = cell
   match @work {
     :clear => @after.clear(cell)

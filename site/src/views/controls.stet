@@ -1,5 +1,6 @@
 // The buttons that run the day.
 import icons { Icon }
+import ../workshop
 import ../senses
 import ../rules/clock
 import ../show
@@ -11,11 +12,7 @@ live time_of_day = match show.phase {
 }
 
 pub fn play_or_pause() {
-  if show.phase == :breakfast {
-    show.start_day(show.round.day.village)
-  } else {
-    show.toggle_playing()
-  }
+  if show.phase == :breakfast { workshop.start_day() } else { show.toggle_playing() }
 }
 
 pub view Controls() {

@@ -1,4 +1,5 @@
 // The story of the beagle's morning, as far as it has got.
+import ../workshop
 import ../rules/walk { Chapter, Walk }
 import ../show
 import ../words
@@ -6,7 +7,11 @@ import ../words
 live chapters: List<Chapter> = show.round.walk?.chapters else []
 
 pub view Diary() {
-  if show.phase == :errands {
+  if workshop.is_changed_since_round {
+    <p class="aside">
+      "The dots show tomorrow’s routes. Start a new day to see what Biscuit makes of them."
+    </p>
+  } else if show.phase == :errands {
     <p class="aside">
       "The villagers are on their errands, and Biscuit is asleep. His turn comes at dawn."
     </p>

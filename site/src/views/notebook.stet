@@ -1,5 +1,6 @@
 // The panel beside the map: the score, the diary and the errands.
 import widgets/tabs
+import ../workshop
 import ../rules/walk { paces_before_breakfast }
 import ../show
 import ../words
@@ -10,6 +11,12 @@ import ./whiffs { Whiffs }
 table Leaf | title: Str {
   diary    | "Biscuit’s diary"
   errands  | "Errands"
+}
+
+live beagle_cell = if show.round.walk is some(walk) and not workshop.is_changed_since_round {
+  walk.cell
+} else {
+  workshop.village.kennel
 }
 
 pub view Notebook() {
@@ -30,13 +37,14 @@ pub view Notebook() {
     <tabs.Panel id="leaves" class="leaf">
       match @leaf {
         :diary => <Diary/>
-        :errands => <ErrandList outings={show.round.day.walkers.map(walker => walker.outing)}/>
+        :errands => <ErrandList outings={workshop.outings}/>
       }
     </tabs.Panel>
-    <Whiffs
-      heading="Under his nose"
-      cell={show.round.walk?.cell else show.round.day.village.kennel}
-    />
+    if workshop.cursor is some(cell) {
+      <Whiffs heading={words.whereabouts(workshop.village.at(cell))} cell={cell}/>
+    } else {
+      <Whiffs heading="Under his nose" cell={@beagle_cell}/>
+    }
   </aside>
 }
 

@@ -1,5 +1,5 @@
 import test_tabs { css }
-import ../helpers { open_page, text_of }
+import ../helpers { open_page, point, text_of }
 
 with test_tabs
 
@@ -33,4 +33,14 @@ test "the errands say who goes where, and what they have to skip" {
     "Dairy (not here) → Fish stall → Bram",
     "Fish stall → Butcher → Cora",
   ]
+}
+
+// Bram steps out at tick 24. That step wears 30 off his 1000, and the 239 ticks to dawn take 1
+// each.
+test "pointing at a cell shows what's left on it" {
+  tab = open_page()
+  point(tab, 2, 6)
+  expect text_of(tab, ".whiffs li") == "woodsmoke 74%"
+  point(tab, 14, 6)
+  expect text_of(tab, ".whiffs h2, .whiffs p") == "In the stream | No trails here."
 }

@@ -7,7 +7,7 @@ pub view Whiffs(heading: Str, cell: Cell) {
   live whiffs = show.round.day.trails.sniff(cell)
 
   <section class="whiffs">
-    <h2>{heading}</h2>
+    <h2 aria-live="polite">{heading}</h2>
     if @whiffs.is_empty() { <p class="muted">"No trails here."</p> }
     <ul>
       for whiff in @whiffs {

@@ -1,0 +1,39 @@
+// The tools to build with.
+import browser
+import icons { Icon }
+import ../paint/thumbnail
+import ../rules/tools { Tool }
+import ../workshop
+
+pub view Toolbox() {
+  <div class="toolbox" role="group" aria-label="Tools">
+    for tool in Tool.all key tool {
+      <button
+        class="plain tool"
+        aria-pressed={workshop.tool == tool}
+        data-tip={tool.hint}
+        on.click={workshop.choose(tool)}
+      >
+        match tool {
+          :move => <span class="picture"><Icon name={icons.hand}/></span>
+          :clear => <span class="picture"><Icon name={icons.shovel}/></span>
+          else => <canvas
+            class="picture"
+            aria-hidden="true"
+            on.mount={thumbnail.draw(element, tool)}
+          ></canvas>
+        }
+        {tool.title}
+      </button>
+    }
+    <button class="plain" disabled={not workshop.can_undo} on.click={workshop.step_back()}>
+      <Icon name={icons.undo_2}/>"Undo"
+    </button>
+    <button class="plain" disabled={not workshop.can_redo} on.click={workshop.step_forward()}>
+      <Icon name={icons.redo_2}/>"Redo"
+    </button>
+    <p class="hint">
+      if workshop.is_in_hand { "Now pick its new spot." } else { {workshop.tool.hint} }
+    </p>
+  </div>
+}

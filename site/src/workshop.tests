@@ -1,0 +1,105 @@
+import test_tabs { css, wait }
+import ./helpers {
+  color_of, name_at, open_page, pixel_of, play_a_day, point, press_along, text_of, use_tool,
+  wait_for_paint,
+}
+
+with test_tabs
+
+test "a bridge lets him find the fish stall the next morning" {
+  tab = open_page()
+  use_tool(tab, "Cobbles", [(14, 6)])
+  expect name_at(tab, 14, 6) == "On this bridge"
+  play_a_day(tab)
+  expect tab.is_visible("Traced the herring to the fish stall.")
+}
+
+test "a stroke is drawn without gaps, and is undone and redone as one" {
+  tab = open_page()
+  use_tool(tab, "Stream", [(2, 9), (7, 9)])
+  point(tab, 0, 0)
+  wait_for_paint()
+  expect color_of(tab, 6.0, 9.0).b > 190
+  tab.click("Undo")
+  wait_for_paint()
+  expect color_of(tab, 6.0, 9.0).b < 130 and tab.is_disabled("Undo")
+  tab.click("Redo")
+  expect name_at(tab, 4, 9) == "In the stream"
+}
+
+test "a stroke that leaves the map doesn't paint a line to where it comes back" {
+  tab = open_page()
+  use_tool(tab, "Stream", [(0, 3), (-1, 3), (-1, 7), (0, 7)])
+  expect [3, 5, 7].map(y => name_at(tab, 0, y))
+    == ["In the stream", "On this lawn", "In the stream"]
+}
+
+test "a building moves by a drag, or by two clicks" {
+  tab = open_page()
+  use_tool(tab, "Move", [(8, 1), (8, 4), (8, 6)])
+  expect [1, 4, 6].map(y => name_at(tab, 8, y))
+    == ["On this lawn", "On these cobbles", "At the bakery"]
+  use_tool(tab, "Move", [(8, 6)])
+  expect tab.is_visible("Now pick its new spot.")
+  press_along(tab, [(5, 8)])
+  tab.pointer_up()
+  expect name_at(tab, 8, 6) == "On this lawn" and name_at(tab, 5, 8) == "At the bakery"
+}
+
+test "Escape takes back a stroke that isn't finished" {
+  tab = open_page()
+  tab.click("Tree")
+  press_along(tab, [(5, 8), (6, 8)])
+  tab.press("escape")
+  point(tab, 7, 8)
+  tab.pointer_up()
+  expect name_at(tab, 5, 8) == "On this lawn" and tab.is_disabled("Undo")
+}
+
+test "a second finger is ignored, and a canceled touch builds nothing" {
+  tab = open_page()
+  tab.click("Tree")
+  (first, second) = (pixel_of(tab, 5.0, 8.0), pixel_of(tab, 5.0, 2.0))
+  tab.finger_down(css("#map"), first.0, first.1)
+  tab.cancel_touch()
+  expect tab.is_disabled("Undo")
+  tab.finger_down(css("#map"), first.0, first.1)
+  tab.finger_down(css("#map"), second.0, second.1, finger: 2)
+  tab.finger_move(css("#map"), second.0 + 5.0, second.1, finger: 2)
+  tab.finger_up(finger: 2)
+  tab.finger_up()
+  expect name_at(tab, 5, 8) == "Under this tree" and name_at(tab, 5, 2) == "On this lawn"
+}
+
+test "the keys can build too, starting from the kennel" {
+  tab = open_page()
+  tab.click("Dairy")
+  for key in ["right", "right", "up", "enter"] { tab.press_in(css("#map"), key) }
+  expect name_at(tab, 5, 7) == "At the dairy"
+}
+
+test "there are six neighbors, and no more" {
+  tab = open_page()
+  for x in 4..=6 { use_tool(tab, "Home", [(x, 7)]) }
+  expect [4, 5, 6].map(x => name_at(tab, x, 7))
+    == ["At Elsie’s door", "At Finn’s door", "On this lawn"]
+  expect tab.is_visible("All six neighbors have moved in.")
+}
+
+test "building in the middle of a morning plays the rest of it out first" {
+  tab = open_page()
+  tab.click("Let Biscuit out")
+  wait(2s)
+  use_tool(tab, "Clear", [(8, 1)])
+  expect text_of(tab, ".time") == "Breakfast" and text_of(tab, ".score") == "Score: 201"
+}
+
+test "undoing a change doesn't bring back the trail that it dug up" {
+  tab = open_page()
+  use_tool(tab, "Stream", [(3, 6)])
+  tab.click("Undo")
+  point(tab, 3, 6)
+  expect tab.is_visible("No trails here.")
+  point(tab, 4, 6)
+  expect text_of(tab, ".whiffs li") == "woodsmoke 68%"
+}
