@@ -40,6 +40,10 @@ pub fn Walk.score(self) -> Int { @nose.tally.score() }
 
 pub fn Walk.has_traced(self, source: Source) -> Bool { @nose.tally.has(source) }
 
+pub fn Walk.missed(self) -> List<Source> {
+  @nose.village.sources().filter(source => not @has_traced(source))
+}
+
 spec fn Walk.could_follow(self, print: Print) -> Bool {
   print.cell == @cell
     and print.strength > 0

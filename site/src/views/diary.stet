@@ -40,7 +40,7 @@ view Entry(chapter: Chapter) {
 }
 
 view Missed(walk: Walk) {
-  missed = walk.nose.village.sources().filter(source => not walk.has_traced(source))
+  missed = walk.missed()
 
   if missed.is_empty() { return }
 

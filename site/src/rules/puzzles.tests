@@ -1,0 +1,39 @@
+import ./helpers { at, morning_in }
+import ./tools { Stroke }
+
+const answers: List<(Tool, List<(Int, Int)>)> = [
+  (:cobbles, [(9, 5)]),
+  (:lawn, [(6, 5), (9, 5)]),
+  (:cobbles, [(3, 3), (4, 3), (10, 3), (11, 3)]),
+  (:home, [(8, 2)]),
+  (:stream, [(9, 8)]),
+  (:tree, [(2, 2), (14, 5)]),
+]
+
+test "each puzzle starts unsolved, and can be solved with its own tools and budget" {
+  number = each(0..all.size)
+  (puzzle, (tool, spots)) = (all[number], answers[number])
+  expect not puzzle.is_solved_by(morning_in(puzzle.start))
+
+  var village = copy puzzle.start
+  for (x, y) in spots {
+    village = Stroke(village, tool.work_at(village, at(x, y)) else panic("no work"), at(x, y)).after
+  }
+
+  expect puzzle.tools.has(tool) and puzzle.refusal(village) is none
+  expect puzzle.is_solved_by(morning_in(village))
+}
+
+test "shutting the beagle in doesn't solve bath day" {
+  var village = copy all[4].start
+  for (x, y) in [(2, 4), (3, 5), (2, 6)] { village.put(at(x, y), :stream) }
+  expect morning_in(village).score() == 0 and not all[4].is_solved_by(morning_in(village))
+}
+
+test "a puzzle refuses one change too many, and any change to its buildings" {
+  var village = copy all[0].start
+  for y in 3..=4 { village.put(at(9, y), :bridge) }
+  expect all[0].refusal(village) == :over_budget
+  village.put(at(5, 8), :kennel)
+  expect all[0].refusal(village) == :fixed_building
+}
