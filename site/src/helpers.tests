@@ -60,8 +60,10 @@ pub fn name_at(tab: BrowserTab, x: Int, y: Int) -> Text {
   text_of(tab, ".whiffs h2")
 }
 
+// It pauses first, since a morning with nothing to follow would end between the two skips.
 pub fn play_a_day(tab: BrowserTab) {
   tab.click("Start a new day")
+  tab.click("Pause")
   tab.click("Skip to dawn")
   tab.click("Skip to breakfast")
 }

@@ -1,12 +1,12 @@
 // The round that's being watched, and the controls for watching it.
 import ./rules/grid { Cell }
-import ./rules/first_village { first_village }
+import ./saved
 import ./rules/round { Round }
 import ./rules/village { Village }
 
 const hurry_factor = 3.0
 
-pub var round = Round.at_dawn(first_village)
+pub var round = Round.at_dawn(saved.village)
 pub var is_playing = false
 pub var is_hurrying = false
 

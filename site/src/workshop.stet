@@ -2,13 +2,13 @@
 import extra/undo
 import widgets/toasts
 import ./rules/errands
-import ./rules/first_village { first_village }
+import ./saved
 import ./rules/grid { Cell }
 import ./rules/tools { Stroke, Tool }
 import ./rules/village { Village }
 import ./show
 
-var built = first_village
+var built = saved.village
 var history = undo.History<Village>.new()
 
 pub var tool = Tool.move
@@ -81,7 +81,24 @@ fn change(make_change: fn()) {
   cancel_stroke()
   before = copy @built
   make_change()
-  if @built != before { show.dig_up(@built.differences(before)) }
+  if @built == before { return }
+
+  show.dig_up(@built.differences(before))
+  saved.keep_village(@built)
+}
+
+task follow_other_tabs {
+  restart on saved.village
+
+  if saved.village == @built { return }
+  rebuild(saved.village)
+  @history.clear()
+}
+
+task keep_result {
+  run while show.phase == :breakfast
+
+  if show.round.walk is some(walk) { saved.keep_score(walk.score()) }
 }
 
 pub fn start_day() {

@@ -20,7 +20,7 @@
 
 .scoreboard p { margin: 0 }
 
-.score { grid-row: span 2; color: var(--primary-text); font: 700 2.7rem / 1 var(--font-heading) }
+.score { grid-row: span 3; color: var(--primary-text); font: 700 2.7rem / 1 var(--font-heading) }
 
 .verdict { font: italic 700 1.1rem var(--font-heading) }
 

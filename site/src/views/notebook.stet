@@ -1,5 +1,6 @@
 // The panel beside the map: the score, the diary and the errands.
 import widgets/tabs
+import ../saved
 import ../workshop
 import ../rules/walk { paces_before_breakfast }
 import ../show
@@ -62,5 +63,8 @@ view Score() {
     <p class="progress">
       "{@traced} of {@sources} traced · {@paces} of {paces_before_breakfast} paces"
     </p>
+    if saved.best_score > 0 {
+      <small class="progress">"Your best morning: {saved.best_score}"</small>
+    }
   </div>
 }

@@ -1,0 +1,32 @@
+import test_tabs { wait }
+import ./helpers { name_at, open_page, play_a_day, text_of, use_tool }
+
+with test_tabs
+
+test "the village and its best morning are there after a reload" {
+  tab = open_page()
+  use_tool(tab, "Move", [(3, 8), (0, 8)])
+  use_tool(tab, "Clear", [(1, 6)])
+  play_a_day(tab)
+  expect text_of(tab, ".score") == "Score: 0"
+  tab.reload()
+  expect name_at(tab, 0, 8) == "At the kennel"
+  expect tab.is_visible("Your best morning: 201")
+}
+
+test "a saved village that can't be read gives way to the first one" {
+  tab = open_page()
+  tab.store(:local, "village", each("\"kk\"", "[1"))
+  tab.reload()
+  expect name_at(tab, 8, 1) == "At the bakery"
+}
+
+test "a change in another tab shows here, and Undo can't erase it" {
+  (first, second) = (open_page(), open_page())
+  use_tool(first, "Tree", [(5, 8)])
+  wait(1s)
+  use_tool(second, "Stream", [(6, 8)])
+  wait(1s)
+  expect name_at(first, 5, 8) == "Under this tree" and name_at(first, 6, 8) == "In the stream"
+  expect first.is_disabled("Undo")
+}
