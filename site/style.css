@@ -46,3 +46,16 @@ main { display: grid; grid-template: "tools stage notebook" auto / 8.5rem minmax
 }
 
 .aside { margin: 0.2rem 0 0.6rem; font: 1.05rem / 1.45 var(--font-heading) }
+
+/* The note at the top of the notebook, which says whose village this is. */
+.brief { padding: 0.7rem 0.9rem; background: light-dark(#fbe9c0, #453823); font-size: 0.86rem; line-height: 1.35 }
+
+.brief.solved { background: light-dark(#dcefc4, #2b4429) }
+
+.brief h2 { margin: 0; font: italic 700 1.15rem var(--font-heading) }
+
+.brief p { margin: 0.25rem 0 0.45rem }
+
+.brief footer { display: flex; align-items: center; justify-content: space-between }
+
+.brief button { background: var(--sheet) }

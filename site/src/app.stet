@@ -1,6 +1,7 @@
 // A village that's scored by its smells, as a beagle follows the trails of yesterday's errands.
 import widgets/toasts
 import widgets/tooltips
+import ./views/masthead { Masthead }
 import ./views/toolbox { Toolbox }
 import ./workshop
 import ./views/notebook { Notebook }
@@ -10,9 +11,7 @@ import ./views/map { VillageMap }
 
 view Page() {
   <div class="page" on.keydown.escape={workshop.cancel_stroke()}>
-    <header>
-      <h1>"A Village for a Beagle"</h1>
-    </header>
+    <Masthead/>
     <main>
       <Toolbox/>
       <section class="stage" aria-label="Village">

@@ -13,6 +13,11 @@ pub var is_hurrying = false
 pub live phase = @round.phase()
 pub live is_at_kennel = @phase == :morning and @round.walk?.paces() == 0
 
+pub fn wait_at_dawn(village: Village) {
+  @round = Round.at_dawn(village)
+  @is_playing = false
+}
+
 pub fn start_day(village: Village) {
   @round = Round(village)
   @is_playing = true

@@ -1,4 +1,5 @@
 // The sentences that tell what happened.
+import ./rules/puzzles { Refusal }
 import ./rules/tile { Tile }
 import ./rules/errands { Errand, Outcome }
 import ./rules/source { Source }
@@ -66,4 +67,9 @@ table excuse(outcome: Outcome) -> Str {
   :not_built => " (not here)"
   :no_way    => " (no way through)"
   :no_time   => " (too far)"
+}
+
+pub table refusal(reason: Refusal) -> Str {
+  :fixed_building => "This puzzle’s buildings stay where they are."
+  :over_budget    => "There are no changes left. Undo one to try something else."
 }

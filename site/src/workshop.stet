@@ -1,6 +1,9 @@
 // The village that's being built, and the stroke that's changing it.
 import extra/undo
 import widgets/toasts
+import ./venue
+import ./words
+import ./rules/puzzles { Refusal }
 import ./rules/errands
 import ./saved
 import ./rules/grid { Cell }
@@ -8,7 +11,7 @@ import ./rules/tools { Stroke, Tool }
 import ./rules/village { Village }
 import ./show
 
-var built = saved.village
+pub var built = saved.village
 var history = undo.History<Village>.new()
 
 pub var tool = Tool.move
@@ -22,8 +25,16 @@ pub var is_in_hand = false
 pub live village: Village = @stroke?.after else @built
 pub live outings = errands.plan_outings(@village)
 pub live is_changed_since_round = @village != show.round.day.village
+pub live tools_on_offer = Tool.all.filter(offered => venue.puzzle?.tools.has(offered) else true)
 pub live can_undo = @history.can_undo()
 pub live can_redo = @history.can_redo()
+
+pub fn load(loaded: Village, first_tool: Tool) {
+  choose(first_tool)
+  @built = loaded
+  @history.clear()
+  show.wait_at_dawn(loaded)
+}
 
 pub fn choose(chosen: Tool) {
   cancel_stroke()
@@ -34,10 +45,15 @@ pub fn press(cell: Cell) {
   if @stroke is not none { return point_at(cell) }
 
   @cursor = cell
-  if @tool.work_at(@built, cell) is some(work) {
+  work = @tool.work_at(@built, cell) else {
+    if @tool == :home { complain("All six neighbors have moved in.") }
+    return
+  }
+
+  if work is :carry(_) and venue.puzzle?.start.at(cell).is_building() == true {
+    complain(words.refusal(:fixed_building))
+  } else {
     propose(Stroke(@built, work, cell))
-  } else if @tool == :home {
-    toasts.show("All six neighbors have moved in.")
   }
 }
 
@@ -56,9 +72,21 @@ pub fn point_at(target: Cell?) {
 }
 
 fn propose(proposed: Stroke) {
+  if venue.puzzle?.refusal(proposed.after) is some(refusal) {
+    return complain(words.refusal(refusal))
+  }
+
   // Nobody can walk through a village that's being dug up, so the round is played out first.
   if proposed.after != @built { show.finish() }
   @stroke = proposed
+}
+
+// A drag can be refused at every cell, and once is enough to say so.
+action complain(complaint: Text) {
+  skip if running
+
+  toasts.show(complaint, duration: 4s)
+  await sleep(4s)
 }
 
 pub fn release() {
@@ -84,21 +112,7 @@ fn change(make_change: fn()) {
   if @built == before { return }
 
   show.dig_up(@built.differences(before))
-  saved.keep_village(@built)
-}
-
-task follow_other_tabs {
-  restart on saved.village
-
-  if saved.village == @built { return }
-  rebuild(saved.village)
-  @history.clear()
-}
-
-task keep_result {
-  run while show.phase == :breakfast
-
-  if show.round.walk is some(walk) { saved.keep_score(walk.score()) }
+  if venue.current == :own { saved.keep_village(@built) }
 }
 
 pub fn start_day() {

@@ -149,7 +149,7 @@ pub const all: List<Puzzle> = [
     story: "Everyone here takes the short way, which makes for short stories. Give Biscuit "
       + "a morning worth 560 points.",
     goal: :score(560),
-    tools: [:lawn, :cobbles, :stream, :tree],
+    tools: [:tree, :lawn, :cobbles, :stream],
     budget: 3,
     start: sketch.drawn("""
       tt....t....~..tt

@@ -1,5 +1,7 @@
 // The panel beside the map: the score, the diary and the errands.
 import widgets/tabs
+import ../venue
+import ./puzzle_card { PuzzleCard }
 import ../saved
 import ../workshop
 import ../rules/walk { paces_before_breakfast }
@@ -24,6 +26,7 @@ pub view Notebook() {
   var leaf = Leaf.diary
 
   <aside class="notebook" aria-label="Notebook">
+    if venue.puzzle is some(puzzle) { <PuzzleCard puzzle={puzzle}/> }
     <Score/>
     <tabs.Tabs
       id="leaves"
@@ -63,7 +66,7 @@ view Score() {
     <p class="progress">
       "{@traced} of {@sources} traced · {@paces} of {paces_before_breakfast} paces"
     </p>
-    if saved.best_score > 0 {
+    if venue.current == :own and saved.best_score > 0 {
       <small class="progress">"Your best morning: {saved.best_score}"</small>
     }
   </div>

@@ -11,6 +11,7 @@ pub view Toolbox() {
       <button
         class="plain tool"
         aria-pressed={workshop.tool == tool}
+        disabled={not workshop.tools_on_offer.has(tool)}
         data-tip={tool.hint}
         on.click={workshop.choose(tool)}
       >

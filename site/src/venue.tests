@@ -1,0 +1,64 @@
+import test_tabs { BrowserTab, css }
+import ./helpers { name_at, open_page, play_a_day, text_of, use_tool }
+
+with test_tabs
+
+fn open_puzzle(title: Str) -> BrowserTab {
+  tab = open_page()
+  tab.click(css("#puzzles"))
+  tab.click(title)
+  tab
+}
+
+test "a wrong answer can be tried again, and a right one is remembered" {
+  tab = open_puzzle("1. Wet paws")
+  use_tool(tab, "Cobbles", [(8, 10)])
+  play_a_day(tab)
+  expect text_of(tab, ".brief b") == "Not quite. Try again."
+  tab.click("Start over")
+  use_tool(tab, "Cobbles", [(9, 5)])
+  play_a_day(tab)
+  expect text_of(tab, ".brief b") == "Solved. Good dog!"
+  tab.click("Next puzzle")
+  expect text_of(tab, ".brief h2, .brief b") == "2. Cold stone | 2 changes left"
+  tab.reload()
+  expect text_of(tab, "#puzzles") == "Puzzles 1/6"
+}
+
+test "a stroke stops where the budget runs out" {
+  tab = open_puzzle("3. Just out of reach")
+  expect tab.is_disabled("Stream") and tab.is_disabled("Move")
+  use_tool(tab, "Cobbles", [(2, 4), (9, 4), (11, 4)])
+  expect name_at(tab, 5, 4) == "On these cobbles" and name_at(tab, 6, 4) == "On this lawn"
+  expect text_of(tab, ".brief b") == "0 changes left" and tab.count(css(".toast")) == 1
+}
+
+test "a puzzle's own buildings stay put, but the new home can be moved" {
+  tab = open_puzzle("4. A new neighbor")
+  use_tool(tab, "Home", [(1, 3), (1, 6)])
+  use_tool(tab, "Home", [(3, 7)])
+  use_tool(tab, "Home", [(3, 7), (8, 2)])
+  expect name_at(tab, 1, 3) == "At Ada’s door" and name_at(tab, 8, 2) == "At Bram’s door"
+}
+
+test "a puzzle leaves the player's village and best score alone" {
+  tab = open_puzzle("6. The scenic route")
+  use_tool(tab, "Tree", [(2, 2)])
+  play_a_day(tab)
+  tab.click("Back to my village")
+  expect name_at(tab, 2, 2) == "On this lawn" and tab.is_disabled("Undo")
+  tab.click("Skip to breakfast")
+  expect tab.is_visible("Your best morning: 201")
+}
+
+test "an empty field has a morning too, and Undo brings the village back" {
+  tab = open_page()
+  tab.click("My village")
+  tab.click("Start from an empty field")
+  play_a_day(tab)
+  expect text_of(tab, ".verdict") == "Nothing to wag about"
+  tab.click("Errands")
+  expect tab.is_visible("Nobody lives here yet. Build a home.")
+  tab.click("Undo")
+  expect name_at(tab, 8, 1) == "At the bakery"
+}

@@ -1,0 +1,51 @@
+// The title, and the ways to other villages.
+import icons { Icon }
+import widgets/menus
+import ../rules/first_village { first_village }
+import ../rules/puzzles
+import ../rules/village { Village }
+import ../saved
+import ../venue
+import ../workshop
+
+pub view Masthead() {
+  <header>
+    <h1>"A Village for a Beagle"</h1>
+    if venue.current == :own {
+      <VillageMenu/>
+    } else {
+      <button class="ghost" on.click={venue.open(:own)}>
+        <Icon name={icons.arrow_left}/>"Back to my village"
+      </button>
+    }
+    <PuzzleMenu/>
+  </header>
+}
+
+view VillageMenu() {
+  <menus.Menu class="ghost">
+    view label() { <Icon name={icons.house}/>"My village" }
+    <menus.MenuItem on.click={workshop.rebuild(Village(workshop.built.kennel))}>
+      "Start from an empty field"
+    </menus.MenuItem>
+    <menus.MenuItem on.click={workshop.rebuild(first_village)}>
+      "Start from the first village"
+    </menus.MenuItem>
+  </menus.Menu>
+}
+
+view PuzzleMenu() {
+  live solved = puzzles.all.count(puzzle => saved.solved.has(puzzle.title))
+
+  <menus.Menu class="ghost" id="puzzles">
+    view label() {
+      <Icon name={icons.puzzle}/>"Puzzles {@solved}/{puzzles.all.size}"
+    }
+    for i, puzzle in puzzles.all {
+      <menus.MenuItem on.click={venue.open(:puzzle(puzzle))}>
+        "{i + 1}. {puzzle.title}"
+        if saved.solved.has(puzzle.title) { <span class="badge success">"solved"</span> }
+      </menus.MenuItem>
+    }
+  </menus.Menu>
+}
