@@ -30,3 +30,11 @@ test "a change in another tab shows here, and Undo can't erase it" {
   expect name_at(first, 5, 8) == "Under this tree" and name_at(first, 6, 8) == "In the stream"
   expect first.is_disabled("Undo")
 }
+
+test "building goes on when nothing can be saved" {
+  tab = open_page()
+  tab.set_storage_full(true)
+  use_tool(tab, "Tree", [(5, 8)])
+  wait(1s)
+  expect name_at(tab, 5, 8) == "Under this tree"
+}

@@ -1,10 +1,14 @@
 // Which village is open, and what's saved of the play there.
+import router
+import widgets/toasts
+import ./rules/sketch
+import ./rules/village { Village }
 import ./rules/puzzles { Puzzle }
 import ./saved
 import ./show
 import ./workshop
 
-pub type Venue = own | puzzle(Puzzle)
+pub type Venue = own | puzzle(Puzzle) | visit(Village)
 
 pub var current = Venue.own
 
@@ -18,6 +22,25 @@ pub fn open(venue: Venue) {
   match venue {
     :own => workshop.load(saved.village, :move)
     :puzzle(chosen) => workshop.load(chosen.start, chosen.tools[0])
+    :visit(village) => workshop.load(village, :move)
+  }
+
+  if venue is not :visit(_) and router.query("village") is not none { router.replace("?") }
+}
+
+// Makes the open village the player's own, as a change that Undo can take back.
+pub fn move_in() {
+  visited = copy workshop.built
+  open(:own)
+  workshop.rebuild(visited)
+}
+
+task open_link {
+  text = router.query("village") else return
+  if sketch.parse_link(text) is some(village) {
+    open(:visit(village))
+  } else {
+    toasts.show("That link doesn’t have a whole village in it, so here’s your own.", kind: :warning)
   }
 }
 

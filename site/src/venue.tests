@@ -1,4 +1,4 @@
-import test_tabs { BrowserTab, css }
+import test_tabs { BrowserTab, css, wait }
 import ./helpers { name_at, open_page, play_a_day, text_of, use_tool }
 
 with test_tabs
@@ -61,4 +61,31 @@ test "an empty field has a morning too, and Undo brings the village back" {
   expect tab.is_visible("Nobody lives here yet. Build a home.")
   tab.click("Undo")
   expect name_at(tab, 8, 1) == "At the bakery"
+}
+
+test "a shared link opens that village, and replaces one's own only when asked" {
+  tab = open_page()
+  use_tool(tab, "Dairy", [(5, 8)])
+  tab.click("Share")
+  link = "/?{tab.copied()?.cut('?').1 else ""}"
+  tab.click("Undo")
+
+  tab.visit(link)
+  expect name_at(tab, 5, 8) == "At the dairy"
+  use_tool(tab, "Tree", [(6, 8)])
+  tab.click("Back to my village")
+  tab.reload()
+  expect name_at(tab, 5, 8) == "On this lawn"
+
+  tab.visit(link)
+  tab.click("Make it my village")
+  tab.reload()
+  expect name_at(tab, 5, 8) == "At the dairy" and tab.is_visible("My village")
+}
+
+test "a link that has been cut short says so" {
+  tab = open_page(address: "/?village=ttggggk")
+  wait(1s)
+  expect tab.has_text(css(".toast"), "doesn’t have a whole village")
+    and tab.is_visible("My village")
 }

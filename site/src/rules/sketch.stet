@@ -1,4 +1,4 @@
-// A village as text, with a letter for each cell. The letters are all safe in a link.
+// A village as text, with a letter for each cell.
 import ./grid { Cell, cell_count }
 import ./source { Source }
 import ./tile { Tile }
@@ -42,3 +42,10 @@ pub fn parse(text: Str) -> Village? {
 
 // For a sketch that's written in the source.
 pub fn drawn(text: Str) -> Village { parse(text) else panic("that isn't a whole village") }
+
+// A link has only letters, since chat apps cut off dots at the end and treat tildes as markup.
+pub fn write_for_link(village: Village) -> Text {
+  write(village).replace(".", "g").replace("~", "w")
+}
+
+pub fn parse_link(text: Str) -> Village? { parse(text.replace("g", ".").replace("w", "~")) }

@@ -2,6 +2,7 @@ import ./helpers { scattered }
 
 test "a village reads back as it was written" (seed: u32) {
   expect parse(write(scattered(seed))) == scattered(seed)
+  expect parse_link(write_for_link(scattered(seed))) == scattered(seed)
 }
 
 test "text that isn't a whole village is refused" {

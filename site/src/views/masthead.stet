@@ -1,12 +1,26 @@
 // The title, and the ways to other villages.
+import browser
 import icons { Icon }
 import widgets/menus
+import widgets/toasts
+import ../rules/sketch
 import ../rules/first_village { first_village }
 import ../rules/puzzles
 import ../rules/village { Village }
 import ../saved
 import ../venue
 import ../workshop
+
+fn copy_link() {
+  here = window.location
+  if await Clipboard.write(
+    "{here.origin}{here.pathname}?village={sketch.write_for_link(workshop.built)}"
+  ) {
+    toasts.show("A link to this village is ready to paste.", kind: :success)
+  } else {
+    toasts.show("This browser wouldn’t copy the link.", kind: :error)
+  }
+}
 
 pub view Masthead() {
   <header>
@@ -19,6 +33,7 @@ pub view Masthead() {
       </button>
     }
     <PuzzleMenu/>
+    <button class="ghost" on.click={await copy_link()}><Icon name={icons.link}/>"Share"</button>
   </header>
 }
 

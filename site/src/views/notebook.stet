@@ -27,6 +27,7 @@ pub view Notebook() {
 
   <aside class="notebook" aria-label="Notebook">
     if venue.puzzle is some(puzzle) { <PuzzleCard puzzle={puzzle}/> }
+    if venue.current is :visit(_) { <VisitCard/> }
     <Score/>
     <tabs.Tabs
       id="leaves"
@@ -50,6 +51,14 @@ pub view Notebook() {
       <Whiffs heading="Under his nose" cell={@beagle_cell}/>
     }
   </aside>
+}
+
+view VisitCard() {
+  <section class="brief">
+    <h2>"A friend’s village"</h2>
+    <p>"Nothing that you change here is saved, unless you keep it in place of your own."</p>
+    <button class="small" on.click={venue.move_in()}>"Make it my village"</button>
+  </section>
 }
 
 view Score() {
