@@ -3,14 +3,14 @@ import widgets/toasts
 import widgets/tooltips
 import ./views/masthead { Masthead }
 import ./views/toolbox { Toolbox }
-import ./workshop
+import ./keys
 import ./views/notebook { Notebook }
 import ./views/legend { Legend }
 import ./views/controls { Controls }
 import ./views/map { VillageMap }
 
 view Page() {
-  <div class="page" on.keydown.escape={workshop.cancel_stroke()}>
+  <div class="page" on.keydown={keys.press(event)}>
     <Masthead/>
     <main>
       <Toolbox/>

@@ -1,5 +1,5 @@
-import test_tabs { wait }
-import ./helpers { color_of, open_page, text_of, wait_for_paint }
+import test_tabs { css, wait }
+import ./helpers { color_of, name_at, open_page, press_along, text_of, use_tool, wait_for_paint }
 
 with test_tabs
 
@@ -36,4 +36,38 @@ test "a day can be paused, carried on and skipped" {
   tab.click("Skip to dawn")
   wait(1s)
   expect text_of(tab, ".time") == "Morning"
+}
+
+test "the rules open and close" {
+  tab = open_page()
+  tab.click("Rules")
+  expect tab.is_visible("How a beagle reads a village")
+  tab.press("escape")
+  expect not tab.is_visible("How a beagle reads a village")
+}
+
+test "the shortcuts run the day, and the nose's view comes and goes with the beagle" {
+  tab = open_page()
+  tab.press("p")
+  wait(2s)
+  expect tab.is_visible("Pause") and tab.attribute(css(".nose"), "aria-pressed") == "true"
+  tab.press("s")
+  expect text_of(tab, ".time") == "Breakfast"
+    and tab.attribute(css(".nose"), "aria-pressed") == "false"
+  tab.press("n")
+  expect tab.attribute(css(".nose"), "aria-pressed") == "true"
+}
+
+test "undoing in the middle of a stroke takes back only that stroke" {
+  tab = open_page()
+  use_tool(tab, "Tree", [(5, 8)])
+  press_along(tab, [(6, 8)])
+  tab.press("ctrl+z")
+  tab.pointer_up()
+  expect name_at(tab, 5, 8) == "Under this tree" and name_at(tab, 6, 8) == "On this lawn"
+}
+
+test "nothing panics under random use" {
+  set_time_limit(120s)
+  open_page().run_random_steps(80)
 }

@@ -101,7 +101,10 @@ pub fn rebuild(changed: Village) {
   change(() => @history.change(edit @built, it => it = changed))
 }
 
-pub fn step_back() { change(() => @history.undo(edit @built)) }
+// In the middle of a stroke, that stroke is what's taken back.
+pub fn step_back() {
+  if @stroke is not none { cancel_stroke() } else { change(() => @history.undo(edit @built)) }
+}
 
 pub fn step_forward() { change(() => @history.redo(edit @built)) }
 

@@ -3,6 +3,7 @@ import browser
 import icons { Icon }
 import widgets/menus
 import widgets/toasts
+import ./help { Help }
 import ../rules/sketch
 import ../rules/first_village { first_village }
 import ../rules/puzzles
@@ -34,6 +35,7 @@ pub view Masthead() {
     }
     <PuzzleMenu/>
     <button class="ghost" on.click={await copy_link()}><Icon name={icons.link}/>"Share"</button>
+    <Help/>
   </header>
 }
 

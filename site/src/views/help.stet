@@ -1,0 +1,47 @@
+// The rules, in the player's words.
+import icons { Icon }
+import widgets/dialog
+import widgets/shortcuts
+import ../keys
+import ../rules/nose { casting_range }
+import ../rules/tally { points_per_source }
+import ../rules/walk { paces_before_breakfast }
+
+pub view Help() {
+  var is_open = false
+
+  <button class="ghost" on.click={@is_open = true}><Icon name={icons.book_open}/>"Rules"</button>
+  if @is_open {
+    <dialog.Dialog class="help" aria-label="Rules" on.close={@is_open = false}>
+      <header>
+        <h2>"How a beagle reads a village"</h2>
+        <button on.click={@is_open = false}>"Close"</button>
+      </header>
+      <h3>"By day"</h3>
+      <p>
+        "Each resident picks up the scent of every door that they call at, and treads it along "
+        "the rest of their way. They take the easiest route, so cobbles tempt them and streams "
+        "put them off. Every step wears some scent off their shoes, and grass wears off more "
+        "than stone."
+      </p>
+      <h3>"By night"</h3>
+      <p>
+        "Trails only fade. Grass holds one four times as long as stone does, and water holds none. "
+        "A shower rinses the village as each new day begins."
+      </p>
+      <h3>"In the morning"</h3>
+      <p>
+        "Biscuit follows the strongest scent that he hasn’t yet traced, back the way it came. If "
+        "there’s none, he makes for the richest spot within {casting_range} paces. He won’t swim, "
+        "and after {paces_before_breakfast} paces it’s time for breakfast."
+      </p>
+      <h3>"The score"</h3>
+      <p>
+        "Each source scores once: {points_per_source} points, and one more for every scent under "
+        "every pace of the trail that led there. Losing a trail loses those points. So build for "
+        "long, unbroken ways that many people share."
+      </p>
+      <shortcuts.Sheet commands={keys.commands}/>
+    </dialog.Dialog>
+  }
+}
