@@ -14,7 +14,7 @@ html, body { background: var(--paper) }
 
 /* The page is as wide as it can be while the whole map still fits in the window. */
 .page {
-  max-width: max(70rem, calc((100dvh - 11rem) * 17 / 12.1 + 32.5rem));
+  max-width: max(70rem, calc((100dvh - 9.5rem) * 17 / 12.1 + 32.5rem));
   margin: 0 auto;
   padding: 0.6rem 1rem 0.75rem;
 }

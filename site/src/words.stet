@@ -43,9 +43,9 @@ pub fn headline(chapter: Chapter) -> Text {
 
 pub fn detail(chapter: Chapter) -> Text {
   chase = chapter.chase
-  paces = "{chase.paces.with_noun("pace", "paces")}, ending in {chase.carrier.title}’s footsteps."
+  paces = "{chase.paces.with_noun("pace", "paces")}. {chase.carrier.title} had carried it."
   rival = chase.passed_over else return paces
-  "{paces} It beat the {rival.smell} at a fork."
+  "{paces} At a fork, it beat the {rival.smell}."
 }
 
 pub fn why_missed(walk: Walk, source: Source) -> Str {

@@ -120,5 +120,6 @@ fn change(make_change: fn()) {
 
 pub fn start_day() {
   cancel_stroke()
+  @cursor = none
   show.start_day(@built)
 }

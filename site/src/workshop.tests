@@ -101,5 +101,5 @@ test "undoing a change doesn't bring back the trail that it dug up" {
   point(tab, 3, 6)
   expect tab.is_visible("No trails here.")
   point(tab, 4, 6)
-  expect text_of(tab, ".whiffs li") == "woodsmoke 68%"
+  expect text_of(tab, ".whiffs li") == "✓ woodsmoke 68%"
 }

@@ -1,4 +1,4 @@
-// Whatever stands on a cell. Each is drawn with its doorstep just below the origin.
+// Whatever stands on a cell. Each is drawn with the cell's center as the origin.
 import browser
 import ../rules/source { Source }
 import ../rules/tile { Tile }
@@ -10,11 +10,15 @@ const timber = "#6b4630"
 
 // `lamps` is how brightly the windows are lit, from 0 to 1.
 pub fn draw(brush: Brush, tile: Tile, seed: Int, lamps: F64) {
-  if tile.is_building() { brush.pen.scale(1.12, 1.12) }
+  if tile.is_building() {
+    brush.pen.translate(0, 0.18)
+    brush.pen.scale(1.1, 1.1)
+  }
+
   match tile {
     :tree => tree(brush, seed)
     :kennel => kennel(brush)
-    :door(place) if source.homes.has(place) => home(brush, place, lamps)
+    :door(place) if place.is_home() => home(brush, place, lamps)
     :door(place) => shop(brush, place, lamps)
     else => {}
   }

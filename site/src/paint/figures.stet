@@ -14,7 +14,10 @@ pub fn draw_residents(brush: Brush, scene: Scene, row: Int) {
   for walker in scene.round.day.walkers {
     (from, cell, to) = (walker.previous_cell(), walker.cell(), walker.next_cell())
     if grid.row(cell) != row or not walker.is_out(scene.round.day.tick) { continue }
-    swing = if from == to and cell == to { 0.0 } else { (scene.ticks() * 2.5).sin() }
+    is_indoors = from == cell and cell == to
+    if is_indoors { continue }
+
+    swing = (scene.ticks() * 2.5).sin()
     brush.at(space.along(from, cell, to, scene.round.stride).moved(0.0, 0.25), () => {
       brush.pen.scale(facing([from, to]) * 1.25, 1.25)
       is_wading = scene.village.at(cell) == :stream
@@ -41,10 +44,14 @@ fn pose_in(scene: Scene) -> Pose {
   if walk.chapters.last()?.ending is some(:found(_)) { :baying } else { :puzzled }
 }
 
-pub fn draw_beagle(brush: Brush, scene: Scene) {
+// He counts as being in a row only once he's near its middle, so that he comes round a house from
+// behind.
+pub fn draw_beagle(brush: Brush, scene: Scene, row: Int) {
+  if (scene.beagle().y - space.top_margin - 0.25).floor() != F64(row) { return }
+
   side = if scene.walk() is some(walk) { facing(walk.cells_behind + [walk.cell]) } else { 1.0 }
 
-  brush.at(scene.beagle().moved(0.0, 0.38), () => {
+  brush.at(scene.beagle().moved(0.0, 0.48), () => {
     brush.pen.scale(side * beagle_size, beagle_size)
     beagle.draw(brush.shaded(scene.night() * 0.3), pose_in(scene), scene.seconds)
   })

@@ -44,7 +44,6 @@ pub fn Easel.draw(edit self, scene: Scene) {
   if scene.cursor is some(cell) { plans.cursor(@front, cell) }
   for row in 0..grid.rows { draw_row(@front, scene, row) }
   draw_names(@front, scene)
-  figures.draw_beagle(@front, scene)
   weather.sky(@front, scene)
   cues.thoughts(@front, scene)
 }
@@ -71,13 +70,14 @@ fn draw_glows(brush: Brush, scene: Scene) {
     radius = 1.35 + (scene.seconds * 1.5 + F64(cell)).sin() * 0.1
     brush.faintly(
       scene.nose_at(center(cell)) * 0.75,
-      () => brush.glow(center(cell).moved(0.0, -0.2), radius, source.color),
+      () => brush.glow(center(cell), radius, source.color),
     )
   }
 }
 
 // Rows are drawn from the back, so that people pass behind roofs and trees.
 fn draw_row(brush: Brush, scene: Scene, row: Int) {
+  figures.draw_residents(brush, scene, row)
   for cell in row * grid.columns..(row + 1) * grid.columns {
     tile = scene.village.at(cell)
     if tile != :tree and not tile.is_building() { continue }
@@ -85,19 +85,24 @@ fn draw_row(brush: Brush, scene: Scene, row: Int) {
     shaded.at(center(cell), () => buildings.draw(shaded, tile, cell, scene.night()))
   }
 
-  figures.draw_residents(brush, scene, row)
+  figures.draw_beagle(brush, scene, row)
 }
 
 fn draw_names(brush: Brush, scene: Scene) {
   for cell in 0..grid.cell_count {
     :door(source) = scene.village.at(cell) else continue
-    is_traced = scene.round.walk?.has_traced(source) else false
+    is_traced = scene.walk()?.has_traced(source) else false
     (words, color) = if is_traced {
       ("✓ {source.title}", source.color)
     } else {
       ("{source.title}", "#fffaf0")
     }
 
-    brush.tag(center(cell).moved(0.0, -1.08), words, 0.21, color)
+    brush.tag(
+      center(cell).moved(0.0, if source.is_home() { -0.8 } else { -0.92 }),
+      words,
+      0.21,
+      color,
+    )
   }
 }

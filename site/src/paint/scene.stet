@@ -39,8 +39,13 @@ pub fn Scene.walk(self) -> read Walk? {
 }
 
 pub fn Scene.beagle(self) -> Point {
-  walk = @walk() else return center(@village.kennel)
-  center(walk.cells_behind.last() else walk.cell).toward(center(walk.cell), @round.stride)
+  by_kennel = center(@village.kennel).moved(0.4, 0.15)
+  walk = @walk() else return by_kennel
+  previous = walk.cells_behind.last() else return by_kennel
+  (if walk.paces() == 1 { by_kennel } else { center(previous) }).toward(
+    center(walk.cell),
+    @round.stride,
+  )
 }
 
 // This is 1 inside the nose's view, and 0 outside it.

@@ -1,22 +1,32 @@
-// The small picture on a tool's button.
+// The small pictures beside the map: one for each tool, and the beagle's portrait.
 import browser
+import ./beagle
 import ../rules/tools { Tool }
 import ../rules/village { Village }
 import ./brush { Brush }
 import ./buildings
 import ./ground
 
-const pixels = 96
+// The canvas becomes one unit square, with the origin at its center.
+fn brush_for(canvas: HTMLCanvasElement, pixels: Int) -> Brush? {
+  canvas.width = pixels
+  canvas.height = pixels
+  pen = try canvas.get_context("2d")
+  pen.scale(pixels, pixels)
+  pen.translate(0.5, 0.5)
+  Brush { pen }
+}
+
+pub fn portrait(canvas: HTMLCanvasElement) {
+  brush = brush_for(canvas, 360) else return
+  brush.dot(0.0, 0.0, 0.5, "#a3cc74")
+  brush.pen.translate(-0.05, 0.25)
+  beagle.draw(brush, :waiting, 0.0)
+}
 
 pub fn draw(canvas: HTMLCanvasElement, tool: Tool) {
   tile = tool.tile(Village(0)) else return
-  canvas.width = pixels
-  canvas.height = pixels
-  pen = canvas.get_context("2d") else return
-  pen.scale(pixels, pixels)
-  pen.translate(0.5, 0.5)
-
-  brush = Brush { pen }
+  brush = brush_for(canvas, 96) else return
   match tile {
     :lawn => ground.lawn(brush, 0)
     :cobbles => {
@@ -28,8 +38,8 @@ pub fn draw(canvas: HTMLCanvasElement, tool: Tool) {
       for cell in 0..2 { ground.ripples(brush, cell, 1.0) }
     }
     else => {
-      pen.scale(0.8, 0.8)
-      pen.translate(0, if tile is :door(_) { 0.33 } else { 0.16 })
+      brush.pen.scale(0.8, 0.8)
+      brush.pen.translate(0, if tile is :door(_) { 0.16 } else { 0.08 })
       buildings.draw(brush, tile, 1, 0.0)
     }
   }

@@ -14,3 +14,5 @@ pub table Source | letter: u8 | title: Str   | place: Str       | smell: Str    
 }
 
 pub const homes: List<Source> = [:ada, :bram, :cora, :dev, :elsie, :finn]
+
+pub fn Source.is_home(self) -> Bool { homes.has(self) }

@@ -8,7 +8,7 @@ pub table Tool | title: Str   | hint: Str {
   move         | "Move"       | "Drag a building, or pick it and then its new spot."
   clear        | "Clear"      | "Turns anything but the kennel back into lawn."
   lawn         | "Lawn"       | "Grass holds a trail all night, but soon wipes shoes clean."
-  cobbles      | "Cobbles"    | "People prefer them, but only late trails last. Over a stream, they make a bridge."
+  cobbles      | "Cobbles"    | "People prefer them, but trails fade fast. Over a stream, they make a bridge."
   stream       | "Stream"     | "Water breaks a trail. People wade if they must, but Biscuit won’t."
   tree         | "Tree"       | "Everyone has to go round a tree."
   home         | "Home"       | "Each of the six neighbors has a scent, and errands to run."

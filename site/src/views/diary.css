@@ -17,4 +17,6 @@ ol, ul { margin: 0; padding: 0; list-style: none }
 
 .chapters .lost p { color: var(--muted-foreground); font-style: italic }
 
-.missed { margin-bottom: 0.3rem; padding: 0.4rem 0.6rem; border-radius: 8px; background: var(--paper); font-size: 0.82rem }
+.missed { margin: 0.5rem 0; padding: 0.4rem 0.6rem; border-radius: 8px; background: var(--paper); font-size: 0.82rem }
+
+.portrait { display: block; width: 9rem; height: 9rem; margin: 0.4rem auto 0.8rem }

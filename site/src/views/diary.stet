@@ -1,4 +1,7 @@
 // The story of the beagle's morning, as far as it has got.
+import browser
+import ../paint/thumbnail
+import ../venue
 import ../workshop
 import ../rules/walk { Chapter, Walk }
 import ../show
@@ -7,28 +10,52 @@ import ../words
 live chapters: List<Chapter> = show.round.walk?.chapters else []
 
 pub view Diary() {
-  if workshop.is_changed_since_round {
-    <p class="aside">
-      "The dots show tomorrow’s routes. Start a new day to see what Biscuit makes of them."
-    </p>
-  } else if show.phase == :errands {
+  task show_latest {
+    restart on @chapters.size, show.phase, workshop.is_changed_since_round
+
+    await next_draw()
+    leaf = document.element("div.leaf")
+    leaf.scroll_top = if @chapters.is_empty() { 0 } else { leaf.scroll_height }
+  }
+
+  <ol class="chapters">
+    for i, chapter in @chapters key i { <Entry chapter={chapter}/> }
+  </ol>
+  if show.phase == :errands {
     <p class="aside">
       "The villagers are on their errands, and Biscuit is asleep. His turn comes at dawn."
     </p>
   } else if show.is_at_kennel {
+    <Welcome/>
+  } else if show.phase == :breakfast and show.round.walk is some(walk) {
+    if walk.paces() == 0 {
+      <p class="aside">
+        "He found nothing to follow. He needs a trail within three paces of his kennel."
+      </p>
+    }
+    <Missed walk={walk}/>
+  }
+  if workshop.is_changed_since_round {
     <p class="aside">
-      "Yesterday’s errands are still on the ground. Let Biscuit out, and he’ll follow each scent "
-      "back to where it began. Then change the village to give him a better story."
-    </p>
-  } else if @chapters.is_empty() and show.phase == :breakfast {
-    <p class="aside">
-      "He found nothing to follow. He needs a trail within three paces of his kennel."
+      "The dots show the new routes. Start a new day to see what Biscuit makes of them."
     </p>
   }
-  if show.phase == :breakfast and show.round.walk is some(walk) { <Missed walk={walk}/> }
-  <ol class="chapters">
-    for i, chapter in @chapters key i { <Entry chapter={chapter}/> }
-  </ol>
+}
+
+view Welcome() {
+  if venue.current == :own {
+    <canvas
+      class="portrait"
+      role="img"
+      aria-label="Biscuit the beagle"
+      on.mount={thumbnail.portrait(element)}
+    ></canvas>
+    <p class="aside">"This is Biscuit. To him, a village is a record of who went where."</p>
+  }
+  <p class="aside">
+    "The ribbons are what’s left of yesterday’s errands. Let him out, and he’ll follow them "
+    "back to where they began. Then change the village to give him a better story."
+  </p>
 }
 
 view Entry(chapter: Chapter) {

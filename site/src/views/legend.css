@@ -1,6 +1,6 @@
 .legend { display: flex; flex-wrap: wrap; justify-content: center; gap: 0.1rem }
 
-button { padding: 0.2rem 0.5rem; border-radius: 1rem; font-size: 0.82rem }
+button { padding: 0.2rem 0.3rem; border-radius: 1rem; font-size: 0.78rem }
 
 button:hover { background: var(--rule) }
 

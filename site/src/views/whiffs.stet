@@ -12,8 +12,11 @@ pub view Whiffs(heading: Str, cell: Cell) {
     <ul>
       for whiff in @whiffs {
         percent = words.percent(whiff.strength)
-        <li>
-          <span>{whiff.scent.smell}" "</span>
+        is_traced = show.round.walk?.has_traced(whiff.scent) else false
+        <li class.traced={is_traced}>
+          <span>
+            if is_traced { "✓ " }"{whiff.scent.smell} "
+          </span>
           <span>"{percent}%"</span>
           <i style.width="{percent}%" style.background-color={whiff.scent.color}></i>
         </li>
