@@ -53,11 +53,12 @@ pub fn why_missed(walk: Walk, source: Source) -> Str {
   if prints.is_empty() { return "nobody carried its scent" }
   if prints.all(print => print.strength == 0) { return "its trail had gone by dawn" }
   if walk.chapters.any(chapter => chapter.chase.scent == source) { return "he lost its trail" }
-  if walk.paces() == paces_before_breakfast {
-    "breakfast came first"
-  } else {
-    "he never got on to its trail"
+  if walk.paces() == paces_before_breakfast { return "breakfast came first" }
+  if walk.nose.followed.any(stretch => stretch.scent == source) {
+    return "a stronger scent led him away"
   }
+
+  "he never got on to its trail"
 }
 
 pub fn errand_text(errand: Errand) -> Text { "{errand.place.title}{excuse(errand.outcome)}" }

@@ -1,9 +1,23 @@
+import ./rules/puzzles
 import ./rules/helpers { clearing, morning_in }
 
 test "each source that he missed gets the right reason" {
   expect why_missed(morning_in(clearing(["A..Y", "tk"])), :dairy) == "nobody carried its scent"
   expect why_missed(morning_in(clearing(["A..~.K", "tk"])), :bakery) == "he lost its trail"
   expect why_missed(morning_in(clearing(["A..Ktk"])), :bakery) == "he never got on to its trail"
+}
+
+// In this village he sets off after the mint tea from the dairy, and then turns off after the
+// roses.
+test "a scent that he left for another isn't said to be one that he never met" {
+  expect why_missed(morning_in(puzzles.all[5].start), :dev) == "a stronger scent led him away"
+}
+
+test "a chapter says how far he went, on whose trail, and what he passed over" {
+  expect morning_in(clearing(["A...K", "tk"])).chapters.map(detail) == [
+    "1 pace. Ada had carried it. At a fork, it beat the warm bread.",
+    "4 paces. Ada had carried it.",
+  ]
 }
 
 expect [0, 1, 10, 11, 1000].map(strength => percent(strength)) == [0, 1, 1, 2, 100]
