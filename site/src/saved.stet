@@ -1,21 +1,26 @@
 // What the browser keeps from one visit to the next.
+import json { Json }
 import storage
 import ./rules/first_village { first_village }
 import ./rules/sketch
 import ./rules/village { Village }
 
-live village_slot = storage.slot<Text>("village", "")
-live best_slot = storage.slot("best-score", 0)
-live solved_slot = storage.slot("solved-puzzles", List<Text>())
+// The village is a sketch, and the solved puzzles go by their titles.
+data Progress { village: Text = "", best_score: Int = 0, solved: List<Text> = [] }
+Progress is Json
 
-pub live village = sketch.parse(@village_slot.value) else first_village
-pub live best_score = @best_slot.value
-pub live solved = @solved_slot.value
+live progress = storage.slot("progress", Progress {})
 
-pub fn keep_village(changed: Village) { @village_slot.set(sketch.write(changed)) }
+pub live village = sketch.parse(@progress.value.village) else first_village
+pub live best_score = @progress.value.best_score
+pub live solved = @progress.value.solved
 
-pub fn keep_score(score: Int) { @best_slot.change(best => best = max(best, score)) }
+pub fn keep_village(changed: Village) { @progress.change(it => it.village = sketch.write(changed)) }
+
+pub fn keep_score(score: Int) {
+  @progress.change(it => it.best_score = max(it.best_score, score))
+}
 
 pub fn keep_solved(title: Str) {
-  @solved_slot.change(titles => if not titles.has(title) { titles.push(title) })
+  @progress.change(it => if not it.solved.has(title) { it.solved.push(title) })
 }

@@ -16,7 +16,8 @@ test "the village and its best morning are there after a reload" {
 
 test "a saved village that can't be read gives way to the first one" {
   tab = open_page()
-  tab.store(:local, "village", each("\"kk\"", "[1"))
+  use_tool(tab, "Clear", [(8, 1)])
+  tab.store(:local, "progress", each(`{"village": "kk"}`, "[1"))
   tab.reload()
   expect name_at(tab, 8, 1) == "At the bakery"
 }
