@@ -23,7 +23,7 @@ html, body { background: var(--paper) }
 
 h1 { margin: 0 auto 0 0; font: italic 700 1.7rem / 1.3 var(--font-heading) }
 
-main { display: grid; grid-template: "tools stage notebook" auto / 8.5rem minmax(0, 1fr) 20rem; gap: 1rem }
+main { display: grid; min-height: 39rem; grid-template: "tools stage notebook" auto / 8.5rem minmax(0, 1fr) 20rem; gap: 1rem }
 
 .stage { grid-area: stage; display: grid; grid-template-columns: minmax(0, 1fr); gap: 0.5rem; align-content: start }
 
@@ -33,6 +33,8 @@ main { display: grid; grid-template: "tools stage notebook" auto / 8.5rem minmax
   aspect-ratio: 17 / 12.1;
   border-radius: 14px;
   background: #7fae5c;
+  cursor: pointer;
+  touch-action: pinch-zoom;
   box-shadow: 0 6px 22px rgb(50 35 10 / 0.22);
 }
 
@@ -59,3 +61,17 @@ main { display: grid; grid-template: "tools stage notebook" auto / 8.5rem minmax
 .brief footer { display: flex; align-items: center; justify-content: space-between }
 
 .brief button { background: var(--sheet) }
+
+@media (max-width: 66rem) {
+  .page { padding: 0.5rem }
+
+  main { grid-template: "stage" "tools" "notebook" / minmax(0, 1fr); gap: 0.6rem }
+}
+
+@media (max-width: 44rem) {
+  h1 { flex-basis: 100%; font-size: 1.45rem; text-align: center }
+
+  .page > header { justify-content: center; gap: 0; margin-bottom: 0.2rem }
+
+  .page > header > button { padding-inline: 0.45rem; font-size: 0.8rem }
+}

@@ -71,3 +71,11 @@ test "nothing panics under random use" {
   set_time_limit(120s)
   open_page().run_random_steps(80)
 }
+
+test "the page fits a phone and a tablet" {
+  tab = open_page()
+  tab.resize(each(360, 800, 1080), 800)
+  expect not tab.overflows_horizontally(css("html"))
+  use_tool(tab, "Stream", [(15, 10)])
+  expect name_at(tab, 15, 10) == "In the stream"
+}

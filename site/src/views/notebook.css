@@ -25,3 +25,9 @@
 .verdict { font: italic 700 1.1rem var(--font-heading) }
 
 .progress { color: var(--muted-foreground); font-size: 0.8rem }
+
+@media (max-width: 66rem) {
+  .notebook { contain: none }
+
+  .notebook > .leaf { flex: none }
+}
