@@ -14,6 +14,10 @@ pub type Day {
 }
   // A resident carries only scents from places already visited that day.
   claim every walker in @walkers { walker.carries_only_visited(@village) }
+  // Each print fades by the ground that it's really on, and none is in a stream.
+  claim every print in @trails.prints {
+    print.ground == @village.at(print.cell).ground() and @village.at(print.cell) != :stream
+  }
 
 // A shower after breakfast has rinsed the village, so the day starts with no trails.
 pub fn Day.new(village: Village) -> Day {

@@ -72,6 +72,11 @@ pub fn Walk.advance(edit self) {
       and not before.has_traced(find.source)
   }
 
+  // A source that he follows to its door does score.
+  claim if @paces() > before.paces() and before.nose.strongest_lead(before.cell) is some(lead) {
+    @nose.village.at(@cell) != :door(lead.scent) or @has_traced(lead.scent)
+  }
+
   // His own paws leave the trails as they were.
   claim @nose.trails == before.nose.trails
 

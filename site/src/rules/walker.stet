@@ -39,6 +39,7 @@ pub fn Walker.step(edit self, village: Village) -> List<Print> {
   require @steps + 1 < @outing.route.size
   proved require @carries_only_visited(village)
   claim @carries_only_visited(village)
+  claim @steps == old @steps + 1 and @outing == old @outing
   claim every print in result { is_footstep(print, old self, self, village) }
 
   from = @cell()
@@ -78,4 +79,5 @@ pub spec fn is_footstep(print: Print, before: Walker, after: Walker, village: Vi
   before.cell() != print.cell
     and after.cell() == print.cell
     and after.has_visited(village, print.scent)
+    and print.ground == village.at(print.cell).ground()
 }
