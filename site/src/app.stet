@@ -1,13 +1,13 @@
 // A village that's scored by its smells, as a beagle follows the trails of yesterday's errands.
 import widgets/toasts
 import widgets/tooltips
-import ./views/masthead { Masthead }
-import ./views/toolbox { Toolbox }
 import ./keys
-import ./views/notebook { Notebook }
-import ./views/legend { Legend }
 import ./views/controls { Controls }
+import ./views/legend { Legend }
 import ./views/map { VillageMap }
+import ./views/masthead { Masthead }
+import ./views/notebook { Notebook }
+import ./views/toolbox { Toolbox }
 
 view Page() {
   <div class="page" on.keydown={keys.press(event)}>

@@ -1,8 +1,8 @@
 // The round that's being watched, and the controls for watching it.
 import ./rules/grid { Cell }
-import ./saved
 import ./rules/round { Round }
 import ./rules/village { Village }
+import ./saved
 
 const hurry_factor = 3.0
 

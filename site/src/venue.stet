@@ -1,9 +1,9 @@
 // Which village is open, and what's saved of the play there.
 import router
 import widgets/toasts
+import ./rules/puzzles { Puzzle }
 import ./rules/sketch
 import ./rules/village { Village }
-import ./rules/puzzles { Puzzle }
 import ./saved
 import ./show
 import ./workshop

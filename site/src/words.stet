@@ -1,8 +1,8 @@
 // The sentences that tell what happened.
-import ./rules/puzzles { Refusal }
-import ./rules/tile { Tile }
 import ./rules/errands { Errand, Outcome }
+import ./rules/puzzles { Refusal }
 import ./rules/source { Source }
+import ./rules/tile { Tile }
 import ./rules/trails { Strength }
 import ./rules/walk { Chapter, Walk, paces_before_breakfast }
 

@@ -1,5 +1,5 @@
-import ./rules/puzzles
 import ./rules/helpers { clearing, morning_in }
+import ./rules/puzzles
 
 test "each source that he missed gets the right reason" {
   expect why_missed(morning_in(clearing(["A..Y", "tk"])), :dairy) == "nobody carried its scent"

@@ -1,15 +1,15 @@
 // The village that's being built, and the stroke that's changing it.
 import extra/undo
 import widgets/toasts
-import ./venue
-import ./words
-import ./rules/puzzles { Refusal }
 import ./rules/errands
-import ./saved
 import ./rules/grid { Cell }
+import ./rules/puzzles { Refusal }
 import ./rules/tools { Stroke, Tool }
 import ./rules/village { Village }
+import ./saved
 import ./show
+import ./venue
+import ./words
 
 pub var built = saved.village
 var history = undo.History<Village>.new()

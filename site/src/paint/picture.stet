@@ -1,17 +1,17 @@
 // Puts the layers of the picture together.
 import browser
-import ./plans
-import ./cues
-import ./ribbons
+import ../rules/grid
 import ../rules/village { Village }
 import ./brush { Brush }
 import ./buildings
-import ../rules/grid
+import ./cues
 import ./figures
-import ./scene { Scene }
-import ./weather
 import ./ground
+import ./plans
+import ./ribbons
+import ./scene { Scene }
 import ./space { center }
+import ./weather
 
 // The ground takes thousands of strokes, so it's kept on a second canvas until the village changes.
 pub type Easel { front: Brush, backdrop: Brush, backdrop_shows: Village? = none }

@@ -1,11 +1,11 @@
 // All that one frame of the picture shows.
+import ../rules/clock
 import ../rules/errands { Outing }
 import ../rules/grid { Cell }
-import ../rules/source { Source }
-import ../rules/walk { Walk }
-import ../rules/clock
 import ../rules/round { Round }
+import ../rules/source { Source }
 import ../rules/village { Village }
+import ../rules/walk { Walk }
 import ./space { Point, center }
 
 // The nose's view fades out over this distance.

@@ -1,8 +1,8 @@
 // The small pictures beside the map: one for each tool, and the beagle's portrait.
 import browser
-import ./beagle
 import ../rules/tools { Tool }
 import ../rules/village { Village }
+import ./beagle
 import ./brush { Brush }
 import ./buildings
 import ./ground

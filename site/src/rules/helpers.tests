@@ -1,11 +1,11 @@
 import random
 import ./day { Day }
 import ./grid { Cell }
-import ./walk { Walk }
 import ./sketch
 import ./source { Source }
 import ./tile { Tile }
 import ./village { Village }
+import ./walk { Walk }
 
 pub fn at(x: Int, y: Int) -> Cell { grid.cell_at(x, y) else panic("off the map") }
 

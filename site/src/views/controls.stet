@@ -1,9 +1,9 @@
 // The buttons that run the day.
 import icons { Icon }
-import ../workshop
-import ../senses
 import ../rules/clock
+import ../senses
 import ../show
+import ../workshop
 
 live time_of_day = match show.phase {
   :errands => clock.time_text(show.round.day.tick)

@@ -1,11 +1,11 @@
 // The story of the beagle's morning, as far as it has got.
 import browser
 import ../paint/thumbnail
-import ../venue
-import ../workshop
 import ../rules/walk { Chapter, Walk }
 import ../show
+import ../venue
 import ../words
+import ../workshop
 
 live chapters: List<Chapter> = show.round.walk?.chapters else []
 

@@ -1,12 +1,12 @@
 // The canvas: the loop that keeps it up to date, and the pointer and keys that build on it.
 import browser
-import ../workshop
+import ../paint/picture { Easel }
+import ../paint/scene { Scene }
 import ../paint/space
 import ../rules/grid { Cell }
 import ../senses
-import ../paint/picture { Easel }
-import ../paint/scene { Scene }
 import ../show
+import ../workshop
 
 // A hidden tab gets no frames, so a longer gap counts as this many seconds.
 const longest_frame = 0.5

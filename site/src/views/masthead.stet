@@ -3,14 +3,14 @@ import browser
 import icons { Icon }
 import widgets/menus
 import widgets/toasts
-import ./help { Help }
-import ../rules/sketch
 import ../rules/first_village { first_village }
 import ../rules/puzzles
+import ../rules/sketch
 import ../rules/village { Village }
 import ../saved
 import ../venue
 import ../workshop
+import ./help { Help }
 
 fn copy_link() {
   here = window.location

@@ -1,14 +1,14 @@
 // The panel beside the map: the score, the diary and the errands.
 import widgets/tabs
-import ../venue
-import ./puzzle_card { PuzzleCard }
-import ../saved
-import ../workshop
 import ../rules/walk { paces_before_breakfast }
+import ../saved
 import ../show
+import ../venue
 import ../words
+import ../workshop
 import ./diary { Diary }
 import ./errand_list { ErrandList }
+import ./puzzle_card { PuzzleCard }
 import ./whiffs { Whiffs }
 
 table Leaf | title: Str {
