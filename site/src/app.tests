@@ -11,14 +11,18 @@ test "the stream is blue and the lawn is green" {
 }
 
 test "the page waits at dawn, and then the morning plays through to breakfast" {
+  set_time_limit(120s)
   tab = open_page()
+  tab.set_frame_rate(6)
   wait(2s)
   expect text_of(tab, ".time") == "Dawn"
   tab.click("Let Biscuit out")
   wait(2s)
   expect text_of(tab, ".time") == "Morning"
   tab.click("Hurry")
-  wait(40s)
+
+  // Unhurried, the rest would take over 20 seconds.
+  wait(18s)
   expect text_of(tab, ".time") == "Breakfast" and tab.is_disabled("Skip to breakfast")
 }
 

@@ -1,4 +1,4 @@
-import ./helpers { at, morning_in }
+import ./helpers { at, at_dawn, morning_in }
 import ./tools { Stroke }
 
 const answers: List<(Tool, List<(Int, Int)>)> = [
@@ -28,6 +28,12 @@ test "shutting the beagle in doesn't solve bath day" {
   var village = copy all[4].start
   for (x, y) in [(2, 4), (3, 5), (2, 6)] { village.put(at(x, y), :stream) }
   expect morning_in(village).score() == 0 and not all[4].is_solved_by(morning_in(village))
+}
+
+test "bath day isn't solved on the way to the fish stall" {
+  var walk = at_dawn(all[4].start)
+  while walk.nose.tally.finds.size < 4 { walk.advance() }
+  expect not walk.has_traced(:fish_stall) and not all[4].is_solved_by(walk)
 }
 
 test "a puzzle refuses one change too many, and any change to its buildings" {

@@ -17,6 +17,12 @@ test "which way he turns depends on where he meets the trail" {
   expect walk.chapters.map(chapter => chapter.chase.passed_over) == [some(:bakery), none]
 }
 
+test "two scents that lead the same way aren't a fork" {
+  // Ada brings both the bread and the herring home along the same row.
+  chapters = morning_in(clearing(["A...K.S", "tk"])).chapters
+  expect chapters[1].chase.scent == :bakery and chapters[1].chase.passed_over is none
+}
+
 test "water breaks a trail, and a bridge carries it over" {
   expect story_of(["F..~.Y", "tk"]) == [(:finn, :found(12)), (:dairy, :water)]
 

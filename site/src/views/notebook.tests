@@ -1,5 +1,5 @@
 import test_tabs { css }
-import ../helpers { open_page, point, text_of }
+import ../helpers { open_page, point, text_of, use_tool }
 
 with test_tabs
 
@@ -43,4 +43,19 @@ test "pointing at a cell shows what's left on it" {
   expect text_of(tab, ".whiffs li") == "woodsmoke 74%"
   point(tab, 14, 6)
   expect text_of(tab, ".whiffs h2, .whiffs p") == "In the stream | No trails here."
+}
+
+test "with the pointer off the map, the scents are those where he stands" {
+  tab = open_page()
+  tab.click("Skip to breakfast")
+  under_nose = text_of(tab, ".whiffs li")
+  point(tab, 14, 5)
+  expect under_nose.contains("herring") and under_nose == text_of(tab, ".whiffs li")
+}
+
+test "the errands follow the village as it's built" {
+  tab = open_page()
+  tab.click("Errands")
+  use_tool(tab, "Dairy", [(5, 8)])
+  expect tab.is_visible("Dairy → Fish stall → Bram")
 }
