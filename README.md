@@ -25,7 +25,7 @@ These are proved, for every village:
 | A resident carries only scents from places already visited that day, and starts each day with none. | `Day`, `Walker.step` |
 | Trails never strengthen without a new footstep. At each tick every print fades, and any new one is under someone who has just stepped there and has been to its source. The beagle's paws change nothing. | `Day.advance`, `Walk.advance` |
 | Grass holds a trail longer than stone, and no scent lies in a stream. | `grass_outlasts_stone`, `Day` |
-| At every pace, and so at every fork, the beagle follows the strongest scent that he hasn't yet traced, back the way it came. Two ways are closed to him: into water, and along a stretch that he has already followed for that scent. Otherwise a broken trail would hold him all morning. | `Walk.advance` |
+| Wherever there's a scent to follow, and so at every fork, the beagle follows the strongest that he hasn't yet traced, back the way it came. Two ways are closed to him: into water, and along a stretch that he has already followed for that scent. Otherwise a broken trail would hold him all morning. | `Walk.advance` |
 | Each source scores once per morning, and only when he's at its door. | `Tally`, `Walk.advance` |
 | He never steps in a stream, and takes at most 120 paces. | `Walk` |
 | There's one kennel, and no home or shop stands in two places. | `Village` |
