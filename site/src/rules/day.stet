@@ -40,8 +40,11 @@ pub fn Day.advance(edit self) {
   claim @trails.prints.size >= earlier.size
   claim every i in 0..earlier.size { @trails.prints[i] == earlier[i].faded() }
 
-  // Any other print is under the foot of someone who has just stepped there.
+  // Everyone keeps to their route, a step at a time.
   claim @walkers.size == old @walkers.size
+  claim every w in 0..@walkers.size { @walkers[w].is_within_a_step_of((old @walkers)[w]) }
+
+  // A new print is under someone who has just stepped there, and points to the cell that they left.
   claim every i in earlier.size..@trails.prints.size {
     any w in 0..@walkers.size {
       is_footstep(@trails.prints[i], (old @walkers)[w], @walkers[w], @village)
@@ -58,6 +61,7 @@ fn step_all(edit walkers: List<Walker>, village: Village, tick: Int) -> List<Pri
   proved require every walker in walkers { walker.carries_only_visited(village) }
   claim every walker in walkers { walker.carries_only_visited(village) }
   claim walkers.size == old walkers.size
+  claim every w in 0..walkers.size { walkers[w].is_within_a_step_of((old walkers)[w]) }
   claim every print in result {
     any w in 0..walkers.size { is_footstep(print, (old walkers)[w], walkers[w], village) }
   }

@@ -19,6 +19,11 @@ test "there's no bread on the way to the bakery, only on the way back" {
   expect smells(day_after(19, ["A..Kk"]), 2) == [(:bakery, 970), (:ada, 935)]
 }
 
+test "a print points back to the cell that its carrier left, and on to the next" {
+  bread = day_after(clock.dawn, ["A..Kk"]).trails.prints.filter(print => print.scent == :bakery)
+  expect bread.map(print => (print.from, print.cell, print.to)) == [(3, 2, 1), (2, 1, 0), (1, 0, 0)]
+}
+
 test "standing at a door leaves no more prints" {
   expect day_after(each(15, 16, 17, 18), ["A..Kk"]).trails.prints.size == 3
 }

@@ -34,6 +34,11 @@ pub spec fn Walker.carries_only_visited(self, village: Village) -> Bool {
   every whiff in @carried { @has_visited(village, whiff.scent) }
 }
 
+// Nobody skips a part of their route, so they really have been to all that counts as visited.
+pub spec fn Walker.is_within_a_step_of(self, before: Walker) -> Bool {
+  @outing == before.outing and before.steps <= @steps <= before.steps + 1
+}
+
 // Takes the next step of the route, and returns a print for each scent that it leaves.
 pub fn Walker.step(edit self, village: Village) -> List<Print> {
   require @steps + 1 < @outing.route.size
@@ -74,10 +79,14 @@ fn worn(carried: [Whiff], wear: Size) -> List<Whiff> {
   lasting.map(whiff => Whiff { ..whiff, strength: whiff.strength - wear })
 }
 
-// Whether a walker has just moved on to the print's cell, having been where its scent comes from.
+// Whether the print records the step that a walker has just taken, having already been where its
+// scent comes from.
 pub spec fn is_footstep(print: Print, before: Walker, after: Walker, village: Village) -> Bool {
-  before.cell() != print.cell
-    and after.cell() == print.cell
-    and after.has_visited(village, print.scent)
+  print.from == before.outing.route[before.steps]
+    and print.cell == after.outing.route[after.steps]
+    and print.from != print.cell
+    and print.to == after.next_cell()
+    and print.carrier == before.outing.resident
+    and before.has_visited(village, print.scent)
     and print.ground == village.at(print.cell).ground()
 }
