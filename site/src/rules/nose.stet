@@ -19,6 +19,13 @@ pub fn stretch_of(print: Print) -> Stretch {
   }
 }
 
+// Following one print closes no other, unless it's of the same scent and between the same two
+// cells.
+pub proof fn stretches_are_told_apart(a: Print, b: Print) {
+  spec is_same_ground = (a.from, a.cell) == (b.from, b.cell) or (a.from, a.cell) == (b.cell, b.from)
+  claim (stretch_of(a) == stretch_of(b)) == (a.scent == b.scent and is_same_ground)
+}
+
 // What there is to smell this morning, and what he has made of it so far.
 pub data Nose { village: Village, trails: Trails, tally: Tally, followed: Set<Stretch> }
 

@@ -29,6 +29,13 @@ test "a print that has faded, or that came out of the water, is no lead" {
   expect nose.strongest_lead(2) is none
 }
 
+test "a stretch that he has followed is closed both ways, but only for that scent" {
+  prints = [print_of(:dairy, 1, 2, 900), print_of(:dairy, 2, 1, 800), print_of(:bakery, 1, 2, 5)]
+  var nose = nose_over(["k..."], prints)
+  nose.followed.add(stretch_of(prints[0]))
+  expect prints.map(print => nose.is_lead(print)) == [false, false, true]
+}
+
 test "he casts toward two faint scents rather than one strong one" {
   prints = [print_of(:ada, 1, 2, 5), print_of(:dairy, 1, 2, 5), print_of(:bakery, 7, 6, 900)]
   expect nose_over([".....k.."], prints).cast_about(5) == 4

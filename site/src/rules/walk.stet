@@ -1,6 +1,6 @@
 // The beagle's morning, a pace at a time.
 import ./grid { Cell }
-import ./nose { Nose }
+import ./nose { Nose, Stretch }
 import ./source { Source }
 import ./tally { Find }
 import ./trails { Print, Trails }
@@ -27,9 +27,19 @@ pub type Walk {
   // He never gets his paws wet, and he's never late for breakfast.
   claim @nose.village.at(@cell) != :stream
   claim @cells_behind.size <= 120
+  // No way is closed to him as already followed unless he has walked it.
+  claim every stretch in @nose.followed { goes_along(@cells_behind + [@cell], stretch) }
+
+spec fn goes_along(path: [Cell], stretch: Stretch) -> Bool {
+  any i in 1..path.size {
+    min(path[i - 1], path[i]) == stretch.low and max(path[i - 1], path[i]) == stretch.high
+  }
+}
 
 pub fn Walk.new(village: Village, trails: Trails) -> Walk {
   claim result.score() == 0
+  claim result.nose.tally.finds.is_empty() and result.nose.followed.is_empty()
+  claim result.cell == village.kennel and result.paces() == 0 and not result.is_over
 
   Walk { nose: Nose(village, trails), cell: village.kennel }
 }
@@ -52,18 +62,33 @@ spec fn Walk.could_follow(self, print: Print) -> Bool {
     and not @nose.followed.has(nose.stretch_of(print))
 }
 
+// Whether he has gone one pace back along this print, and has marked its stretch and no other.
+spec fn Walk.has_just_followed(self, print: Print, before: Walk) -> Bool {
+  @cell == print.from
+    and @cells_behind == before.cells_behind + [before.cell]
+    and @is_over == before.is_over
+    and every stretch: Stretch {
+      @nose.followed.has(stretch)
+        == (before.nose.followed.has(stretch) or stretch == nose.stretch_of(print))
+    }
+}
+
 pub fn Walk.advance(edit self) {
   spec before = old self
   spec prints = before.nose.trails.prints
+  spec has_lead = before.paces() < 120 and any print in prints { before.could_follow(print) }
 
   // At a fork, he follows the strongest scent that he hasn't yet traced to its source.
-  claim if before.paces() < 120 and any print in prints { before.could_follow(print) } {
+  claim if has_lead {
     any taken in prints {
-      before.could_follow(taken) and @cell == taken.from and every other in prints {
+      before.could_follow(taken) and @has_just_followed(taken, before) and every other in prints {
         not before.could_follow(other) or other.strength <= taken.strength
       }
     }
   }
+
+  // Casting about marks no stretch as followed.
+  claim has_lead or identical(@nose.followed, before.nose.followed)
 
   // The tally changes only at the door of a source that's new to him, and then gains just that one.
   claim @nose.tally == before.nose.tally or any find in @nose.tally.finds {
@@ -97,7 +122,7 @@ pub fn Walk.finish(edit self) {
 }
 
 fn Walk.follow(edit self, lead: Print) {
-  proved require @nose.is_lead(lead) and @paces() < paces_before_breakfast
+  proved require lead.cell == @cell and @nose.is_lead(lead) and @paces() < paces_before_breakfast
 
   chase = @chase_along(lead)
   @nose.followed.add(nose.stretch_of(lead))
