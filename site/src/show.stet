@@ -36,7 +36,7 @@ pub fn finish() {
 // The scent on these cells is gone for good, even if the change is undone.
 pub fn dig_up(cells: [Cell]) {
   finish()
-  for cell in cells { @round.day.dig_up(cell) }
+  for cell in cells { @round.dig_up(cell) }
 }
 
 pub fn pass_time(seconds: F64) {

@@ -12,6 +12,7 @@ pub type Day {
   pub readonly walkers: List<Walker>,
   pub readonly trails: Trails,
 }
+  claim 0 <= @tick <= clock.dawn
   // A resident carries only scents from places already visited that day.
   claim every walker in @walkers { walker.carries_only_visited(@village) }
   // Each print fades by the ground that it's really on, and none is in a stream.
@@ -21,7 +22,7 @@ pub type Day {
 
 // A shower after breakfast has rinsed the village, so the day starts with no trails.
 pub fn Day.new(village: Village) -> Day {
-  claim result.trails.prints.is_empty()
+  claim result.village == village and result.tick == 0 and result.trails.prints.is_empty()
   claim every walker in result.walkers { walker.steps == 0 and walker.carried.is_empty() }
 
   walkers = errands.plan_outings(village).map(outing => Walker(outing))
@@ -34,7 +35,9 @@ pub fn Day.is_anyone_out(self) -> Bool { @walkers.any(walker => walker.is_out(@t
 
 // Trails never strengthen without a new footstep.
 pub fn Day.advance(edit self) {
+  require not @is_over()
   spec earlier = old @trails.prints
+  claim @tick == old @tick + 1 and @village == old @village
 
   // The prints that were there all fade.
   claim @trails.prints.size >= earlier.size
@@ -74,7 +77,20 @@ fn step_all(edit walkers: List<Walker>, village: Village, tick: Int) -> List<Pri
   prints
 }
 
+// Whether the earlier day's prints are all here, and have faded for every tick since.
+pub spec fn Day.has_aged_from(self, earlier: Day) -> Bool {
+  @village == earlier.village
+    and @tick >= earlier.tick
+    and @trails.prints.size >= earlier.trails.prints.size
+    and every i, print in earlier.trails.prints {
+      @trails.prints[i].has_faded_from(print, @tick - earlier.tick)
+    }
+}
+
 pub fn Day.finish(edit self) {
+  claim terminates
+  claim @tick == clock.dawn and @has_aged_from(old self)
+
   while not @is_over() { @advance() }
 }
 

@@ -1,5 +1,7 @@
 // A day and the morning after it, played out at a speed that's good to watch.
+import ./clock
 import ./day { Day }
+import ./grid { Cell }
 import ./village { Village }
 import ./walk { Walk }
 
@@ -14,11 +16,36 @@ pub type Phase = errands | morning | breakfast
 
 // `stride` is how much of the latest step has been shown, from 0 to 1. `pause` is the same for the
 // moment that the beagle takes at the end of a trail.
-pub data Round { day: Day, walk: Walk? = none, stride: F64 = 0.0, pause: F64? = none }
+pub type Round {
+  pub readonly day: Day,
+  pub readonly walk: Walk? = none,
+  pub readonly stride: F64 = 0.0,
+  pub readonly pause: F64? = none,
+}
+  // The morning's trails are the day's trails at dawn. Only after breakfast can any be dug up.
+  claim if @walk is some(walk) {
+    @day.tick == clock.dawn
+      and walk.nose.village == @day.village
+      and (walk.nose.trails == @day.trails or walk.is_over)
+  }
+  claim every method except [dig_up] { @carries_on_from(old self) }
+
+// The day only ages. A morning begins on its trails, and never starts over.
+spec fn Round.carries_on_from(self, earlier: Round) -> Bool {
+  @day.has_aged_from(earlier.day) and match (earlier.walk, @walk) {
+    (none, none) => true
+    (none, some(walk)) => walk.nose.trails == @day.trails
+    (some(before), some(walk)) => walk.carries_on_from(before) and @day == earlier.day
+    (some(_), none) => false
+  }
+}
 
 pub fn Round.new(village: Village) -> Round { Round { day: Day(village) } }
 
 pub fn Round.at_dawn(village: Village) -> Round {
+  claim result.day.village == village
+  claim result.walk is some(walk) and walk.paces() == 0 and not walk.is_over
+
   var round = Round(village)
   round.skip_phase()
   round
@@ -71,4 +98,13 @@ pub fn Round.skip_phase(edit self) {
     @day.finish()
     @walk = Walk(@day.village, @day.trails)
   }
+}
+
+// The morning keeps the trails that it had, so its score and its diary stand.
+pub fn Round.dig_up(edit self, cell: Cell) {
+  require @phase() == :breakfast
+  claim identical(@walk, old @walk)
+  claim @day.trails.prints == (old @day.trails.prints).filter(print => print.cell != cell)
+
+  @day.dig_up(cell)
 }

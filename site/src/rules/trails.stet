@@ -20,10 +20,15 @@ pub data Print {
 
 // The same print, one tick later.
 pub fn Print.faded(self) -> Print {
-  claim result == Print { ..self, strength: result.strength }
+  claim result.has_faded_from(self, 1)
   claim result.strength < @strength or result.strength == 0
 
   Print { ..self, strength: max(0, @strength - @ground.fading) }
+}
+
+pub spec fn Print.has_faded_from(self, earlier: Print, ticks: Int) -> Bool {
+  self == Print { ..earlier, strength: @strength }
+    and @strength == max(0, earlier.strength - @ground.fading * ticks)
 }
 
 // Of two prints that start out alike, the one on grass stays ahead for as long as the other lasts.

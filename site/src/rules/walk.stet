@@ -29,6 +29,16 @@ pub type Walk {
   claim @cells_behind.size <= 120
   // No way is closed to him as already followed unless he has walked it.
   claim every stretch in @nose.followed { goes_along(@cells_behind + [@cell], stretch) }
+  claim every pub method { @carries_on_from(old self) }
+
+// It's the same morning: the trails are as they were, and he has forgotten none of his finds.
+pub spec fn Walk.carries_on_from(self, earlier: Walk) -> Bool {
+  @nose.village == earlier.nose.village
+    and @nose.trails == earlier.nose.trails
+    and (@is_over or not earlier.is_over)
+    and @nose.tally.finds.size >= earlier.nose.tally.finds.size
+    and every i, find in earlier.nose.tally.finds { @nose.tally.finds[i] == find }
+}
 
 spec fn goes_along(path: [Cell], stretch: Stretch) -> Bool {
   any i in 1..path.size {
@@ -37,6 +47,7 @@ spec fn goes_along(path: [Cell], stretch: Stretch) -> Bool {
 }
 
 pub fn Walk.new(village: Village, trails: Trails) -> Walk {
+  claim result.nose.village == village and result.nose.trails == trails
   claim result.score() == 0
   claim result.nose.tally.finds.is_empty() and result.nose.followed.is_empty()
   claim result.cell == village.kennel and result.paces() == 0 and not result.is_over
@@ -118,6 +129,8 @@ pub fn Walk.advance(edit self) {
 }
 
 pub fn Walk.finish(edit self) {
+  claim @is_over
+
   while not @is_over { @advance() }
 }
 
