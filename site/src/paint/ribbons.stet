@@ -37,27 +37,32 @@ fn follows_on(print: Print, before: Print) -> Bool {
 
 pub fn draw(brush: Brush, scene: Scene) {
   lanes = scene.round.day.village.sources()
-  for seed, ribbon in ribbons_of(scene.round.day.trails.prints) {
+  for ribbon in ribbons_of(scene.round.day.trails.prints) {
     if scene.spotlight is some(scent) and scent != ribbon.scent { continue }
     lane = lanes.find(ribbon.scent) else panic("a scent comes from a place in the village")
     offset = (F64(lane) - F64(lanes.size - 1) / 2.0) * min(0.17, 0.72 / F64(lanes.size))
-    paint(brush, samples_of(scene, ribbon, offset, seed), ribbon.scent.color)
+    paint(brush, samples_of(scene, ribbon, offset), ribbon.scent.color)
   }
 }
 
 // Distances are in cells from the edge of the first print's cell.
-fn samples_of(scene: Scene, ribbon: Ribbon, offset: F64, seed: Int) -> List<Sample> {
+fn samples_of(scene: Scene, ribbon: Ribbon, offset: F64) -> List<Sample> {
   (first, last) = (ribbon.prints[0], ribbon.prints[ribbon.prints.size - 1])
   start = if scene.village.at(first.from) == :door(ribbon.scent) { -0.5 } else { 0.0 }
   end = F64(ribbon.prints.size - 1) + share_laid(scene, last)
   count = ((end - start) * samples_per_cell).ceil().to_int() else panic("a ribbon has a length")
 
+  // The twists keep their places along the carrier's route. If they moved with the clock, or as a
+  // part of the trail faded away, the ribbon would widen here and there with no footstep.
+  seed = Int(first.scent) * Source.all.size + Int(first.carrier)
+
   List.filled_by(count + 1, step => {
     distance = min(start + F64(step) / samples_per_cell, end)
-    phase = distance * 2.1 + F64(seed) * 2.4 + scene.seconds * 1.1
+    phase = (F64(first.step) + distance) * 2.1 + F64(seed) * 2.4
+    sway = phase + scene.seconds * 1.1
     (middle, strength) = ribbon.at(distance)
     spread = offset * spread_at(scene, middle)
-    point = middle.moved(spread + phase.sin() * 0.05, spread + (phase * 0.8).cos() * 0.05)
+    point = middle.moved(spread + sway.sin() * 0.05, spread + (sway * 0.8).cos() * 0.05)
 
     twist = 0.74 + 0.26 * (phase * 1.3).sin()
     taper = min(1.0, min(distance - start, end - distance) * 3.0 + 0.1)

@@ -3,7 +3,7 @@ import ./tally { Find }
 import ./trails { Strength }
 
 fn print_of(scent: Source, from: Cell, cell: Cell, strength: Strength) -> Print {
-  Print { scent, carrier: :ada, from, cell, to: cell, ground: :grass, strength }
+  Print { scent, carrier: :ada, step: 1, from, cell, to: cell, ground: :grass, strength }
 }
 
 fn nose_over(rows: [Str], prints: [Print]) -> Nose {

@@ -8,9 +8,11 @@ pub const full_strength = 1000
 pub type Strength = Int where 0 <= it <= full_strength
 
 // What one footstep left of one scent. The carrier came to `cell` from `from`, and went on to `to`.
+// `step` is how far along their route that was.
 pub data Print {
   scent: Source,
   carrier: Source,
+  step: Size,
   from: Cell,
   cell: Cell,
   to: Cell,

@@ -4,7 +4,7 @@ fn print_on(
   scent: Source = :bakery,
   strength: Strength = 600,
 ) -> Print {
-  Print { scent, carrier: :ada, from: 0, cell, to: 0, ground, strength }
+  Print { scent, carrier: :ada, step: 1, from: 0, cell, to: 0, ground, strength }
 }
 
 test "a print lasts four times as long on grass as on stone, and not at all on water" {

@@ -62,6 +62,7 @@ pub fn Walker.step(edit self, village: Village) -> List<Print> {
   @carried.map(whiff => Print {
     scent: whiff.scent,
     carrier,
+    step: @steps,
     from,
     cell,
     to,
@@ -87,6 +88,7 @@ pub spec fn is_footstep(print: Print, before: Walker, after: Walker, village: Vi
     and print.from != print.cell
     and print.to == after.next_cell()
     and print.carrier == before.outing.resident
+    and print.step == after.steps
     and before.has_visited(village, print.scent)
     and print.ground == village.at(print.cell).ground()
 }
