@@ -1,4 +1,6 @@
 import test_tabs { BrowserTab, TestColor, css, open_blank_tab, wait }
+import ./rules/helpers { clearing }
+import ./rules/sketch
 
 pub fn open_page(address: Str = "/") -> BrowserTab {
   tab = open_blank_tab()
@@ -6,6 +8,11 @@ pub fn open_page(address: Str = "/") -> BrowserTab {
   tab.set_frame_rate(2)
   tab.visit(address)
   tab
+}
+
+// Opens a link to a village that has these rows in its top left corner.
+pub fn open_clearing(rows: [Str]) -> BrowserTab {
+  open_page(address: "/?village={sketch.write_for_link(clearing(rows))}")
 }
 
 // The pixel at the center of a cell, or between cells if the numbers aren't whole.
@@ -23,16 +30,21 @@ pub fn wait_for_paint() { wait(1100ms) }
 
 pub fn text_of(tab: BrowserTab, selector: Str) -> Text { tab.texts(css(selector)).join(" | ") }
 
-// Whether there's a pixel of this color on the line down the middle of a cell.
-pub fn shows_color(tab: BrowserTab, x: Int, y: Int, color: Str) -> Bool {
+// How many of 50 pixels have this color, on the line down the middle of a cell.
+pub fn thickness_of(tab: BrowserTab, x: Int, y: Int, color: Str) -> Int {
   (left, top) = pixel_of(tab, F64(x), F64(y) - 0.5)
   (_, bottom) = pixel_of(tab, F64(x), F64(y) + 0.5)
+  var thickness = 0
   for step in 0..50 {
     found = tab.color_at(css("#map"), left, top + (bottom - top) * F64(step) / 50.0)
-    if "#{found.r.hex(2)}{found.g.hex(2)}{found.b.hex(2)}" == color { return true }
+    if "#{found.r.hex(2)}{found.g.hex(2)}{found.b.hex(2)}" == color { thickness += 1 }
   }
 
-  false
+  thickness
+}
+
+pub fn shows_color(tab: BrowserTab, x: Int, y: Int, color: Str) -> Bool {
+  thickness_of(tab, x, y, color) > 0
 }
 
 pub fn point(tab: BrowserTab, x: Int, y: Int) {
