@@ -28,6 +28,8 @@ pub type Round {
       and walk.nose.village == @day.village
       and (walk.nose.trails == @day.trails or walk.is_over)
   }
+  // The diary's points add up to the score.
+  claim if @walk is some(walk) { walk.diary_adds_up() }
   claim every method except [dig_up] { @carries_on_from(old self) }
 
 // The day only ages. A morning begins on its trails, and never starts over.

@@ -16,6 +16,10 @@ pub type Ending = found(points: Int) | water | faded | circled
 
 pub data Chapter { chase: Chase, cell: Cell, ending: Ending }
 
+spec fn Chapter.points(self) -> Int {
+  if @ending is :found(points) { points } else { 0 }
+}
+
 pub type Walk {
   pub readonly nose: Nose,
   pub readonly cell: Cell,
@@ -30,6 +34,13 @@ pub type Walk {
   // No way is closed to him as already followed unless he has walked it.
   claim every stretch in @nose.followed { goes_along(@cells_behind + [@cell], stretch) }
   claim every pub method { @carries_on_from(old self) }
+  claim every pub method {
+    if (old self).diary_adds_up() { @diary_adds_up() }
+  }
+
+pub spec fn Walk.diary_adds_up(self) -> Bool {
+  @chapters.sum(chapter => chapter.points()) == @nose.tally.finds.sum(find => 10 + find.story)
+}
 
 // It's the same morning: the trails are as they were, and he has forgotten none of his finds.
 pub spec fn Walk.carries_on_from(self, earlier: Walk) -> Bool {
@@ -48,7 +59,7 @@ spec fn goes_along(path: [Cell], stretch: Stretch) -> Bool {
 
 pub fn Walk.new(village: Village, trails: Trails) -> Walk {
   claim result.nose.village == village and result.nose.trails == trails
-  claim result.score() == 0
+  claim result.score() == 0 and result.chapters.is_empty()
   claim result.nose.tally.finds.is_empty() and result.nose.followed.is_empty()
   claim result.cell == village.kennel and result.paces() == 0 and not result.is_over
 
@@ -57,7 +68,11 @@ pub fn Walk.new(village: Village, trails: Trails) -> Walk {
 
 pub fn Walk.paces(self) -> Int { @cells_behind.size }
 
-pub fn Walk.score(self) -> Int { @nose.tally.score() }
+pub fn Walk.score(self) -> Int {
+  claim result == @nose.tally.finds.sum(find => 10 + find.story)
+
+  @nose.tally.score()
+}
 
 pub fn Walk.has_traced(self, source: Source) -> Bool { @nose.tally.has(source) }
 
@@ -84,22 +99,51 @@ spec fn Walk.has_just_followed(self, print: Print, before: Walk) -> Bool {
     }
 }
 
+// Whether this scent came to his cell out of a stream, or a print of it there has faded away.
+spec fn Walk.is_broken_here(self, scent: Source) -> Bool {
+  any print in @nose.trails.prints {
+    (print.cell, print.scent) == (@cell, scent)
+      and (print.strength == 0 or @nose.village.at(print.from) == :stream)
+  }
+}
+
+// After a pace along this scent, the diary gains a chapter if he has found its source or lost its
+// trail. It leaves out only a circle after a scent that it has already told of.
+spec fn Walk.has_kept_diary(self, scent: Source, before: Walk) -> Bool {
+  is_found = @nose.village.at(@cell) == :door(scent)
+  goes_on = any print in @nose.trails.prints { print.scent == scent and @could_follow(print) }
+  is_told = any chapter in before.chapters { chapter.chase.scent == scent }
+  if not is_found and (goes_on or (is_told and not @is_broken_here(scent))) {
+    return @chapters == before.chapters
+  }
+
+  @chapters.last() is some(latest)
+    and @chapters == before.chapters + [latest]
+    and (latest.chase.scent, latest.cell) == (scent, @cell)
+    and (latest.ending is :found(_)) == is_found
+}
+
 pub fn Walk.advance(edit self) {
   spec before = old self
   spec prints = before.nose.trails.prints
   spec has_lead = before.paces() < 120 and any print in prints { before.could_follow(print) }
 
-  // At a fork, he follows the strongest scent that he hasn't yet traced to its source.
+  // At a fork, he follows the strongest scent that he hasn't yet traced to its source, and the
+  // diary tells what came of it.
   claim if has_lead {
     any taken in prints {
-      before.could_follow(taken) and @has_just_followed(taken, before) and every other in prints {
-        not before.could_follow(other) or other.strength <= taken.strength
-      }
+      before.could_follow(taken)
+        and @has_just_followed(taken, before)
+        and @has_kept_diary(taken.scent, before)
+        and every other in prints {
+          not before.could_follow(other) or other.strength <= taken.strength
+        }
     }
   }
 
-  // Casting about marks no stretch as followed.
+  // Casting about marks no stretch as followed, and writes nothing in the diary.
   claim has_lead or identical(@nose.followed, before.nose.followed)
+  claim has_lead or @chapters == before.chapters
 
   // The tally changes only at the door of a source that's new to him, and then gains just that one.
   claim @nose.tally == before.nose.tally or any find in @nose.tally.finds {
@@ -136,6 +180,16 @@ pub fn Walk.finish(edit self) {
 
 fn Walk.follow(edit self, lead: Print) {
   proved require lead.cell == @cell and @nose.is_lead(lead) and @paces() < paces_before_breakfast
+  claim @has_just_followed(lead, old self)
+  claim @has_kept_diary(lead.scent, old self)
+  claim if (old self).diary_adds_up() { @diary_adds_up() }
+  claim if @nose.village.at(@cell) == :door(lead.scent) {
+    @nose.tally.finds.last() is some(find)
+      and find.source == lead.scent
+      and @nose.tally.finds == old @nose.tally.finds + [find]
+  } else {
+    @nose.tally == old @nose.tally
+  }
 
   chase = @chase_along(lead)
   @nose.followed.add(nose.stretch_of(lead))
@@ -166,6 +220,8 @@ fn Walk.chase_along(self, lead: Print) -> Chase {
 }
 
 fn Walk.why_lost(self, scent: Source) -> Ending {
+  claim result is not :found(_) and (result == :circled) != @is_broken_here(scent)
+
   prints = @nose.trails.prints.filter(print => print.cell == @cell and print.scent == scent)
   if prints.any(print => print.strength > 0 and @nose.village.at(print.from) == :stream) {
     return :water

@@ -35,6 +35,13 @@ test "he picks a trail up again beyond the cobbles, but the story so far is lost
     == [(:ada, :found(12)), (:bakery, :faded), (:bakery, :found(12))]
 }
 
+// He follows the bread along the top row, and turns off to Ada's. From her door, it leads him back
+// to the top row.
+test "a trail that leads only where he has already followed it gets a chapter" {
+  expect story_of(["....S.", "t.A..k", "K.t..."])
+    == [(:fish_stall, :found(13)), (:ada, :found(22)), (:bakery, :circled), (:bakery, :found(14))]
+}
+
 test "a shop that nobody visits scores nothing, even next door" {
   expect story_of(["A..", "kY."]) == []
 }

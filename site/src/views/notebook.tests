@@ -1,5 +1,5 @@
 import test_tabs { css }
-import ../helpers { open_page, point, text_of, use_tool }
+import ../helpers { open_clearing, open_page, point, text_of, use_tool }
 
 with test_tabs
 
@@ -21,6 +21,19 @@ test "the diary tells the first morning, and its points add up to the score" {
   expect text_of(tab, ".scoreboard p")
     == "Score: 201 | A decent walk | 6 of 7 traced · 46 of 120 paces"
   expect text_of(tab, ".missed li") == "Missed the fish stall: he lost its trail."
+}
+
+test "the diary tells of a trail that led round in a circle, which scores nothing" {
+  tab = open_clearing(["....S.", "t.A..k", "K.t..."])
+  tab.click("Skip to breakfast")
+  expect tab.texts(css(".chapters p")) == [
+    "Traced the herring to the fish stall.",
+    "Traced the lavender to Ada’s door.",
+    "Followed the warm bread round in a circle.",
+    "Traced the warm bread to the bakery.",
+  ]
+  expect text_of(tab, ".chapters .lost p") == "Followed the warm bread round in a circle."
+  expect text_of(tab, ".score, .chapters b") == "Score: 49 | +13 | +22 | +14"
 }
 
 test "the errands say who goes where, and what they have to skip" {
