@@ -54,6 +54,15 @@ pub fn Day.advance(edit self) {
     }
   }
 
+  // Anyone who's out takes a step, and leaves their scents there unless it's into a stream.
+  claim every w, walker in old @walkers {
+    if walker.is_out(old @tick) {
+      @walkers[w].steps == walker.steps + 1
+        and (@village.at(walker.next_cell()) == :stream
+          or walker.treads_scents_into(@trails.prints, @village))
+    }
+  }
+
   fresh = step_all(edit @walkers, @village, @tick)
   @trails.fade()
   @trails.add(fresh)
@@ -67,6 +76,12 @@ fn step_all(edit walkers: List<Walker>, village: Village, tick: Int) -> List<Pri
   claim every w in 0..walkers.size { walkers[w].is_within_a_step_of((old walkers)[w]) }
   claim every print in result {
     any w in 0..walkers.size { is_footstep(print, (old walkers)[w], walkers[w], village) }
+  }
+
+  claim every w, walker in old walkers {
+    if walker.is_out(tick) {
+      walkers[w].steps == walker.steps + 1 and walker.treads_scents_into(result, village)
+    }
   }
 
   var prints = List<Print>()

@@ -39,6 +39,25 @@ pub spec fn Walker.is_within_a_step_of(self, before: Walker) -> Bool {
   @outing == before.outing and before.steps <= @steps <= before.steps + 1
 }
 
+// The scents on their shoes as they step off a cell. A door makes its own scent fresh again.
+spec fn Walker.sets_off_with(self, village: Village, whiff: Whiff) -> Bool {
+  is_at_source = village.at(@outing.route[@steps]) == :door(whiff.scent)
+  if is_at_source { whiff.strength == 1000 } else { @carried.has(whiff) }
+}
+
+// Whether these prints have every scent that outlasts a walker's next step, less what it wears off.
+pub spec fn Walker.treads_scents_into(self, prints: [Print], village: Village) -> Bool {
+  wear = village.at(@next_cell()).ground().wear
+  @next_cell() == @cell() or every whiff: Whiff {
+    if @sets_off_with(village, whiff) and whiff.strength > wear {
+      any print in prints {
+        (print.scent, print.from, print.cell) == (whiff.scent, @cell(), @next_cell())
+          and print.strength == whiff.strength - wear
+      }
+    }
+  }
+}
+
 // Takes the next step of the route, and returns a print for each scent that it leaves.
 pub fn Walker.step(edit self, village: Village) -> List<Print> {
   require @steps + 1 < @outing.route.size
@@ -46,6 +65,14 @@ pub fn Walker.step(edit self, village: Village) -> List<Print> {
   claim @carries_only_visited(village)
   claim @steps == old @steps + 1 and @outing == old @outing
   claim every print in result { is_footstep(print, old self, self, village) }
+  claim (old self).treads_scents_into(result, village)
+
+  // What they tread into the ground is what stays on their shoes. Standing wears nothing off.
+  claim if @cell() != old @cell() {
+    @carried == result.map(print => Whiff { scent: print.scent, strength: print.strength })
+  } else {
+    every whiff: Whiff { @sets_off_with(village, whiff) == (old self).sets_off_with(village, whiff) }
+  }
 
   from = @cell()
   if village.at(from) is :door(source) {
@@ -53,6 +80,7 @@ pub fn Walker.step(edit self, village: Village) -> List<Print> {
     @carried.push(Whiff { scent: source, strength: full_strength })
   }
 
+  prove every whiff: Whiff { if (old self).sets_off_with(village, whiff) { @carried.has(whiff) } }
   @steps += 1
   (cell, to, carrier) = (@cell(), @next_cell(), @outing.resident)
   if cell == from { return [] }
@@ -74,6 +102,10 @@ pub fn Walker.step(edit self, village: Village) -> List<Print> {
 fn worn(carried: [Whiff], wear: Size) -> List<Whiff> {
   claim every whiff in result {
     any before in carried { before.scent == whiff.scent }
+  }
+
+  claim every whiff in carried {
+    whiff.strength <= wear or result.has(Whiff { ..whiff, strength: whiff.strength - wear })
   }
 
   lasting = carried.filter(whiff => whiff.strength > wear)
