@@ -19,6 +19,12 @@ pub type Day {
   claim every print in @trails.prints {
     print.ground == @village.at(print.cell).ground() and @village.at(print.cell) != :stream
   }
+  // No trail lies about who went where.
+  claim every print in @trails.prints {
+    any w in 0..@walkers.size { @walkers[w].has_laid(print, @village) }
+  }
+  // Whatever else a day comes to do, it can't strengthen a trail without a new footstep.
+  claim every method except [dig_up] { @has_aged_from(old self) }
 
 // A shower after breakfast has rinsed the village, so the day starts with no trails.
 pub fn Day.new(village: Village) -> Day {
@@ -92,21 +98,37 @@ fn step_all(edit walkers: List<Walker>, village: Village, tick: Int) -> List<Pri
   prints
 }
 
-// Whether the earlier day's prints are all here, and have faded for every tick since.
+// Whether the earlier day's prints are all here, and have faded for every tick since, and any other
+// is from a step that has been taken since.
 pub spec fn Day.has_aged_from(self, earlier: Day) -> Bool {
   @village == earlier.village
     and @tick >= earlier.tick
     and @trails.prints.size >= earlier.trails.prints.size
-    and every i, print in earlier.trails.prints {
+    and (every i, print in earlier.trails.prints {
       @trails.prints[i].has_faded_from(print, @tick - earlier.tick)
+    })
+    and @walkers.size == earlier.walkers.size
+    and (every w, walker in earlier.walkers {
+      @walkers[w].outing == walker.outing and @walkers[w].steps >= walker.steps
+    })
+    and every i in earlier.trails.prints.size..@trails.prints.size {
+      any w in 0..@walkers.size {
+        @trails.prints[i].carrier == earlier.walkers[w].outing.resident
+          and earlier.walkers[w].steps < @trails.prints[i].step <= @walkers[w].steps
+      }
     }
 }
 
 pub fn Day.finish(edit self) {
   claim terminates
-  claim @tick == clock.dawn and @has_aged_from(old self)
+  claim @tick == clock.dawn
 
   while not @is_over() { @advance() }
 }
 
-pub fn Day.dig_up(edit self, cell: Cell) { @trails.wipe(cell) }
+pub fn Day.dig_up(edit self, cell: Cell) {
+  claim @trails.prints == (old @trails.prints).filter(print => print.cell != cell)
+  claim @village == old @village and @tick == old @tick and @walkers == old @walkers
+
+  @trails.wipe(cell)
+}

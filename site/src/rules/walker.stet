@@ -34,6 +34,15 @@ pub spec fn Walker.carries_only_visited(self, village: Village) -> Bool {
   every whiff in @carried { @has_visited(village, whiff.scent) }
 }
 
+// Whether they have taken the print's step, and had been at the door of its scent before that.
+pub spec fn Walker.has_laid(self, print: Print, village: Village) -> Bool {
+  print.carrier == @outing.resident
+    and 1 <= print.step <= @steps
+    and print.from == @outing.route[print.step - 1]
+    and print.cell == @outing.route[print.step]
+    and any i in 0..print.step { village.at(@outing.route[i]) == :door(print.scent) }
+}
+
 // Nobody skips a part of their route, so they really have been to all that counts as visited.
 pub spec fn Walker.is_within_a_step_of(self, before: Walker) -> Bool {
   @outing == before.outing and before.steps <= @steps <= before.steps + 1
