@@ -70,13 +70,20 @@ fn casts_from(village: Village, start: Cell) -> List<Cast> {
 
   var casts = open_neighbors(village, start).map(cell => Cast { cell, first_step: cell, paces: 1 })
   var next = 0
+  spec first_casts = casts.size
   while next < casts.size and casts[next].paces < casting_range {
+    // The search ends, since no cell is added twice.
+    invariant first_casts <= casts.size <= first_casts + grid.cell_count
+    invariant casts[first_casts..].all_distinct(cast => cast.cell)
+    decreases first_casts + grid.cell_count - next
+
     cast = copy casts[next]
     for cell in open_neighbors(village, cast.cell) {
       if casts.any(other => other.cell == cell) { continue }
       casts.push(Cast { cell, first_step: cast.first_step, paces: cast.paces + 1 })
     }
 
+    proof pigeonhole_in_range(casts[first_casts..], added => added.cell, 0, grid.cell_count)
     next += 1
   }
 

@@ -17,6 +17,10 @@ pub type Tile = lawn | cobbles | stream | bridge | tree | kennel | door(Source)
 
 // A doormat holds a scent as well as grass does.
 pub fn Tile.ground(self) -> Ground {
+  claim if self == :lawn { result == :grass }
+  claim (result == :stone) == (self == :cobbles or self == :bridge)
+  claim (result == :water) == (self == :stream)
+
   match self {
     :cobbles | :bridge => :stone
     :stream => :water
@@ -24,4 +28,8 @@ pub fn Tile.ground(self) -> Ground {
   }
 }
 
-pub fn Tile.is_building(self) -> Bool { self is :kennel | :door(_) }
+pub fn Tile.is_building(self) -> Bool {
+  claim result == (self is not :lawn | :cobbles | :stream | :bridge | :tree)
+
+  self is :kennel | :door(_)
+}

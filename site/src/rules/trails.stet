@@ -40,6 +40,14 @@ pub proof fn grass_outlasts_stone(on_grass: Print, on_stone: Print) {
   claim on_stone.faded().strength == 0 or on_grass.faded().strength > on_stone.faded().strength
 }
 
+// The same after any number of ticks, which is how a Day says that its prints have aged.
+pub proof fn grass_stays_ahead(start: Print, on_grass: Print, on_stone: Print, ticks: Int) {
+  require ticks > 0
+  require on_grass.has_faded_from(Print { ..start, ground: :grass }, ticks)
+  require on_stone.has_faded_from(Print { ..start, ground: :stone }, ticks)
+  claim on_stone.strength == 0 or on_grass.strength > on_stone.strength
+}
+
 // The prints are in the order that they were made. One that has faded away stays, with no strength.
 pub type Trails { pub readonly prints: List<Print> }
   // Water breaks a trail.
@@ -68,6 +76,20 @@ pub data Whiff { key scent: Source, strength: Strength }
 
 // What can be smelled on a cell, strongest first. A scent is as strong as its strongest print.
 pub fn Trails.sniff(self, cell: Cell) -> List<Whiff> {
+  claim every whiff in result {
+    whiff.strength > 0 and any print in @prints {
+      (print.cell, print.scent, print.strength) == (cell, whiff.scent, whiff.strength)
+    }
+  }
+
+  claim every print in @prints {
+    if print.cell == cell and print.strength > 0 {
+      any whiff in result {
+        whiff.scent == print.scent and whiff.strength >= print.strength
+      }
+    }
+  }
+
   here = @prints.filter(print => print.cell == cell and print.strength > 0)
   whiffs = Source.all.filter_map(scent => {
     strongest = try here.filter(print => print.scent == scent).max_by(print => print.strength)

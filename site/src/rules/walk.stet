@@ -157,6 +157,10 @@ pub fn Walk.advance(edit self) {
     @nose.village.at(@cell) != :door(lead.scent) or @has_traced(lead.scent)
   }
 
+  // Every move counts as a pace, and if he takes none, the morning is over.
+  claim @cells_behind == before.cells_behind + [before.cell]
+    or (@is_over and @cell == before.cell and @cells_behind == before.cells_behind)
+
   // His own paws leave the trails as they were.
   claim @nose.trails == before.nose.trails
 
@@ -173,6 +177,7 @@ pub fn Walk.advance(edit self) {
 }
 
 pub fn Walk.finish(edit self) {
+  claim terminates
   claim @is_over
 
   while not @is_over { @advance() }
