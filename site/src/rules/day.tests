@@ -61,3 +61,45 @@ test "a smell grows only underfoot, and only if that walker has been to its sour
     }
   }
 }
+
+// A plain model of what's left at dawn of one step's print. It's none if the step left no print.
+fn model_strength(village: Village, outing: errands.Outing, step: Int, scent: Source) -> Int? {
+  route = outing.route
+  if route[step] == route[step - 1] or village.at(route[step]) == :stream { return none }
+
+  picked_up = try route[..step].find_last_where(cell => village.at(cell) == :door(scent))
+  var strength = 1000
+  for i in picked_up + 1..=step {
+    if route[i] == route[i - 1] { continue }
+    strength -= match village.at(route[i]) {
+      :cobbles | :bridge => 12
+      :stream => 90
+      else => 30
+    }
+  }
+
+  if strength <= 0 { return none }
+  ticks = 22 * 12 - outing.leaves_at - step
+  max(0, strength - ticks * (if village.at(route[step]) is :cobbles | :bridge { 4 } else { 1 }))
+}
+
+test "the trails at dawn agree with a plain model" (seed: u32) {
+  village = scattered(seed)
+  var expected = Map<(Source, Int, Source), Int>()
+  for outing in errands.plan_outings(village) {
+    for step in 1..outing.route.size {
+      for scent in Source.all {
+        strength = model_strength(village, outing, step, scent) else continue
+        expected[(outing.resident, step, scent)] = strength
+      }
+    }
+  }
+
+  var day = Day(village)
+  day.finish()
+  expect day.trails.prints.size == expected.size
+  for print in day.trails.prints {
+    strength = expected.swap_remove((print.carrier, print.step, print.scent))
+    expect strength == print.strength
+  }
+}
