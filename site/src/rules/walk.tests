@@ -1,4 +1,6 @@
+import ./first_village { first_village }
 import ./helpers { at, at_dawn, clearing, morning_in, scattered }
+import ./puzzles
 
 fn story_of(rows: [Str]) -> List<(Source, Ending)> {
   morning_in(clearing(rows)).chapters.map(chapter => (chapter.chase.scent, chapter.ending))
@@ -59,4 +61,104 @@ test "each pace is to a neighboring cell, and each door scores once" (seed: u32)
     expect (walk.score() > score) == is_new_door
     if is_new_door { doors.push(walk.cell) }
   }
+}
+
+// A plain model of a morning, from README.md. It shares no code with Walk, Nose or Tally.
+data Model {
+  village: Village,
+  prints_at: List<List<Print>>,
+  cell: Cell,
+  followed: List<Print> = [],
+  story: List<Int> = [],
+  diary: List<(Source, Ending, Int)> = [],
+}
+
+fn Model.leads(self, cell: Cell) -> List<Print> {
+  @prints_at[cell].filter(print => {
+    is_traced = @diary.any(entry => entry.0 == print.scent and entry.1 is :found(_))
+    ends = [print.from, print.cell]
+    is_followed = @followed.any(
+      other => other.scent == print.scent and ends.has(other.from) and ends.has(other.cell)
+    )
+    print.strength > 0 and @village.at(print.from) != :stream and not is_traced and not is_followed
+  })
+}
+
+fn Model.ending(self, scent: Source) -> Ending? {
+  if @village.at(@cell) == :door(scent) { return :found(10 + @story.sum()) }
+  if @leads(@cell).any(lead => lead.scent == scent) { return none }
+  here = @prints_at[@cell].filter(print => print.scent == scent)
+  if here.any(print => print.strength > 0 and @village.at(print.from) == :stream) { return :water }
+  if here.all(print => print.strength > 0) { :circled } else { :faded }
+}
+
+fn scent_count(prints: [Print]) -> Int {
+  Source.all.count(scent => prints.any(print => print.scent == scent and print.strength > 0))
+}
+
+fn Model.follow(edit self, lead: Print) {
+  @story.push(scent_count(@prints_at[@cell]))
+  @followed.push(lead)
+  @cell = lead.from
+  ending = @ending(lead.scent) else return
+  if ending != :circled or @diary.all(entry => entry.0 != lead.scent) {
+    @diary.push((lead.scent, ending, @story.size))
+  }
+
+  @story.clear()
+}
+
+// Tries every walk of up to three paces, and gives the first steps of the best ones.
+fn Model.best_casts(self) -> List<Cell> {
+  var ways: List<List<Cell>> = [[@cell]]
+  var steps = List<Cell>(), best = (1, -3)
+  for paces in 1..=3 {
+    ways = ways.flat_map(way => grid.neighbors(way[paces - 1]).map(cell => way + [cell]))
+    ways.retain(way => @village.at(way[paces]) is :lawn | :cobbles | :bridge)
+    for way in ways {
+      worth = (scent_count(@leads(way[paces])), -paces)
+      if worth > best { (best, steps) = (worth, []) }
+      if worth == best { steps.push(way[1]) }
+    }
+  }
+
+  steps
+}
+
+fn expect_model_morning(village: Village) {
+  var walk = at_dawn(village)
+  prints = copy walk.nose.trails.prints
+  prints_at = List.filled_by(grid.cell_count, cell => prints.filter(print => print.cell == cell))
+  var model = Model { village, prints_at, cell: village.kennel }
+  for _ in 0..120 {
+    walk.advance()
+    leads = model.leads(model.cell).sorted_by(lead => -lead.strength)
+    if leads.first() is some(lead) {
+      model.follow(lead)
+    } else if walk.is_over {
+      expect model.best_casts().is_empty()
+      break
+    } else {
+      expect model.best_casts().has(walk.cell)
+      model.cell = walk.cell
+    }
+
+    expect walk.cell == model.cell
+  }
+
+  morning = morning_in(village)
+  expect morning.cells_behind == walk.cells_behind and morning.cell == model.cell
+  expect morning.chapters.map(told => (told.chase.scent, told.ending, told.chase.paces))
+    == model.diary
+  expect morning.score()
+    == model.diary.sum(entry => if entry.1 is :found(points) { points } else { 0 })
+}
+
+test "each pace, the diary and the score agree with a plain model" (seed: u32) {
+  expect_model_morning(scattered(seed))
+}
+
+test "the model agrees on the first village and on each puzzle" {
+  expect_model_morning(first_village)
+  for puzzle in puzzles.all { expect_model_morning(puzzle.start) }
 }
