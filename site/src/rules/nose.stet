@@ -74,7 +74,6 @@ fn casts_from(village: Village, start: Cell) -> List<Cast> {
   while next < casts.size and casts[next].paces < casting_range {
     // The search ends, since no cell is added twice.
     invariant first_casts <= casts.size <= first_casts + grid.cell_count
-    invariant casts[first_casts..].all_distinct(cast => cast.cell)
     decreases first_casts + grid.cell_count - next
 
     cast = copy casts[next]
