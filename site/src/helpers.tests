@@ -30,21 +30,21 @@ pub fn wait_for_paint() { wait(1100ms) }
 
 pub fn text_of(tab: BrowserTab, selector: Str) -> Text { tab.texts(css(selector)).join(" | ") }
 
-// How many of 50 pixels have this color, on the line down the middle of a cell.
-pub fn thickness_of(tab: BrowserTab, x: Int, y: Int, color: Str) -> Int {
+// Which of 50 pixels have this color, on the line down the middle of a cell.
+pub fn stripe_of(tab: BrowserTab, x: Int, y: Int, color: Str) -> List<Int> {
   (left, top) = pixel_of(tab, F64(x), F64(y) - 0.5)
   (_, bottom) = pixel_of(tab, F64(x), F64(y) + 0.5)
-  var thickness = 0
+  var stripe = List<Int>()
   for step in 0..50 {
     found = tab.color_at(css("#map"), left, top + (bottom - top) * F64(step) / 50.0)
-    if "#{found.r.hex(2)}{found.g.hex(2)}{found.b.hex(2)}" == color { thickness += 1 }
+    if "#{found.r.hex(2)}{found.g.hex(2)}{found.b.hex(2)}" == color { stripe.push(step) }
   }
 
-  thickness
+  stripe
 }
 
 pub fn shows_color(tab: BrowserTab, x: Int, y: Int, color: Str) -> Bool {
-  thickness_of(tab, x, y, color) > 0
+  not stripe_of(tab, x, y, color).is_empty()
 }
 
 pub fn point(tab: BrowserTab, x: Int, y: Int) {

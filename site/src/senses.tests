@@ -1,5 +1,5 @@
 import test_tabs { wait }
-import ./helpers { color_of, open_clearing, open_page, shows_color, thickness_of, wait_for_paint }
+import ./helpers { color_of, open_clearing, open_page, shows_color, stripe_of, wait_for_paint }
 
 with test_tabs
 
@@ -35,8 +35,23 @@ test "a ribbon is painted thinner at dawn than it was in the evening" {
   wait(5s)
   tab.click("Pause")
   wait_for_paint()
-  in_evening = thickness_of(tab, 3, 0, Source.dairy.color)
+  in_evening = stripe_of(tab, 3, 0, Source.dairy.color).size
   tab.click("Skip to dawn")
   wait_for_paint()
-  expect 0 < thickness_of(tab, 3, 0, Source.dairy.color) < in_evening
+  expect 0 < stripe_of(tab, 3, 0, Source.dairy.color).size < in_evening
+}
+
+// Each is picked out in turn, since one ribbon's halo tints the other.
+test "two scents on one path keep to their own lanes" {
+  tab = open_clearing(["A.......Kk", ".........."])
+  tab.set_reduced_motion(true)
+  tab.click("warm bread")
+  wait_for_paint()
+  bread = [3, 4, 5].map(x => stripe_of(tab, x, 0, Source.bakery.color))
+  tab.click("lavender")
+  wait_for_paint()
+  lavender = [3, 4, 5].map(x => stripe_of(tab, x, 0, Source.ada.color))
+  for i in 0..3 {
+    expect bread[i].last() is some(above) and lavender[i].first() is some(below) and above < below
+  }
 }

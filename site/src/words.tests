@@ -1,10 +1,22 @@
-import ./rules/helpers { clearing, morning_in }
+import ./rules/helpers { clearing, morning_in, scattered }
 import ./rules/puzzles
 
 test "each source that he missed gets the right reason" {
   expect why_missed(morning_in(clearing(["A..Y", "tk"])), :dairy) == "nobody carried its scent"
   expect why_missed(morning_in(clearing(["A..~.K", "tk"])), :bakery) == "he lost its trail"
   expect why_missed(morning_in(clearing(["A..Ktk"])), :bakery) == "he never got on to its trail"
+}
+
+// The long wade washes the bread off Ada's shoes, so its only print is on the cobbles.
+test "a scent that has faded everywhere is said to have gone" {
+  expect why_missed(morning_in(clearing(["A~~~~~~~~~~o~Kk"])), :bakery)
+    == "its trail had gone by dawn"
+}
+
+test "a source that he had no time for is put down to breakfast" {
+  walk = morning_in(scattered(223))
+  expect walk.paces() == 120 and walk.missed().has(:ada)
+  expect why_missed(walk, :ada) == "breakfast came first"
 }
 
 // In this village he sets off after the mint tea from the dairy, and then turns off after the

@@ -70,12 +70,13 @@ data Model {
   cell: Cell,
   followed: List<Print> = [],
   story: List<Int> = [],
-  diary: List<(Source, Ending, Int)> = [],
+  beaten: Source? = none,
+  diary: List<Chapter> = [],
 }
 
 fn Model.leads(self, cell: Cell) -> List<Print> {
   @prints_at[cell].filter(print => {
-    is_traced = @diary.any(entry => entry.0 == print.scent and entry.1 is :found(_))
+    is_traced = @diary.any(entry => entry.chase.scent == print.scent and entry.ending is :found(_))
     ends = [print.from, print.cell]
     is_followed = @followed.any(
       other => other.scent == print.scent and ends.has(other.from) and ends.has(other.cell)
@@ -97,12 +98,25 @@ fn scent_count(prints: [Print]) -> Int {
 }
 
 fn Model.follow(edit self, lead: Print) {
+  if @story.is_empty() or @followed.last()?.scent != lead.scent { @beaten = none }
+  for other in reverse @leads(@cell).sorted_by(print => -print.strength) {
+    if other.scent != lead.scent and other.from != lead.from { @beaten = other.scent }
+  }
+
   @story.push(scent_count(@prints_at[@cell]))
   @followed.push(lead)
   @cell = lead.from
   ending = @ending(lead.scent) else return
-  if ending != :circled or @diary.all(entry => entry.0 != lead.scent) {
-    @diary.push((lead.scent, ending, @story.size))
+  if ending != :circled or @diary.all(entry => entry.chase.scent != lead.scent) {
+    chase = Chase {
+      scent: lead.scent,
+      carrier: lead.carrier,
+      passed_over: @beaten,
+      paces: @story.size,
+      story: @story.sum(),
+    }
+
+    @diary.push(Chapter { chase, cell: @cell, ending })
   }
 
   @story.clear()
@@ -148,10 +162,9 @@ fn expect_model_morning(village: Village) {
 
   morning = morning_in(village)
   expect morning.cells_behind == walk.cells_behind and morning.cell == model.cell
-  expect morning.chapters.map(told => (told.chase.scent, told.ending, told.chase.paces))
-    == model.diary
+  expect morning.chapters == model.diary
   expect morning.score()
-    == model.diary.sum(entry => if entry.1 is :found(points) { points } else { 0 })
+    == model.diary.sum(entry => if entry.ending is :found(points) { points } else { 0 })
 }
 
 test "each pace, the diary and the score agree with a plain model" (seed: u32) {

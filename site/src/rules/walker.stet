@@ -80,7 +80,9 @@ pub fn Walker.step(edit self, village: Village) -> List<Print> {
   claim if @cell() != old @cell() {
     @carried == result.map(print => Whiff { scent: print.scent, strength: print.strength })
   } else {
-    every whiff: Whiff { @sets_off_with(village, whiff) == (old self).sets_off_with(village, whiff) }
+    every whiff: Whiff {
+      @sets_off_with(village, whiff) == (old self).sets_off_with(village, whiff)
+    }
   }
 
   from = @cell()
@@ -89,7 +91,10 @@ pub fn Walker.step(edit self, village: Village) -> List<Print> {
     @carried.push(Whiff { scent: source, strength: full_strength })
   }
 
-  prove every whiff: Whiff { if (old self).sets_off_with(village, whiff) { @carried.has(whiff) } }
+  prove every whiff: Whiff {
+    if (old self).sets_off_with(village, whiff) { @carried.has(whiff) }
+  }
+
   @steps += 1
   (cell, to, carrier) = (@cell(), @next_cell(), @outing.resident)
   if cell == from { return [] }

@@ -33,6 +33,7 @@ test "the diary tells of a trail that led round in a circle, which scores nothin
     "Traced the warm bread to the bakery.",
   ]
   expect text_of(tab, ".chapters .lost p") == "Followed the warm bread round in a circle."
+  expect text_of(tab, ".chapters .lost small") == "1 pace. Ada had carried it."
   expect text_of(tab, ".score, .chapters b") == "Score: 49 | +13 | +22 | +14"
 }
 
@@ -54,6 +55,8 @@ test "pointing at a cell shows what's left on it" {
   tab = open_page()
   point(tab, 2, 6)
   expect text_of(tab, ".whiffs li") == "woodsmoke 74%"
+  bar = tab.bounding_box(css(".whiffs i")).width / tab.bounding_box(css(".whiffs li")).width
+  expect (bar * 100.0).round() == 74.0
   point(tab, 14, 6)
   expect text_of(tab, ".whiffs h2, .whiffs p") == "In the stream | No trails here."
 }
