@@ -33,6 +33,10 @@ pub type Walk {
   claim @cells_behind.size <= 120
   // No way is closed to him as already followed unless he has walked it.
   claim every stretch in @nose.followed { goes_along(@cells_behind + [@cell], stretch) }
+  // No source scores unless he has been at its door.
+  claim every find in @nose.tally.finds {
+    any cell in @cells_behind + [@cell] { @nose.village.at(cell) == :door(find.source) }
+  }
   claim every pub method { @carries_on_from(old self) }
   claim every pub method {
     if (old self).diary_adds_up() { @diary_adds_up() }
@@ -126,7 +130,8 @@ spec fn Walk.has_kept_diary(self, scent: Source, before: Walk) -> Bool {
 pub fn Walk.advance(edit self) {
   spec before = old self
   spec prints = before.nose.trails.prints
-  spec has_lead = before.paces() < 120 and any print in prints { before.could_follow(print) }
+  spec has_lead = before.cells_behind.size < 120
+    and any print in prints { before.could_follow(print) }
 
   // At a fork, he follows the strongest scent that he hasn't yet traced to its source, and the
   // diary tells what came of it.
