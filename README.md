@@ -18,19 +18,37 @@ Press **Let Biscuit out** and watch. Then change the village with the tools, and
 
 ## The rules that it keeps
 
-These are proved, for every village:
+### Proved
 
-| Rule | Where |
-|-|-|
-| A resident carries only scents from places already visited that day, and starts each day with none. | `Day`, `Walker.step` |
-| Trails never strengthen without a new footstep. At each tick every print fades, and any new one is under someone who has just stepped there and has been to its source. The beagle's paws change nothing. | `Day.advance`, `Walk.advance` |
-| Grass holds a trail longer than stone, and no scent lies in a stream. | `grass_outlasts_stone`, `Day` |
-| Wherever there's a scent to follow, and so at every fork, the beagle follows the strongest that he hasn't yet traced, back the way it came. Two ways are closed to him: into water, and along a stretch that he has already followed for that scent. Otherwise a broken trail would hold him all morning. | `Walk.advance` |
-| Each source scores once per morning, and only when he's at its door. | `Tally`, `Walk.advance` |
-| He never steps in a stream, and takes at most 120 paces. | `Walk` |
-| There's one kennel, and no home or shop stands in two places. | `Village` |
+These hold for every village. The last column says where each proof stops, and what it names is only tested.
 
-The rest is only tested: that residents do pick up scents and leave them, and how strongly; their routes, and that they're home by bedtime; which stretches count as already followed; how he casts about for the richest spot when there's no trail underfoot; the points for a trail; that each puzzle can be solved; saving and links; and what the page does and shows. Tests read the ground, the ribbons, the dotted routes and the beagle back from the canvas. The other drawing was checked by eye.
+| Rule | Where | Only tested |
+|-|-|-|
+| A resident carries only scents from places already visited that day, and starts each day with none. | `Day`, `Walker.step` | That a route begins at home, and goes from each cell to its neighbor. |
+| Anyone who's out picks up the scent of each door that they step off, and leaves it at each dry step until it has worn off. | `Day.advance`, `Walker.step` | When they're out, how much each ground wears off, and that a watched or skipped day takes every tick. |
+| Each print is on a cell that its carrier stepped to, and points back to the cell that they left. They had already been to its source. | `Day` | |
+| Trails never strengthen without a new footstep. Every print fades for each tick, and any new one is from a new step. The beagle's paws change nothing, and digging only takes prints away. A cell smells of a scent as strongly as its strongest print does. | `Day`, `Walk`, `Round`, `Trails.sniff` | That the ribbons and the bars show those strengths. |
+| Of two prints that start alike, the one on a lawn stays stronger than the one on cobbles or a bridge, for as long as that lasts. No scent lies in a stream. | `grass_stays_ahead`, `Tile.ground`, `Day` | That it lasts four times as long. |
+| The morning begins when the day has reached dawn, in the same village and on exactly the trails that are left then. | `Round` | That dawn is at six, and that the page starts a round on the village that's open. |
+| At each pace where there's a scent to follow, and so at every fork, the beagle follows the strongest that he hasn't yet traced, back the way it came. Two ways are closed to him: into water, and along a stretch that he has already followed for that scent. Otherwise a broken trail would hold him all morning. | `Walk.advance` | Ties, how he casts about when there's nothing to follow, and that a watched or skipped morning is made of just these paces. |
+| A morning starts with no stretch followed. A pace along a print closes that one stretch, both ways, for that one scent. Casting about closes none. | `Walk.new`, `Walk.advance`, `stretches_are_told_apart` | |
+| Each source scores once per morning, and only when he's at its door. It does score if he follows its scent there. | `Tally`, `Walk`, `Round` | The points for the trail that led there. |
+| The diary gains a chapter at each pace that finds a source or loses a trail. It leaves out only a trail that led round in a circle, and only if that scent has a chapter already. Its points add up to the score. | `Walk.advance`, `Round` | The reason that it gives for a loss or a miss, each chapter's details, and the wording. |
+| He never steps in a stream, and takes at most 120 paces. Skipping to dawn or to breakfast can't run forever. | `Walk`, `Day.finish`, `Walk.finish` | That a pace is to a neighboring cell, so that he can't jump a stream. |
+| There's one kennel, and no home or shop stands in two places. | `Village` | |
+
+No proof covers the page's state, its views or its drawing, and none says that the code can't panic.
+
+### Only tested
+
+- On generated villages, the routes' effort, the trails at dawn, and each pace, chapter and score are compared with plain models. Everyone is home by bedtime, and a morning is the same at any frame rate.
+- With no new footstep, a ribbon only narrows. It sways, but its twists keep their places. The nose's view draws all ribbons wider.
+- Each puzzle can be solved. Examples cover the tools, saving, links, and what the page does and shows.
+- Tests read the ground, the ribbons with their lanes and thinning, the dotted routes and the beagle back from the canvas. The other drawing was checked by eye.
+
+### Checked as it runs
+
+A cell is dug up only once the morning is over (`Round.dig_up`). The page plays the round out first, and would panic if it didn't.
 
 ## Where the brief was silent
 
@@ -38,6 +56,7 @@ The rest is only tested: that residents do pick up scents and leave them, and ho
 - Homes are sources too. The butcher, the dairy, trees and bridges are additions.
 - Building during a day or a morning plays the rest of it out at once. A cell that's changed loses its scent, and Undo doesn't bring that back.
 - Of two scents that are just as strong, he takes the one that was laid first.
+- Turning off after a stronger scent, or being called in for breakfast, isn't losing a trail, and gets no chapter.
 
 ## The code
 
