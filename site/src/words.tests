@@ -13,6 +13,12 @@ test "a scent that has faded everywhere is said to have gone" {
     == "its trail had gone by dawn"
 }
 
+// Ada does go to the bakery, but eleven steps through the water leave nothing on her shoes.
+test "a scent that was washed off isn't said to be one that nobody carried" {
+  walk = morning_in(clearing(["A~~~~~~~~~~~K", "k"]))
+  expect why_missed(walk, each(:ada, :bakery)) == "the water washed its scent away"
+}
+
 test "a source that he had no time for is put down to breakfast" {
   walk = morning_in(scattered(223))
   expect walk.paces() == 120 and walk.missed().has(:ada)
