@@ -1,5 +1,8 @@
-import ./rules/helpers { clearing, morning_in, scattered }
+import ./rules/errands
+import ./rules/helpers { at_dawn, clearing, morning_in, scattered, scattered_over }
 import ./rules/puzzles
+import ./rules/source
+import ./rules/village { Village }
 
 test "each source that he missed gets the right reason" {
   expect why_missed(morning_in(clearing(["A..Y", "tk"])), :dairy) == "nobody carried its scent"
@@ -29,6 +32,47 @@ test "a source that he had no time for is put down to breakfast" {
 // roses.
 test "a scent that he left for another isn't said to be one that he never met" {
   expect why_missed(morning_in(puzzles.all[5].start), :dev) == "a stronger scent led him away"
+}
+
+fn expect_true_reasons(village: Village) {
+  var walk = at_dawn(village), taken = Set<Source>()
+  while not walk.is_over {
+    lead = walk.nose.strongest_lead(walk.cell)
+    walk.advance()
+    if not walk.is_over and lead is some(print) { taken.add(print.scent) }
+  }
+
+  stepped_off = errands.plan_outings(village).flat_map(outing => outing.route.reversed()[1..])
+  for scent in walk.missed() {
+    was_carried = stepped_off.any(cell => village.at(cell) == :door(scent))
+    prints = walk.nose.trails.prints.filter(print => print.scent == scent)
+    has_trail = prints.any(print => print.strength > 0)
+    was_lost = walk.chapters.any(chapter => chapter.chase.scent == scent)
+    expect match why_missed(walk, scent) {
+      "nobody carried its scent" => not was_carried
+      "the water washed its scent away" => was_carried and prints.is_empty()
+      "its trail had gone by dawn" => not prints.is_empty() and not has_trail
+      "he lost its trail" => was_lost
+      "breakfast came first" => has_trail and walk.paces() == 120
+      "a stronger scent led him away" => taken.has(scent) and not was_lost
+      "he never got on to its trail" => has_trail and not taken.has(scent)
+      else => false
+    }
+  }
+}
+
+test "each reason for a miss is true of that morning" (seed: u32) {
+  expect_true_reasons(scattered(seed))
+}
+
+// With few neighbors and long wades, some shops get no callers and some scents never come ashore.
+test "each reason for a miss is true in a flooded village" (seed: u32) {
+  var village = scattered_over([:stream], seed)
+  for home in source.homes[2..] {
+    if village.door_of(home) is some(cell) { village.clear(cell) }
+  }
+
+  expect_true_reasons(village)
 }
 
 test "a chapter says how far he went, on whose trail, and what he passed over" {

@@ -17,7 +17,13 @@ pub fn clearing(rows: [Str]) -> Village {
 
 // A busy village, with every kind of ground and most of the buildings.
 pub fn scattered(seed: u32) -> Village {
-  grounds: List<Tile> = [:lawn, :lawn, :lawn, :lawn, :cobbles, :cobbles, :stream, :bridge, :tree]
+  scattered_over(
+    [:lawn, :lawn, :lawn, :lawn, :cobbles, :cobbles, :stream, :bridge, :tree],
+    seed,
+  )
+}
+
+pub fn scattered_over(grounds: [Tile], seed: u32) -> Village {
   var dice = random.new(seed)
   var village = Village(dice.below(grid.cell_count))
   for cell in 0..grid.cell_count { village.put(cell, grounds[dice.below(grounds.size)]) }
