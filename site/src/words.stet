@@ -50,7 +50,11 @@ pub fn detail(chapter: Chapter) -> Text {
 
 pub fn why_missed(walk: Walk, source: Source) -> Str {
   prints = walk.nose.trails.prints.filter(print => print.scent == source)
-  if prints.is_empty() { return "nobody carried its scent" }
+  if prints.is_empty() {
+    is_carried = errands.is_carried(walk.nose.village, source)
+    return if is_carried { "the water washed its scent away" } else { "nobody carried its scent" }
+  }
+
   if prints.all(print => print.strength == 0) { return "its trail had gone by dawn" }
   if walk.chapters.any(chapter => chapter.chase.scent == source) { return "he lost its trail" }
   if walk.paces() == paces_before_breakfast { return "breakfast came first" }

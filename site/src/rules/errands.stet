@@ -30,6 +30,13 @@ pub fn plan_outings(village: Village) -> List<Outing> {
   habits.filter_map(habit => plan_outing(village, habit))
 }
 
+// Whether anyone's outing takes them out of this source's door.
+pub fn is_carried(village: Village, source: Source) -> Bool {
+  plan_outings(village).any(
+    outing => outing.route.size > 1 and outing.route.any(cell => village.at(cell) == :door(source))
+  )
+}
+
 // Returns none for someone who has no home here.
 fn plan_outing(village: Village, habit: Habit) -> Outing? {
   home = try village.door_of(habit.resident)
