@@ -44,6 +44,14 @@ test "a trail that leads only where he has already followed it gets a chapter" {
     == [(:fish_stall, :found(13)), (:ada, :found(22)), (:bakery, :circled), (:bakery, :found(14))]
 }
 
+// He takes one pace after the bread, turns off to Ada's, and goes on to the fish stall. From there
+// the bread leads him back over that same pace, and on to the bakery.
+test "he doesn't give up on a whole trail because he once turned off it" {
+  walk = morning_in(clearing(["........", "...k....", "......K.", "S...A..."]))
+  expect walk.missed().is_empty()
+  expect walk.chapters.all(chapter => chapter.ending is :found(_))
+}
+
 test "a shop that nobody visits scores nothing, even next door" {
   expect story_of(["A..", "kY."]) == []
 }
