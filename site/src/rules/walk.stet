@@ -92,14 +92,16 @@ spec fn Walk.could_follow(self, print: Print) -> Bool {
     and not @nose.followed.has(nose.stretch_of(print))
 }
 
-// Whether he has gone one pace back along this print, and has marked its stretch and no other.
+// Whether he has gone one pace back along this print, and has closed its stretch and no other. If
+// that brought him to its source, no way is closed to him any more.
 spec fn Walk.has_just_followed(self, print: Print, before: Walk) -> Bool {
+  is_found = @nose.village.at(@cell) == :door(print.scent)
   @cell == print.from
     and @cells_behind == before.cells_behind + [before.cell]
     and @is_over == before.is_over
     and every stretch: Stretch {
-      @nose.followed.has(stretch)
-        == (before.nose.followed.has(stretch) or stretch == nose.stretch_of(print))
+      is_walked = before.nose.followed.has(stretch) or stretch == nose.stretch_of(print)
+      @nose.followed.has(stretch) == (is_walked and not is_found)
     }
 }
 

@@ -1,5 +1,5 @@
 import ./first_village { first_village }
-import ./helpers { at, at_dawn, clearing, morning_in, scattered }
+import ./helpers { at, at_dawn, clearing, morning_in, scattered, scattered_over }
 import ./puzzles
 
 fn story_of(rows: [Str]) -> List<(Source, Ending)> {
@@ -68,6 +68,36 @@ test "each pace is to a neighboring cell, and each door scores once" (seed: u32)
     is_new_door = village.at(walk.cell) is :door(_) and not doors.has(walk.cell)
     expect (walk.score() > score) == is_new_door
     if is_new_door { doors.push(walk.cell) }
+  }
+}
+
+// The cells that SPEC.md's rule alone would take him through, if they end at a source. It knows
+// nothing of where he has been.
+fn way_to_a_source(walk: Walk, prints_at: [List<Print>]) -> List<Cell>? {
+  village = walk.nose.village
+  var way = [walk.cell].list()
+  loop {
+    untraced = prints_at[way[way.size - 1]].filter(print => not walk.has_traced(print.scent))
+    strongest = try untraced
+      .filter(print => village.at(print.from) != :stream)
+      .max_by(print => print.strength)
+    if village.at(strongest.from) == :door(strongest.scent) { return way[1..] + [strongest.from] }
+    if way.has(strongest.from) { return none }
+    way.push(strongest.from)
+  }
+}
+
+test "wherever the strongest scents lead on to a source, he follows them there" (seed: u32) {
+  var walk = at_dawn(each(scattered(seed), scattered_over([:lawn], seed)))
+  prints = walk.nose.trails.prints.filter(print => print.strength > 0)
+  prints_at = List.filled_by(grid.cell_count, cell => prints.filter(print => print.cell == cell))
+  while not walk.is_over and walk.paces() < 120 {
+    way = way_to_a_source(walk, prints_at)
+    score = walk.score()
+    walk.advance()
+    if way is some(cells) {
+      expect walk.cell == cells[0] and (walk.score() > score) == (cells.size == 1)
+    }
   }
 }
 
