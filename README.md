@@ -30,8 +30,8 @@ These hold for every village. The last column says where each proof stops, and w
 | Trails never strengthen without a new footstep. Every print fades for each tick, and any new one is from a new step. The beagle's paws change nothing, and digging only takes prints away. A cell smells of a scent as strongly as its strongest print does. | `Day`, `Walk`, `Round`, `Trails.sniff` | That the ribbons and the bars show those strengths. |
 | Of two prints that start alike, the one on a lawn stays stronger than the one on cobbles or a bridge, for as long as that lasts. No scent lies in a stream. | `grass_stays_ahead`, `Tile.ground`, `Day` | That it lasts four times as long. |
 | The morning begins when the day has reached dawn, in the same village and on exactly the trails that are left then. | `Round` | That dawn is at six, and that the page starts a round on the village that's open. |
-| At each pace where there's a scent to follow, and so at every fork, the beagle follows the strongest that he hasn't yet traced, back the way it came. Two ways are closed to him: into water, and along a stretch that he has already followed for that scent. Otherwise a broken trail would hold him all morning. | `Walk.advance` | Ties, how he casts about when there's nothing to follow, and that a watched or skipped morning is made of just these paces. |
-| A morning starts with no stretch followed. A pace along a print closes that one stretch, both ways, for that one scent. Casting about closes none. | `Walk.new`, `Walk.advance`, `stretches_are_told_apart` | |
+| At each pace where there's a scent to follow, and so at every fork, the beagle follows the strongest that he hasn't yet traced, back the way it came. Two ways are closed to him: into water, and along a stretch that he has followed for that scent since his last find. Otherwise a broken trail would hold him all morning. | `Walk.advance` | Ties, how he casts about when there's nothing to follow, and that a watched or skipped morning is made of just these paces. |
+| A morning starts with no stretch followed. A pace along a print closes that one stretch, both ways, for that one scent. Casting about closes none, and a find opens them all again. | `Walk.new`, `Walk.advance`, `stretches_are_told_apart` | |
 | Each source scores once per morning, and only when he's at its door. It does score if he follows its scent there. | `Tally`, `Walk`, `Round` | The points for the trail that led there. |
 | The diary gains a chapter at each pace that finds a source or loses a trail. It leaves out only a trail that led round in a circle, and only if that scent has a chapter already. Its points add up to the score. | `Walk.advance`, `Round` | The reason that it gives for a loss or a miss, each chapter's details, and the wording. |
 | He never steps in a stream, and takes at most 120 paces. Skipping to dawn or to breakfast can't run forever. | `Walk`, `Day.finish`, `Walk.finish` | That a pace is to a neighboring cell, so that he can't jump a stream. |
@@ -42,6 +42,7 @@ No proof covers the page's state, its views or its drawing, and none says that t
 ### Only tested
 
 - On generated villages, the routes' effort, the trails at dawn, and each pace, chapter and score are compared with plain models. Everyone is home by bedtime, and a morning is the same at any frame rate.
+- Wherever the strongest scents lead on to a source, he follows them all the way there, unless breakfast comes first. So a closed stretch only turns him from a circle or a dead end.
 - With no new footstep, a ribbon only narrows. It sways, but its twists keep their places. The nose's view draws all ribbons wider.
 - Each puzzle can be solved. Examples cover the tools, saving, links, and what the page does and shows.
 - Tests read the ground, the ribbons with their lanes and thinning, the dotted routes and the beagle back from the canvas. The other drawing was checked by eye.

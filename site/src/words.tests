@@ -23,7 +23,7 @@ test "a scent that was washed off isn't said to be one that nobody carried" {
 }
 
 test "a source that he had no time for is put down to breakfast" {
-  walk = morning_in(scattered(223))
+  walk = morning_in(scattered(963))
   expect walk.paces() == 120 and walk.missed().has(:ada)
   expect why_missed(walk, :ada) == "breakfast came first"
 }

@@ -17,10 +17,7 @@ pub fn clearing(rows: [Str]) -> Village {
 
 // A busy village, with every kind of ground and most of the buildings.
 pub fn scattered(seed: u32) -> Village {
-  scattered_over(
-    [:lawn, :lawn, :lawn, :lawn, :cobbles, :cobbles, :stream, :bridge, :tree],
-    seed,
-  )
+  scattered_over([:lawn, :lawn, :lawn, :lawn, :cobbles, :cobbles, :stream, :bridge, :tree], seed)
 }
 
 pub fn scattered_over(grounds: [Tile], seed: u32) -> Village {

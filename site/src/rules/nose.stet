@@ -26,7 +26,8 @@ pub proof fn stretches_are_told_apart(a: Print, b: Print) {
   claim (stretch_of(a) == stretch_of(b)) == (a.scent == b.scent and is_same_ground)
 }
 
-// What there is to smell this morning, and what he has made of it so far.
+// What there is to smell this morning, and what he has made of it so far. `followed` has the
+// stretches that he has followed since his last find.
 pub data Nose { village: Village, trails: Trails, tally: Tally, followed: Set<Stretch> }
 
 pub fn Nose.new(village: Village, trails: Trails) -> Nose {
@@ -34,7 +35,8 @@ pub fn Nose.new(village: Village, trails: Trails) -> Nose {
 }
 
 // A lead is a print that he could follow back the way it came. He won't swim. Nor does he go over a
-// stretch twice for the same scent, or a broken trail would hold him all morning.
+// stretch twice for the same scent with no find in between, or a broken trail would hold him all
+// morning.
 pub fn Nose.is_lead(self, print: Print) -> Bool {
   print.strength > 0
     and not @tally.has(print.scent)

@@ -5,7 +5,7 @@ const answers: List<(Tool, List<(Int, Int)>)> = [
   (:cobbles, [(9, 5)]),
   (:lawn, [(6, 5), (9, 5)]),
   (:cobbles, [(3, 3), (4, 3), (10, 3), (11, 3)]),
-  (:home, [(8, 2)]),
+  (:home, [(12, 3)]),
   (:stream, [(9, 8)]),
   (:tree, [(2, 2), (14, 5)]),
 ]

@@ -25,6 +25,7 @@ pub type Walk {
   pub readonly cell: Cell,
   pub readonly cells_behind: List<Cell> = [],
   pub readonly chase: Chase? = none,
+  pub readonly scents_taken_up: Set<Source> = Set(),
   pub readonly chapters: List<Chapter> = [],
   pub readonly is_over: Bool = false,
 }
@@ -205,6 +206,7 @@ fn Walk.follow(edit self, lead: Print) {
 
   chase = @chase_along(lead)
   @nose.followed.add(nose.stretch_of(lead))
+  @scents_taken_up.add(lead.scent)
   @cells_behind.push(@cell)
   @cell = lead.from
   @chase = chase
@@ -212,6 +214,7 @@ fn Walk.follow(edit self, lead: Print) {
   if @nose.village.at(@cell) == :door(lead.scent) {
     find = Find { source: lead.scent, story: chase.story }
     @nose.tally.add(find)
+    @nose.followed.clear()
     @end_chapter(chase, :found(find.points()))
   } else if @nose.leads_at(@cell).all(next => next.scent != lead.scent) {
     @end_chapter(chase, @why_lost(lead.scent))

@@ -38,10 +38,17 @@ test "he picks a trail up again beyond the cobbles, but the story so far is lost
 }
 
 // He follows the bread along the top row, and turns off to Ada's. From her door, it leads him back
-// to the top row.
-test "a trail that leads only where he has already followed it gets a chapter" {
+// to the top row, which is open to him again.
+test "a trail that he takes up again after a find is one story" {
   expect story_of(["....S.", "t.A..k", "K.t..."])
-    == [(:fish_stall, :found(13)), (:ada, :found(22)), (:bakery, :circled), (:bakery, :found(14))]
+    == [(:fish_stall, :found(13)), (:ada, :found(22)), (:bakery, :found(22))]
+}
+
+// Ada wades out of her door and back. From the water's edge, her way home leads him round by both
+// shops, to where he began.
+test "a trail that leads only where he has already followed it gets a chapter" {
+  expect story_of(["....~A", ".~K..k", "..S..."])
+    == [(:fish_stall, :found(16)), (:bakery, :found(12)), (:ada, :circled)]
 }
 
 // He takes one pace after the bread, turns off to Ada's, and goes on to the fish stall. From there
@@ -158,6 +165,7 @@ fn Model.follow(edit self, lead: Print) {
   }
 
   @story.clear()
+  if ending is :found(_) { @followed.clear() }
 }
 
 // Tries every walk of up to three paces, and gives the first steps of the best ones.

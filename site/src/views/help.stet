@@ -33,7 +33,8 @@ pub view Help() {
       <p>
         "Biscuit follows the strongest scent that he hasn’t yet traced, back the way it came. If "
         "there’s none, he makes for the richest spot within {casting_range} paces. He won’t swim, "
-        "and after {paces_before_breakfast} paces it’s time for breakfast."
+        "or follow a scent over the same ground twice with no find in between. After "
+        "{paces_before_breakfast} paces it’s time for breakfast."
       </p>
       <h3>"The score"</h3>
       <p>

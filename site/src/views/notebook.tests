@@ -24,17 +24,16 @@ test "the diary tells the first morning, and its points add up to the score" {
 }
 
 test "the diary tells of a trail that led round in a circle, which scores nothing" {
-  tab = open_clearing(["....S.", "t.A..k", "K.t..."])
+  tab = open_clearing(["....~A", ".~K..k", "..S..."])
   tab.click("Skip to breakfast")
   expect tab.texts(css(".chapters p")) == [
     "Traced the herring to the fish stall.",
-    "Traced the lavender to Ada’s door.",
-    "Followed the warm bread round in a circle.",
     "Traced the warm bread to the bakery.",
+    "Followed the lavender round in a circle.",
   ]
-  expect text_of(tab, ".chapters .lost p") == "Followed the warm bread round in a circle."
-  expect text_of(tab, ".chapters .lost small") == "1 pace. Ada had carried it."
-  expect text_of(tab, ".score, .chapters b") == "Score: 49 | +13 | +22 | +14"
+  expect text_of(tab, ".chapters .lost p") == "Followed the lavender round in a circle."
+  expect text_of(tab, ".chapters .lost small") == "6 paces. Ada had carried it."
+  expect text_of(tab, ".score, .chapters b") == "Score: 28 | +16 | +12"
 }
 
 test "the errands say who goes where, and what they have to skip" {
