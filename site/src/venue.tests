@@ -63,6 +63,18 @@ test "an empty field has a morning too, and Undo brings the village back" {
   expect name_at(tab, 8, 1) == "At the bakery"
 }
 
+test "Undo still brings the village back after a look at a puzzle" {
+  tab = open_page()
+  use_tool(tab, "Dairy", [(5, 8)])
+  tab.click("My village")
+  tab.click("Start from an empty field")
+  tab.click(css("#puzzles"))
+  tab.click("1. Wet paws")
+  tab.click("Back to my village")
+  tab.press("ctrl+z")
+  expect name_at(tab, 5, 8) == "At the dairy"
+}
+
 test "a shared link opens that village, and replaces one's own only when asked" {
   tab = open_page()
   use_tool(tab, "Dairy", [(5, 8)])
