@@ -1,4 +1,4 @@
-import test_tabs { wait }
+import test_tabs { css, wait }
 import ./helpers { name_at, open_page, play_a_day, text_of, use_tool }
 
 with test_tabs
@@ -30,6 +30,18 @@ test "a change in another tab shows here, and Undo can't erase it" {
   wait(1s)
   expect name_at(first, 5, 8) == "Under this tree" and name_at(first, 6, 8) == "In the stream"
   expect first.is_disabled("Undo")
+}
+
+test "Undo can't erase what another tab built while a puzzle was open here" {
+  (first, second) = (open_page(), open_page())
+  use_tool(first, "Tree", [(5, 8)])
+  first.click(css("#puzzles"))
+  first.click("1. Wet paws")
+  wait(1s)
+  use_tool(second, "Stream", [(6, 8)])
+  wait(1s)
+  first.click("Back to my village")
+  expect name_at(first, 6, 8) == "In the stream" and first.is_disabled("Undo")
 }
 
 test "building goes on when nothing can be saved" {

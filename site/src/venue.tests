@@ -1,5 +1,5 @@
 import test_tabs { BrowserTab, css, wait }
-import ./helpers { name_at, open_page, play_a_day, text_of, use_tool }
+import ./helpers { name_at, open_clearing, open_page, play_a_day, text_of, use_tool }
 
 with test_tabs
 
@@ -73,6 +73,41 @@ test "Undo still brings the village back after a look at a puzzle" {
   tab.click("Back to my village")
   tab.press("ctrl+z")
   expect name_at(tab, 5, 8) == "At the dairy"
+}
+
+// What's on three cells after each press of a button, for as long as it can be pressed.
+fn views_along(tab: BrowserTab, button: Str) -> List<List<Text>> {
+  var views = List<List<Text>>()
+  while not tab.is_disabled(button) {
+    tab.click(button)
+    views.push([5, 6, 9].map(x => name_at(tab, x, 5)))
+  }
+
+  views
+}
+
+test "whatever is done in other villages, Undo and Redo have the player's own steps and no others" {
+  set_time_limit(120s)
+  tab = open_clearing(["k"])
+  tab.click("Make it my village")
+  use_tool(tab, "Dairy", [(5, 5)])
+  use_tool(tab, "Stream", [(6, 5)])
+  tab.click("Undo")
+
+  for title in ["1. Wet paws", "3. Just out of reach"][..each(1, 2)] {
+    tab.click(css("#puzzles"))
+    tab.click(title)
+    expect tab.is_disabled("Undo") and tab.is_disabled("Redo")
+    use_tool(tab, "Cobbles", [(9, 5)])
+  }
+
+  tab.click("Back to my village")
+  expect views_along(tab, "Redo") == [["At the dairy", "In the stream", "Under this tree"]]
+  expect views_along(tab, "Undo") == [
+    ["At the dairy", "Under this tree", "Under this tree"],
+    ["Under this tree", "Under this tree", "Under this tree"],
+    ["On these cobbles", "On these cobbles", "On this lawn"],
+  ]
 }
 
 test "a shared link opens that village, and replaces one's own only when asked" {
