@@ -18,9 +18,10 @@ pub live is_solved =
   @puzzle is some(puzzle) and show.round.walk is some(walk) and puzzle.is_solved_by(walk)
 
 pub fn open(venue: Venue) {
+  if @current == :own { workshop.put_own_aside() }
   @current = venue
   match venue {
-    :own => workshop.load(saved.village, :move)
+    :own => workshop.load_own()
     :puzzle(chosen) => workshop.load(chosen.start, chosen.tools[0])
     :visit(village) => workshop.load(village, :move)
   }

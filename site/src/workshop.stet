@@ -14,6 +14,10 @@ import ./words
 pub var built = saved.village
 var history = undo.History<Village>.new()
 
+// The player's own village and its steps wait here while another village is open.
+data Draft { village: Village, history: undo.History<Village> }
+var put_aside: Draft? = none
+
 pub var tool = Tool.move
 pub var cursor: Cell? = none
 
@@ -34,6 +38,14 @@ pub fn load(loaded: Village, first_tool: Tool) {
   @built = loaded
   @history.clear()
   show.wait_at_dawn(loaded)
+}
+
+pub fn put_own_aside() { @put_aside = Draft { village: @built, history: @history } }
+
+// If another tab has changed the village meanwhile, the old steps would erase its work.
+pub fn load_own() {
+  load(saved.village, :move)
+  if @put_aside.take() is some(draft) and draft.village == @built { @history = draft.history }
 }
 
 pub fn choose(chosen: Tool) {
