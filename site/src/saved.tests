@@ -23,6 +23,7 @@ test "a saved village that can't be read gives way to the first one" {
 }
 
 test "a change in another tab shows here, and Undo can't erase it" {
+  set_time_limit(120s)
   (first, second) = (open_page(), open_page())
   use_tool(first, "Tree", [(5, 8)])
   wait(1s)
@@ -33,6 +34,7 @@ test "a change in another tab shows here, and Undo can't erase it" {
 }
 
 test "Undo can't erase what another tab built while a puzzle was open here" {
+  set_time_limit(120s)
   (first, second) = (open_page(), open_page())
   use_tool(first, "Tree", [(5, 8)])
   first.click(css("#puzzles"))

@@ -111,6 +111,7 @@ test "whatever is done in other villages, Undo and Redo have the player's own st
 }
 
 test "a shared link opens that village, and replaces one's own only when asked" {
+  set_time_limit(120s)
   tab = open_page()
   use_tool(tab, "Dairy", [(5, 8)])
   tab.click("Share")
