@@ -131,6 +131,13 @@ test "a shared link opens that village, and replaces one's own only when asked" 
   expect name_at(tab, 5, 8) == "At the dairy" and tab.is_visible("My village")
 }
 
+test "a friend's village that's kept isn't given the morning of the one that it replaced" {
+  tab = open_clearing(["A...K", "tk"])
+  tab.click("Make it my village")
+  expect text_of(tab, ".scoreboard p")
+    == "Score: 0 | Points so far | 0 of 2 traced · 0 of 120 paces"
+}
+
 test "a link that has been cut short says so" {
   tab = open_page(address: "/?village=ttggggk")
   wait(1s)
