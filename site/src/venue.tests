@@ -138,6 +138,40 @@ test "a friend's village that's kept isn't given the morning of the one that it 
     == "Score: 0 | Points so far | 0 of 2 traced · 0 of 120 paces"
 }
 
+type Arrival = by_link | by_keeping | by_coming_back | from_another_tab
+
+test "however a village is reached, he waits at dawn on its own trails, and scores its own morning" {
+  set_time_limit(120s)
+  rows = ["A...K", "tttk"]
+  tab = match each(Arrival.all) {
+    :by_link => open_clearing(rows)
+    :by_keeping => {
+      visitor = open_clearing(rows)
+      visitor.click("Skip to breakfast")
+      visitor.click("Make it my village")
+      visitor
+    }
+    :by_coming_back => {
+      player = open_puzzle("6. The scenic route")
+      player.click("Skip to breakfast")
+      open_clearing(rows).click("Make it my village")
+      player.click("Back to my village")
+      player
+    }
+    :from_another_tab => {
+      watcher = open_page()
+      watcher.click("Skip to breakfast")
+      open_clearing(rows).click("Make it my village")
+      watcher
+    }
+  }
+
+  wait(1s)
+  expect text_of(tab, ".time, .legend button") == "Dawn | warm bread | lavender"
+  tab.click("Skip to breakfast")
+  expect text_of(tab, ".score, .chapters b") == "Score: 29 | +12 | +17"
+}
+
 test "a link that has been cut short says so" {
   tab = open_page(address: "/?village=ttggggk")
   wait(1s)
