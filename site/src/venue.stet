@@ -34,6 +34,7 @@ pub fn move_in() {
   visited = copy workshop.built
   open(:own)
   workshop.rebuild(visited)
+  show.wait_at_dawn(visited)
 }
 
 task open_link {
