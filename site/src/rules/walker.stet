@@ -92,7 +92,7 @@ pub fn Walker.step(edit self, village: Village) -> List<Print> {
   }
 
   prove every whiff: Whiff {
-    if (old self).sets_off_with(village, whiff) { @carried.has(whiff) }
+    (old self).sets_off_with(village, whiff) == @carried.has(whiff)
   }
 
   @steps += 1
@@ -115,7 +115,9 @@ pub fn Walker.step(edit self, village: Village) -> List<Print> {
 
 fn worn(carried: [Whiff], wear: Size) -> List<Whiff> {
   claim every whiff in result {
-    any before in carried { before.scent == whiff.scent }
+    whiff.strength > 0 and any before in carried {
+      before.scent == whiff.scent and whiff.strength == before.strength - wear
+    }
   }
 
   claim every whiff in carried {
@@ -127,7 +129,7 @@ fn worn(carried: [Whiff], wear: Size) -> List<Whiff> {
 }
 
 // Whether the print records the step that a walker has just taken, having already been where its
-// scent comes from.
+// scent comes from. It's as strong as that scent was on their shoes, less what the step wore off.
 pub spec fn is_footstep(print: Print, before: Walker, after: Walker, village: Village) -> Bool {
   print.from == before.outing.route[before.steps]
     and print.cell == after.outing.route[after.steps]
@@ -137,4 +139,9 @@ pub spec fn is_footstep(print: Print, before: Walker, after: Walker, village: Vi
     and print.step == after.steps
     and before.has_visited(village, print.scent)
     and print.ground == village.at(print.cell).ground()
+    and print.strength > 0
+    and any whiff: Whiff {
+      before.sets_off_with(village, whiff)
+        and (print.scent, print.strength) == (whiff.scent, whiff.strength - print.ground.wear)
+    }
 }
