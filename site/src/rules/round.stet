@@ -92,7 +92,11 @@ fn Round.play_morning(edit self, seconds: F64) {
   }
 }
 
+// The page skips until it's breakfast, so a skip that stopped short would hang it.
 pub fn Round.skip_phase(edit self) {
+  claim terminates
+  claim @phase() == (if old @phase() == :errands { Phase.morning } else { Phase.breakfast })
+
   (@stride, @pause) = (1.0, none)
   if edit @walk is some(walk) {
     walk.finish()
