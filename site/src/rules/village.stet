@@ -37,6 +37,13 @@ pub fn Village.sources(self) -> List<Source> {
 pub fn Village.put(edit self, cell: Cell, tile: Tile) {
   claim if (old self).at(cell).is_building() { self == old self } else { @at(cell) == tile }
 
+  // Nothing else that the player built is harmed.
+  claim every other: Cell {
+    other == cell
+      or @at(other) == (old self).at(other)
+      or (tile.is_building() and (old self).at(other) == tile and @at(other) == :lawn)
+  }
+
   if @tiles[cell].is_building() { return }
   if tile.is_building() and @tiles.find(tile) is some(site) { @tiles[site] = :lawn }
   @tiles[cell] = tile
@@ -45,6 +52,10 @@ pub fn Village.put(edit self, cell: Cell, tile: Tile) {
 
 // Turns a cell back into lawn. The kennel can be moved, but not cleared away.
 pub fn Village.clear(edit self, cell: Cell) {
+  claim every other: Cell {
+    @at(other) == (if other == cell and cell != old @kennel { :lawn } else { (old self).at(other) })
+  }
+
   if cell != @kennel { @tiles[cell] = :lawn }
 }
 
