@@ -6,6 +6,13 @@ A village that's scored entirely by its smells. Residents carry scents from door
     stet test           # the page tests need Chromium
     stet prove
 
+## Questions for the owner
+
+1. **May he pass up the strongest scent?** SPEC.md has no exception, but he won't follow one into water, or over the same ground twice with no find in between. Without the second, he'd run in circles until breakfast in over half of the generated villages that have streams and cobbles.
+2. **Should the diary tell of every circle?** It leaves one out if that scent already has a chapter, so he can run about and drop a story's points with nothing said. That happens in about a quarter of those villages. Telling of each would make for a longer diary.
+3. **Should a replaced village outlast a reload?** Starting from an empty field, the first village or a friend's replaces yours at one click. Undo brings it back, but not after a reload or a change in another tab. The page could ask first, or save the old village too.
+4. **May people cut through their own homes?** They don't. So if Ada's home is the only way between two shops, she skips the second, with "no way through".
+
 ## Playing
 
 Press **Let Biscuit out** and watch. Then change the village with the tools, and press **Start a new day** to see what he makes of it.
@@ -13,7 +20,7 @@ Press **Let Biscuit out** and watch. Then change the village with the tools, and
 - A source is worth 10 points, and one more for each scent under each pace of the trail that led there. Losing a trail loses those points, so build long, unbroken ways that many people share.
 - People prefer cobbles, and carry scents farther over them, but a trail there fades four times as fast as on grass. Cobbles over a stream make a bridge.
 - **Nose's view** dims everything but the ribbons. Point at a cell to smell it, or pick out one scent below the map.
-- There are six **Puzzles**, and **Share** copies a link to the village. Your own village, its best score and which puzzles you've solved are kept in the browser.
+- There are six **Puzzles**, and **Share** copies a link to the village. Your own village, the best morning that any version of it has had, and which puzzles you've solved are kept in the browser.
 - On the map, the arrow keys and Enter do what the pointer does. **Rules** lists the other keys.
 
 ## The rules that it keeps
@@ -25,7 +32,7 @@ These hold for every village. The last column says where each proof stops, and w
 | Rule | Where | Only tested |
 |-|-|-|
 | A resident carries only scents from places already visited that day, and starts each day with none. | `Day`, `Walker.step` | That a route begins at home, and goes from each cell to its neighbor. |
-| Anyone who's out picks up the scent of each door that they step off, and leaves it at each dry step until it has worn off. | `Day.advance`, `Walker.step` | When they're out, how much each ground wears off, and that a watched or skipped day takes every tick. |
+| Anyone who's out picks up the scent of each door that they step off, and leaves it at each dry step until it has worn off. A print is never stronger than what's left on their shoes. | `Day.advance`, `Walker.step` | Who goes out and when, how much each ground wears off, and that a watched or skipped day takes every tick. |
 | Each print is on a cell that its carrier stepped to, and points back to the cell that they left. They had already been to its source. | `Day` | |
 | Trails never strengthen without a new footstep. Every print fades for each tick, and any new one is from a new step. The beagle's paws change nothing, and digging only takes prints away. A cell smells of a scent as strongly as its strongest print does. | `Day`, `Walk`, `Round`, `Trails.sniff` | That the ribbons and the bars show those strengths. |
 | Of two prints that start alike, the one on a lawn stays stronger than the one on cobbles or a bridge, for as long as that lasts. No scent lies in a stream. | `grass_stays_ahead`, `Tile.ground`, `Day` | That it lasts four times as long. |
@@ -34,15 +41,16 @@ These hold for every village. The last column says where each proof stops, and w
 | A morning starts with no stretch followed. A pace along a print closes that one stretch, both ways, for that one scent. Casting about closes none, and a find opens them all again. | `Walk.new`, `Walk.advance`, `stretches_are_told_apart` | |
 | Each source scores once per morning, and only when he's at its door. It does score if he follows its scent there. | `Tally`, `Walk`, `Round` | The points for the trail that led there. |
 | The diary gains a chapter at each pace that finds a source or loses a trail. It leaves out only a trail that led round in a circle, and only if that scent has a chapter already. Its points add up to the score. | `Walk.advance`, `Round` | The reason that it gives for a loss or a miss, each chapter's details, and the wording. |
-| He never steps in a stream, and takes at most 120 paces. Skipping to dawn or to breakfast can't run forever. | `Walk`, `Day.finish`, `Walk.finish` | That a pace is to a neighboring cell, so that he can't jump a stream. |
-| There's one kennel, and no home or shop stands in two places. | `Village` | |
+| He never steps in a stream, and takes at most 120 paces. A skip always ends, at dawn or at breakfast. | `Walk`, `Round.skip_phase` | That a pace is to a neighboring cell, so that he can't jump a stream. |
+| There's one kennel, and no home or shop stands in two places. Building on a cell or clearing it changes no other, except that a moved building leaves a lawn. | `Village` | Which cells a stroke builds on. |
 
 No proof covers the page's state, its views or its drawing, and none says that the code can't panic.
 
 ### Only tested
 
 - On generated villages, the routes' effort, the trails at dawn, and each pace, chapter and score are compared with plain models. Everyone is home by bedtime, and a morning is the same at any frame rate.
-- Wherever the strongest scents lead on to a source, he follows them all the way there, unless breakfast comes first. So a closed stretch only turns him from a circle or a dead end.
+- Wherever the strongest scents lead over dry ground to a source, he follows them all the way there, unless breakfast comes first. So a closed stretch only turns him from a circle or a dead end.
+- Each reason that the diary gives for a miss is true of that morning.
 - With no new footstep, a ribbon only narrows. It sways, but its twists keep their places. The nose's view draws all ribbons wider.
 - Each puzzle can be solved. Examples cover the tools, saving, links, and what the page does and shows.
 - Tests read the ground, the ribbons with their lanes and thinning, the dotted routes and the beagle back from the canvas. The other drawing was checked by eye.
@@ -55,7 +63,8 @@ A cell is dug up only once the morning is over (`Round.dig_up`). The page plays 
 
 - A shower rinses the village as each day begins, and errands don't vary. So a village always scores the same, and only yesterday's trails count.
 - Homes are sources too. The butcher, the dairy, trees and bridges are additions.
-- Building during a day or a morning plays the rest of it out at once. A cell that's changed loses its scent, and Undo doesn't bring that back.
+- Building during a day or a morning plays the rest of it out at once. A cell that's changed loses its scent when the stroke ends, and Undo doesn't bring that back.
+- Your own Undo steps wait for you while a puzzle is open, unless another tab changes your village.
 - Of two scents that are just as strong, he takes the one that was laid first.
 - Turning off after a stronger scent, or being called in for breakfast, isn't losing a trail, and gets no chapter.
 
