@@ -6,13 +6,6 @@ A village that's scored entirely by its smells. Residents carry scents from door
     stet test           # the page tests need Chromium
     stet prove
 
-## Questions for the owner
-
-1. **May he pass up the strongest scent?** SPEC.md has no exception, but he won't follow one into water, or over the same ground twice with no find in between. Without the second, he'd run in circles until breakfast in over half of the generated villages that have streams and cobbles.
-2. **Should the diary tell of every circle?** It leaves one out if that scent already has a chapter, so he can run about and drop a story's points with nothing said. That happens in about a quarter of those villages. Telling of each would make for a longer diary.
-3. **Should a replaced village outlast a reload?** Starting from an empty field, the first village or a friend's replaces yours at one click. Undo brings it back, but not after a reload or a change in another tab. The page could ask first, or save the old village too.
-4. **May people cut through their own homes?** They don't. So if Ada's home is the only way between two shops, she skips the second, with "no way through".
-
 ## Playing
 
 Press **Let Biscuit out** and watch. Then change the village with the tools, and press **Start a new day** to see what he makes of it.
@@ -59,8 +52,12 @@ No proof covers the page's state, its views or its drawing, and none says that t
 
 A cell is dug up only once the morning is over (`Round.dig_up`). The page plays the round out first, and would panic if it didn't.
 
-## Where the brief was silent
+## More rules
 
+- The fork rule has two exceptions. He won't follow a scent into water, or over the same ground twice with no find in between.
+- When there's no scent to follow, he casts about for one within three paces.
+- The diary doesn't tell of every circle. It leaves one out if that scent has a chapter already.
+- People don't cut through their own homes. If Ada's is the only way between two shops, she skips the second, with "no way through".
 - A shower rinses the village as each day begins, and errands don't vary. So a village always scores the same, and only yesterday's trails count.
 - Homes are sources too. The butcher, the dairy, trees and bridges are additions.
 - Building during a day or a morning plays the rest of it out at once. A cell that's changed loses its scent when the stroke ends, and Undo doesn't bring that back.
