@@ -66,6 +66,11 @@ pub fn use_tool(tab: BrowserTab, tool: Str, cells: [(Int, Int)]) {
   tab.pointer_up()
 }
 
+pub fn choose_village(tab: BrowserTab, item: Str) {
+  tab.click("My village")
+  tab.click(item)
+}
+
 // What the page calls a cell when it's pointed at.
 pub fn name_at(tab: BrowserTab, x: Int, y: Int) -> Text {
   point(tab, x, y)
