@@ -1,5 +1,10 @@
-import test_tabs
+import random
+import test_tabs { BrowserTab, css, wait }
 import ./helpers { choose_village, name_at, open_page, use_tool }
+import ./rules/first_village { first_village }
+import ./rules/helpers as villages
+import ./rules/sketch
+import ./rules/village { Village }
 
 with test_tabs
 
@@ -10,4 +15,123 @@ test "a village that was replaced can be brought back after a reload" {
   tab.reload()
   choose_village(tab, "Bring back my last village")
   expect name_at(tab, 5, 8) == "At the dairy"
+}
+
+// The whole of the village that's open, read from its link.
+fn shown_in(tab: BrowserTab) -> Village? {
+  tab.click("Share")
+  sketch.parse_link(try tab.copied()?.cut('=').1)
+}
+
+fn can_bring_back(tab: BrowserTab) -> Bool {
+  tab.click("My village")
+  is_enabled = tab.is_enabled("Bring back my last village")
+  tab.press("escape")
+  is_enabled
+}
+
+data Version { mine: Village, kept: Village? }
+
+// The rules for a replaced village, as README.md gives them. `at` is the version that's open.
+data Model { versions: List<Version>, at: Int = 0 }
+
+fn Model.now(self) -> Version { @versions[@at] }
+
+fn Model.add(edit self, version: Version) {
+  if version.mine == @now().mine { return }
+  @versions.truncate(@at + 1)
+  @versions.push(version)
+  @at += 1
+}
+
+fn Model.replace(edit self, mine: Village) {
+  replaced = @now().mine
+  is_bare = sketch.write(replaced).replace(".", "") == "k"
+  @add(Version {
+    mine,
+    kept: if is_bare or replaced == first_village { @now().kept } else { replaced },
+  })
+}
+
+fn Model.forget_steps(edit self) { self = Model { versions: [@now()] } }
+
+type Step = plant | empty | first | friends | bring_back | undo | redo | reload | puzzle | other_tab
+
+fn take_step(step: Step, edit tabs: List<BrowserTab>, edit model: Model, column: Int) {
+  (tab, now) = (tabs[0], model.now())
+  match step {
+    :plant => {
+      use_tool(tab, "Tree", [(column, 5)])
+      var mine = copy now.mine
+      mine.put(villages.at(column, 5), :tree)
+      model.add(Version { mine, kept: now.kept })
+    }
+    :empty => {
+      choose_village(tab, "Start from an empty field")
+      model.replace(Village(now.mine.kennel))
+    }
+    :first => {
+      choose_village(tab, "Start from the first village")
+      model.replace(first_village)
+    }
+    :friends => {
+      friends = villages.clearing(["A..K", "tk", "", "", "", "...."])
+      tab.visit("/?village={sketch.write_for_link(friends)}")
+      tab.click("Make it my village")
+      model.forget_steps()
+      model.replace(friends)
+    }
+    :bring_back => if now.kept is some(kept) and kept != now.mine {
+      choose_village(tab, "Bring back my last village")
+      model.replace(kept)
+    }
+    :undo => if model.at > 0 {
+      tab.click("Undo")
+      model.at -= 1
+    }
+    :redo => if model.at + 1 < model.versions.size {
+      tab.click("Redo")
+      model.at += 1
+    }
+    :reload => {
+      tab.reload()
+      model.forget_steps()
+    }
+    :puzzle => {
+      tab.click(css("#puzzles"))
+      tab.click("1. Wet paws")
+      use_tool(tab, "Cobbles", [(column, 5)])
+      tab.click("Start over")
+      tab.click("Back to my village")
+    }
+    :other_tab => {
+      wait(1s)
+      tabs.reverse()
+      model.forget_steps()
+    }
+  }
+}
+
+// A session takes every kind of step, in a drawn order, and the commonest ones several times.
+test "however villages replace each other, the last one that was worth keeping can be brought back" {
+  set_time_limit(180s)
+  var dice = random.new(each(0..4))
+  var steps: List<Step> =
+    Step.all + [Step.plant, :empty, :bring_back, :undo, :redo].flat_map(step => [step, step])
+  dice.shuffle(edit steps)
+
+  var tabs: List<BrowserTab> = [open_page(), open_page()]
+  var model = Model { versions: [Version { mine: first_village, kept: none }] }
+  for step in steps {
+    take_step(step, edit tabs, edit model, dice.below(4))
+    now = model.now()
+    expect shown_in(tabs[0]) == now.mine
+    expect can_bring_back(tabs[0]) == (now.kept is some(kept) and kept != now.mine)
+  }
+
+  tabs[0].reload()
+  if model.now().kept is some(kept) and kept != model.now().mine {
+    choose_village(tabs[0], "Bring back my last village")
+    expect shown_in(tabs[0]) == kept
+  }
 }
