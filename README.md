@@ -14,6 +14,7 @@ Press **Let Biscuit out** and watch. Then change the village with the tools, and
 - People prefer cobbles, and carry scents farther over them, but a trail there fades four times as fast as on grass. Cobbles over a stream make a bridge.
 - **Nose's view** dims everything but the ribbons. Point at a cell to smell it, or pick out one scent below the map.
 - There are six **Puzzles**, and **Share** copies a link to the village. Your own village, the best morning that any version of it has had, and which puzzles you've solved are kept in the browser.
+- **My village** starts again from an empty field or the first village, and brings back the last village that was replaced. Only one is kept, the latest.
 - On the map, the arrow keys and Enter do what the pointer does. **Rules** lists the other keys.
 
 ## The rules that it keeps
@@ -61,7 +62,10 @@ A cell is dug up only once the morning is over (`Round.dig_up`). The page plays 
 - A shower rinses the village as each day begins, and errands don't vary. So a village always scores the same, and only yesterday's trails count.
 - Homes are sources too. The butcher, the dairy, trees and bridges are additions.
 - Building during a day or a morning plays the rest of it out at once. A cell that's changed loses its scent when the stroke ends, and Undo doesn't bring that back.
-- Your own Undo steps wait for you while a puzzle is open, unless another tab changes your village.
+- When an empty field, the first village or a friend's replaces your village, the browser keeps the old one, through reloads and for every tab. Bringing it back is a replacement too, so doing that twice returns you to where you were. It's disabled when nothing is kept, or the kept village is the same as yours.
+- The unchanged first village, and a field with only lawn and the kennel, are never kept, and leave the kept one in place. So does replacing a village with an identical one.
+- Undo and Redo take a replacement as one step, with what it did to the kept village. Building and puzzles never touch that.
+- Your own Undo steps wait for you while a puzzle is open, unless another tab changes your village or the kept one.
 - Of two scents that are just as strong, he takes the one that was laid first.
 - Turning off after a stronger scent, or being called in for breakfast, isn't losing a trail, and gets no chapter.
 

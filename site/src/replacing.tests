@@ -105,8 +105,10 @@ fn take_step(step: Step, edit tabs: List<BrowserTab>, edit model: Model, column:
       tab.click("Back to my village")
     }
     :other_tab => {
-      wait(1s)
+      tab.hide()
       tabs.reverse()
+      tabs[0].show()
+      wait(1s)
       model.forget_steps()
     }
   }
@@ -121,6 +123,7 @@ test "however villages replace each other, the last one that was worth keeping c
   dice.shuffle(edit steps)
 
   var tabs: List<BrowserTab> = [open_page(), open_page()]
+  tabs[1].hide()
   var model = Model { versions: [Version { mine: first_village, kept: none }] }
   for step in steps {
     take_step(step, edit tabs, edit model, dice.below(4))

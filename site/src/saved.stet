@@ -2,20 +2,29 @@
 import json { Json }
 import storage
 import ./rules/first_village { first_village }
+import ./rules/holding { Holding }
 import ./rules/sketch
-import ./rules/village { Village }
 
-// The village is a sketch, and the solved puzzles go by their titles.
-data Progress { village: Text = "", best_score: Int = 0, solved: List<Text> = [] }
+// The villages are sketches, and the solved puzzles go by their titles.
+data Progress { village: Text = "", kept: Text? = none, best_score: Int = 0, solved: List<Text> = [] }
 Progress is Json
 
 live progress = storage.slot("progress", Progress {})
 
-pub live village = sketch.parse(@progress.value.village) else first_village
+pub live holding = Holding {
+  village: sketch.parse(@progress.value.village) else first_village,
+  kept: sketch.parse(@progress.value.kept else ""),
+}
 pub live best_score = @progress.value.best_score
 pub live solved = @progress.value.solved
 
-pub fn keep_village(changed: Village) { @progress.change(it => it.village = sketch.write(changed)) }
+// Both are saved at once, so that a village is never written over before it has been kept.
+pub fn keep_holding(changed: Holding) {
+  @progress.change(it => {
+    it.village = sketch.write(changed.village)
+    it.kept = changed.kept.map(sketch.write)
+  })
+}
 
 pub fn keep_score(score: Int) {
   @progress.change(it => it.best_score = max(it.best_score, score))

@@ -6,7 +6,7 @@ import ./saved
 
 const hurry_factor = 3.0
 
-pub var round = Round.at_dawn(saved.village)
+pub var round = Round.at_dawn(saved.holding.village)
 pub var is_playing = false
 pub var is_hurrying = false
 

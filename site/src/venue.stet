@@ -1,6 +1,7 @@
 // Which village is open, and what's saved of the play there.
 import router
 import widgets/toasts
+import ./rules/holding { Holding }
 import ./rules/puzzles { Puzzle }
 import ./rules/sketch
 import ./rules/village { Village }
@@ -22,8 +23,8 @@ pub fn open(venue: Venue) {
   @current = venue
   match venue {
     :own => workshop.load_own()
-    :puzzle(chosen) => workshop.load(chosen.start, chosen.tools[0])
-    :visit(village) => workshop.load(village, :move)
+    :puzzle(chosen) => workshop.load(Holding { village: chosen.start }, chosen.tools[0])
+    :visit(village) => workshop.load(Holding { village }, :move)
   }
 
   if venue is not :visit(_) and router.query("village") is not none { router.replace("?") }
@@ -33,7 +34,7 @@ pub fn open(venue: Venue) {
 pub fn move_in() {
   visited = copy workshop.built
   open(:own)
-  workshop.rebuild(visited)
+  workshop.replace_with(visited)
   show.wait_at_dawn(visited)
 }
 
@@ -48,9 +49,9 @@ task open_link {
 
 task follow_other_tabs {
   run while @current == :own
-  restart on saved.village
+  restart on saved.holding
 
-  if saved.village != workshop.built { workshop.load(saved.village, workshop.tool) }
+  if saved.holding != workshop.holding { workshop.load(saved.holding, workshop.tool) }
 }
 
 task keep_result {

@@ -3,6 +3,7 @@ import extra/undo
 import widgets/toasts
 import ./rules/errands
 import ./rules/grid { Cell }
+import ./rules/holding { Holding }
 import ./rules/puzzles { Refusal }
 import ./rules/tools { Stroke, Tool }
 import ./rules/village { Village }
@@ -11,11 +12,12 @@ import ./show
 import ./venue
 import ./words
 
-pub var built = saved.village
-var history = undo.History<Village>.new()
+// Each step of Undo has the kept village too. A puzzle or a friend's village has none.
+pub var holding = saved.holding
+var history = undo.History<Holding>.new()
 
 // The player's own village and its steps wait here while another village is open.
-data Draft { village: Village, history: undo.History<Village> }
+data Draft { holding: Holding, history: undo.History<Holding> }
 var put_aside: Draft? = none
 
 pub var tool = Tool.move
@@ -26,6 +28,7 @@ var stroke: Stroke? = none
 // A building that's clicked, and not dragged, stays in hand until the next click.
 pub var is_in_hand = false
 
+pub live built = @holding.village
 pub live village: Village = @stroke?.after else @built
 pub live outings = errands.plan_outings(@village)
 pub live is_changed_since_round = @village != show.round.day.village
@@ -33,19 +36,19 @@ pub live tools_on_offer = Tool.all.filter(offered => venue.puzzle?.tools.has(off
 pub live can_undo = @history.can_undo()
 pub live can_redo = @history.can_redo()
 
-pub fn load(loaded: Village, first_tool: Tool) {
+pub fn load(loaded: Holding, first_tool: Tool) {
   choose(first_tool)
-  @built = loaded
+  @holding = loaded
   @history.clear()
-  show.wait_at_dawn(loaded)
+  show.wait_at_dawn(loaded.village)
 }
 
-pub fn put_own_aside() { @put_aside = Draft { village: @built, history: @history } }
+pub fn put_own_aside() { @put_aside = Draft { holding: @holding, history: @history } }
 
-// If another tab has changed the village meanwhile, the old steps would erase its work.
+// If another tab has changed either village meanwhile, the old steps would erase its work.
 pub fn load_own() {
-  load(saved.village, :move)
-  if @put_aside.take() is some(draft) and draft.village == @built { @history = draft.history }
+  load(saved.holding, :move)
+  if @put_aside.take() is some(draft) and draft.holding == @holding { @history = draft.history }
 }
 
 pub fn choose(chosen: Tool) {
@@ -110,15 +113,19 @@ pub fn release() {
 pub fn cancel_stroke() { (@stroke, @is_in_hand) = (none, false) }
 
 pub fn rebuild(changed: Village) {
-  change(() => @history.change(edit @built, it => it = changed))
+  change(() => @history.change(edit @holding, it => it.village = changed))
+}
+
+pub fn replace_with(other: Village) {
+  change(() => @history.change(edit @holding, it => it.replace(other)))
 }
 
 // In the middle of a stroke, that stroke is what's taken back.
 pub fn step_back() {
-  if @stroke is not none { cancel_stroke() } else { change(() => @history.undo(edit @built)) }
+  if @stroke is not none { cancel_stroke() } else { change(() => @history.undo(edit @holding)) }
 }
 
-pub fn step_forward() { change(() => @history.redo(edit @built)) }
+pub fn step_forward() { change(() => @history.redo(edit @holding)) }
 
 fn change(make_change: fn()) {
   cancel_stroke()
@@ -127,7 +134,7 @@ fn change(make_change: fn()) {
   if @built == before { return }
 
   show.dig_up(@built.differences(before))
-  if venue.current == :own { saved.keep_village(@built) }
+  if venue.current == :own { saved.keep_holding(@holding) }
 }
 
 pub fn start_day() {

@@ -40,13 +40,21 @@ pub view Masthead() {
 }
 
 view VillageMenu() {
+  live last_village = workshop.holding.to_bring_back()
+
   <menus.Menu class="ghost">
     view label() { <Icon name={icons.house}/>"My village" }
-    <menus.MenuItem on.click={workshop.rebuild(Village(workshop.built.kennel))}>
+    <menus.MenuItem on.click={workshop.replace_with(Village(workshop.built.kennel))}>
       "Start from an empty field"
     </menus.MenuItem>
-    <menus.MenuItem on.click={workshop.rebuild(first_village)}>
+    <menus.MenuItem on.click={workshop.replace_with(first_village)}>
       "Start from the first village"
+    </menus.MenuItem>
+    <menus.MenuItem
+      disabled={@last_village is none}
+      on.click={if @last_village is some(last_village) { workshop.replace_with(last_village) }}
+    >
+      "Bring back my last village"
     </menus.MenuItem>
   </menus.Menu>
 }
