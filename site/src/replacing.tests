@@ -1,21 +1,12 @@
 import random
 import test_tabs { BrowserTab, css, wait }
-import ./helpers { choose_village, name_at, open_page, use_tool }
+import ./helpers { choose_village, name_at, open_clearing, open_page, use_tool }
 import ./rules/first_village { first_village }
 import ./rules/helpers as villages
 import ./rules/sketch
 import ./rules/village { Village }
 
 with test_tabs
-
-test "a village that was replaced can be brought back after a reload" {
-  tab = open_page()
-  use_tool(tab, "Dairy", [(5, 8)])
-  choose_village(tab, "Start from an empty field")
-  tab.reload()
-  choose_village(tab, "Bring back my last village")
-  expect name_at(tab, 5, 8) == "At the dairy"
-}
 
 // The whole of the village that's open, read from its link.
 fn shown_in(tab: BrowserTab) -> Village? {
@@ -28,6 +19,126 @@ fn can_bring_back(tab: BrowserTab) -> Bool {
   is_enabled = tab.is_enabled("Bring back my last village")
   tab.press("escape")
   is_enabled
+}
+
+fn dairy_village() -> Village {
+  var village = copy first_village
+  village.put(villages.at(5, 8), :door(:dairy))
+  village
+}
+
+fn field_with_tree() -> Village {
+  var field = Village(first_village.kennel)
+  field.put(villages.at(0, 5), :tree)
+  field
+}
+
+fn bring_back(tab: BrowserTab) -> Village? {
+  choose_village(tab, "Bring back my last village")
+  shown_in(tab)
+}
+
+fn replace_dairy_and_plant_tree() -> BrowserTab {
+  tab = open_page()
+  use_tool(tab, "Dairy", [(5, 8)])
+  choose_village(tab, "Start from an empty field")
+  use_tool(tab, "Tree", [(0, 5)])
+  tab
+}
+
+test "a village that was replaced can be brought back after a reload" {
+  tab = open_page()
+  use_tool(tab, "Dairy", [(5, 8)])
+  choose_village(tab, "Start from an empty field")
+  tab.reload()
+  choose_village(tab, "Bring back my last village")
+  expect name_at(tab, 5, 8) == "At the dairy"
+}
+
+test "an empty field and the first village aren't kept, and leave the kept village in place" {
+  set_time_limit(120s)
+  tab = open_page()
+  expect not can_bring_back(tab)
+  use_tool(tab, "Dairy", [(5, 8)])
+  choose_village(tab, "Start from an empty field")
+  choose_village(tab, "Start from the first village")
+  tab.reload()
+  expect bring_back(tab) == dairy_village()
+  expect not can_bring_back(tab)
+}
+
+test "bringing a village back keeps the one that it replaces" {
+  set_time_limit(120s)
+  tab = replace_dairy_and_plant_tree()
+  expect bring_back(tab) == dairy_village()
+  tab.reload()
+  expect bring_back(tab) == field_with_tree()
+  expect bring_back(tab) == dairy_village()
+}
+
+test "Undo takes back what a replacement did to the kept village" {
+  set_time_limit(120s)
+  tab = replace_dairy_and_plant_tree()
+  choose_village(tab, "Bring back my last village")
+  tab.click("Undo")
+  tab.reload()
+  expect shown_in(tab) == field_with_tree()
+  expect bring_back(tab) == dairy_village()
+}
+
+test "a village that's replaced in one tab can be brought back in another" {
+  set_time_limit(120s)
+  first = open_page()
+  use_tool(first, "Dairy", [(5, 8)])
+  open_clearing(["A..K", ".k"]).click("Make it my village")
+  wait(1s)
+  use_tool(first, "Tree", [(0, 1)])
+  expect name_at(first, 0, 1) == "Under this tree"
+  expect bring_back(first) == dairy_village()
+}
+
+// The second tab leaves the village as it found it, so only the kept one has changed.
+test "Undo can't erase a village that another tab kept while a puzzle was open here" {
+  set_time_limit(120s)
+  first = open_page()
+  use_tool(first, "Dairy", [(5, 8)])
+  first.click(css("#puzzles"))
+  first.click("1. Wet paws")
+  second = open_page()
+  choose_village(second, "Start from an empty field")
+  use_tool(second, "Tree", [(0, 5)])
+  choose_village(second, "Bring back my last village")
+  wait(1s)
+  first.click("Back to my village")
+  expect first.is_disabled("Undo")
+  expect bring_back(first) == field_with_tree()
+}
+
+test "a replacement that can't be saved doesn't lose the village" {
+  set_time_limit(120s)
+  tab = open_page()
+  use_tool(tab, "Dairy", [(5, 8)])
+  tab.set_storage_full(true)
+  choose_village(tab, "Start from an empty field")
+  expect can_bring_back(tab)
+  tab.set_storage_full(false)
+  use_tool(tab, "Tree", [(0, 5)])
+  tab.reload()
+  expect bring_back(tab) == dairy_village()
+}
+
+test "progress opens if it has no kept village, or one that can't be read" {
+  set_time_limit(120s)
+  tab = open_page()
+  (village, kept) = (sketch.write(dairy_village()), each("", `, "kept": "kk"`))
+  tab.store(
+    :local,
+    "progress",
+    "\{\"village\": \"{village}\", \"best_score\": 300, \"solved\": [\"Wet paws\"]{kept}}",
+  )
+  tab.reload()
+  expect shown_in(tab) == dairy_village() and not can_bring_back(tab)
+  expect tab.is_visible("Your best morning: 300") and tab.is_visible("Puzzles 1/6")
 }
 
 data Version { mine: Village, kept: Village? }
@@ -134,7 +245,6 @@ test "however villages replace each other, the last one that was worth keeping c
 
   tabs[0].reload()
   if model.now().kept is some(kept) and kept != model.now().mine {
-    choose_village(tabs[0], "Bring back my last village")
-    expect shown_in(tabs[0]) == kept
+    expect bring_back(tabs[0]) == kept
   }
 }

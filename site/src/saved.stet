@@ -6,7 +6,13 @@ import ./rules/holding { Holding }
 import ./rules/sketch
 
 // The villages are sketches, and the solved puzzles go by their titles.
-data Progress { village: Text = "", kept: Text? = none, best_score: Int = 0, solved: List<Text> = [] }
+data Progress {
+  village: Text = "",
+  kept: Text? = none,
+  best_score: Int = 0,
+  solved: List<Text> = [],
+}
+
 Progress is Json
 
 live progress = storage.slot("progress", Progress {})
@@ -15,6 +21,7 @@ pub live holding = Holding {
   village: sketch.parse(@progress.value.village) else first_village,
   kept: sketch.parse(@progress.value.kept else ""),
 }
+
 pub live best_score = @progress.value.best_score
 pub live solved = @progress.value.solved
 

@@ -7,9 +7,8 @@ pub data Holding { village: Village, kept: Village? = none }
 
 // The player can always start from the first village or an empty field, so those aren't kept.
 fn is_worth_keeping(village: Village) -> Bool {
-  claim result == (village != first_village and any cell: Cell {
-    village.at(cell) is not :lawn | :kennel
-  })
+  claim result
+    == (village != first_village and any cell: Cell { village.at(cell) is not :lawn | :kennel })
 
   village != first_village and village != Village(village.kennel)
 }

@@ -1,0 +1,14 @@
+import ./helpers { clearing }
+
+test "a field is bare wherever its kennel is, and one cell of anything else makes it worth keeping" {
+  var field = Village(each(0, 175))
+  expect not is_worth_keeping(field)
+  field.put(20, each(:cobbles, :stream, :tree, :door(:ada)))
+  expect is_worth_keeping(field)
+}
+
+test "replacing a village with an identical one leaves the kept one in place" {
+  var holding = Holding { village: clearing(["kA"]), kept: clearing(["kB"]) }
+  holding.replace(clearing(["kA"]))
+  expect holding.to_bring_back() == clearing(["kB"])
+}
