@@ -25,6 +25,19 @@ test "a wrong answer can be tried again, and a right one is remembered" {
   expect text_of(tab, "#puzzles") == "Puzzles 1/6"
 }
 
+test "the card stops saying Solved when the answer is undone" {
+  set_time_limit(120s)
+  tab = open_puzzle("1. Wet paws")
+  use_tool(tab, "Cobbles", [(9, 5)])
+  play_a_day(tab)
+  expect text_of(tab, ".brief footer > *") == "Solved. Good dog! | Next puzzle"
+  tab.click("Undo")
+  expect text_of(tab, ".brief footer > *") == "1 change left | Start over"
+  expect tab.is_disabled("Start over") and text_of(tab, "#puzzles") == "Puzzles 1/6"
+  tab.click("Redo")
+  expect text_of(tab, ".brief footer > *") == "Solved. Good dog! | Next puzzle"
+}
+
 test "a stroke stops where the budget runs out" {
   tab = open_puzzle("3. Just out of reach")
   expect tab.is_disabled("Stream") and tab.is_disabled("Move")
