@@ -1,5 +1,5 @@
 import test_tabs { BrowserTab, css, wait }
-import ./helpers { name_at, open_clearing, open_page, play_a_day, text_of, use_tool }
+import ./helpers { name_at, open_clearing, open_page, play_a_day, press_along, text_of, use_tool }
 
 with test_tabs
 
@@ -36,6 +36,30 @@ test "the card stops saying Solved when the answer is undone" {
   expect tab.is_disabled("Start over") and text_of(tab, "#puzzles") == "Puzzles 1/6"
   tab.click("Redo")
   expect text_of(tab, ".brief footer > *") == "Solved. Good dog! | Next puzzle"
+}
+
+type Departure = by_undoing | by_building | by_painting_over | in_mid_stroke | before_breakfast
+
+test "however the map leaves the village that solved a puzzle, the card counts changes until it's back" {
+  set_time_limit(120s)
+  departure = each(Departure.all)
+  tab = open_puzzle("6. The scenic route")
+  for cell in [(2, 2), (14, 5)] { use_tool(tab, "Tree", [cell]) }
+  if departure == :before_breakfast { tab.click("Start a new day") } else { play_a_day(tab) }
+
+  match departure {
+    :by_undoing | :before_breakfast => tab.click("Undo")
+    :by_building => use_tool(tab, "Stream", [(0, 3)])
+    :by_painting_over => use_tool(tab, "Lawn", [(2, 2)])
+    :in_mid_stroke => press_along(tab, [(0, 3)])
+  }
+
+  left = if departure is :by_building | :in_mid_stroke { 0 } else { 2 }
+  expect text_of(tab, ".brief footer > *") == "{left} changes left | Start over"
+  expect tab.count(css(".brief.solved")) == 0 and text_of(tab, "#puzzles") == "Puzzles 1/6"
+
+  tab.press(if departure is :by_undoing | :before_breakfast { "ctrl+shift+z" } else { "ctrl+z" })
+  expect text_of(tab, ".brief.solved footer > *") == "Solved. Good dog! | Back home"
 }
 
 test "a stroke stops where the budget runs out" {
