@@ -66,6 +66,7 @@ A cell is dug up only once the morning is over (`Round.dig_up`). The page plays 
 - The unchanged first village, and a field with only lawn and the kennel, are never kept, and leave the kept one in place. So does replacing a village with an identical one.
 - Undo and Redo take a replacement as one step, with what it did to the kept village. Building and puzzles never touch that.
 - Your own Undo steps wait for you while a puzzle is open, unless another tab changes your village or the kept one.
+- A puzzle's card says "Solved" only while the map shows the village whose morning solved it. The Puzzles menu remembers it for good.
 - Of two scents that are just as strong, he takes the one that was laid first.
 - Turning off after a stronger scent, or being called in for breakfast, isn't losing a trail, and gets no chapter.
 

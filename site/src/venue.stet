@@ -15,8 +15,11 @@ pub var current = Venue.own
 
 pub live puzzle: Puzzle? = if @current is :puzzle(open_puzzle) { open_puzzle } else { none }
 
-pub live is_solved =
+// The menu remembers a morning that solved the puzzle, even if the village has changed since.
+live was_solved =
   @puzzle is some(puzzle) and show.round.walk is some(walk) and puzzle.is_solved_by(walk)
+
+pub live is_solved = @was_solved and not workshop.is_changed_since_round
 
 pub fn open(venue: Venue) {
   if @current == :own { workshop.put_own_aside() }
@@ -58,5 +61,5 @@ task keep_result {
   run while show.phase == :breakfast
 
   if @current == :own and show.round.walk is some(walk) { saved.keep_score(walk.score()) }
-  if @is_solved and @puzzle is some(puzzle) { saved.keep_solved(puzzle.title) }
+  if @was_solved and @puzzle is some(puzzle) { saved.keep_solved(puzzle.title) }
 }
