@@ -78,6 +78,17 @@ test "a puzzle's own buildings stay put, but the new home can be moved" {
   expect name_at(tab, 1, 3) == "At Ada’s door" and name_at(tab, 8, 2) == "At Bram’s door"
 }
 
+test "a new home that was put on a tree can be moved, and the tree comes back" {
+  set_time_limit(120s)
+  tab = open_puzzle("4. A new neighbor")
+  use_tool(tab, "Home", [(7, 2)])
+  use_tool(tab, "Home", [(7, 2), (9, 3)])
+  expect tab.count(css(".toast")) == 0 and text_of(tab, ".brief b") == "0 changes left"
+  expect name_at(tab, 9, 3) == "At Bram’s door" and name_at(tab, 7, 2) == "Under this tree"
+  tab.click("Undo")
+  expect name_at(tab, 7, 2) == "At Bram’s door" and name_at(tab, 9, 3) == "On this lawn"
+}
+
 test "a puzzle leaves the player's village and best score alone" {
   tab = open_puzzle("6. The scenic route")
   use_tool(tab, "Tree", [(2, 2)])
