@@ -68,7 +68,7 @@ pub fn press(cell: Cell) {
   if work is :carry(_) and venue.puzzle?.start.at(cell).is_building() == true {
     complain(words.refusal(:fixed_building))
   } else {
-    propose(Stroke(@built, work, cell))
+    propose(Stroke(@built, work, cell, puzzle_start: venue.puzzle?.start))
   }
 }
 

@@ -1,5 +1,6 @@
+import ./grid
 import ./helpers { at, at_dawn, morning_in }
-import ./tools { Stroke }
+import ./tools { Stroke, Tool, Work }
 
 const answers: List<(Tool, List<(Int, Int)>)> = [
   (:cobbles, [(9, 5)]),
@@ -42,4 +43,15 @@ test "a puzzle refuses one change too many, and any change to its buildings" {
   expect all[0].refusal(village) == :over_budget
   village.put(at(5, 8), :kennel)
   expect all[0].refusal(village) == :fixed_building
+}
+
+test "wherever a new home is put first, moving it costs no more than putting it there at once" {
+  // In the last puzzle, everyone has a home already.
+  (puzzle, goal) = (all[each(0..all.size - 1)], at(0, 3))
+  home = Work.carry(Tool.home.tile(puzzle.start) else panic("someone has no home"))
+  for site in 0..grid.cell_count {
+    placed = Stroke(puzzle.start, home, site, puzzle_start: puzzle.start).after
+    moved = Stroke(placed, home, goal, puzzle_start: puzzle.start).after
+    expect moved.differences(puzzle.start) == [goal]
+  }
 }

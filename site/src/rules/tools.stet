@@ -45,16 +45,60 @@ pub fn Tool.work_at(self, village: Village, cell: Cell) -> Work? {
   :carry(if village.at(cell).is_building() { village.at(cell) } else { try @tile(village) })
 }
 
-// One press and drag. `after` is the village as it would be if the stroke ended now.
-pub data Stroke { work: Work, before: Village, after: Village, cell: Cell, has_moved: Bool = false }
+// One press and drag. `after` is the village as it would be if the stroke ended now, and
+// `puzzle_start` is what the puzzle began with, if one is open.
+pub data Stroke {
+  work: Work,
+  puzzle_start: Village?,
+  before: Village,
+  after: Village,
+  cell: Cell,
+  has_moved: Bool = false,
+}
 
-pub fn Stroke.new(village: Village, work: Work, cell: Cell) -> Stroke {
-  var stroke = Stroke { work, before: village, after: village, cell }
+pub fn Stroke.new(
+  village: Village,
+  work: Work,
+  cell: Cell,
+  puzzle_start: Village? = none,
+) -> Stroke {
+  var stroke = Stroke { work, puzzle_start, before: village, after: village, cell }
   stroke.reach(cell)
   stroke
 }
 
+// What a building that's moved off this cell leaves behind. A puzzle's own buildings leave a lawn,
+// and the puzzle then refuses the move.
+fn Stroke.ground_under(self, site: Cell) -> Tile {
+  if @puzzle_start is some(start) and not start.at(site).is_building() { return start.at(site) }
+  :lawn
+}
+
 pub fn Stroke.reach(edit self, cell: Cell) {
+  claim @work == old @work and @before == old @before and @puzzle_start == old @puzzle_start
+
+  // A building that's carried changes only where it's put and where it stood.
+  claim if @work is :carry(building) and building.is_building() {
+    if @before.at(cell).is_building() {
+      @after == @before
+    } else {
+      every other: Cell {
+        left = if @before.at(other) == building { @ground_under(other) } else { @before.at(other) }
+        @after.at(other) == (if other == cell { building } else { left })
+      }
+    }
+  }
+
+  // Moving a building that the player added to a puzzle spoils no other cell of that puzzle.
+  claim if @work is :carry(building) and building.is_building() and @puzzle_start is some(start) {
+    every other: Cell {
+      other == cell
+        or start.at(other).is_building()
+        or @after.at(other) == @before.at(other)
+        or @after.at(other) == start.at(other)
+    }
+  }
+
   if cell != @cell { @has_moved = true }
   @cell = cell
   match @work {
