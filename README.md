@@ -36,7 +36,7 @@ These hold for every village. The last column says where each proof stops, and w
 | Each source scores once per morning, and only when he's at its door. It does score if he follows its scent there. | `Tally`, `Walk`, `Round` | The points for the trail that led there. |
 | The diary gains a chapter at each pace that finds a source or loses a trail. It leaves out only a trail that led round in a circle, and only if that scent has a chapter already. Its points add up to the score. | `Walk.advance`, `Round` | The reason that it gives for a loss or a miss, each chapter's details, and the wording. |
 | He never steps in a stream, and takes at most 120 paces. A skip always ends, at dawn or at breakfast. | `Walk`, `Round.skip_phase` | That a pace is to a neighboring cell, so that he can't jump a stream. |
-| There's one kennel, and no home or shop stands in two places. Building on a cell or clearing it changes no other, except that a moved building leaves a lawn. | `Village` | Which cells a stroke builds on. |
+| There's one kennel, and no home or shop stands in two places. Building on a cell or clearing it changes no other, except where a moved building stood. That becomes a lawn, or in a puzzle, what the puzzle began with there. | `Village`, `Stroke.reach` | Which cells a stroke builds on, and that the page tells it which puzzle is open. |
 
 No proof covers the page's state, its views or its drawing, and none says that the code can't panic.
 

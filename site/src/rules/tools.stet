@@ -70,6 +70,8 @@ pub fn Stroke.new(
 // What a building that's moved off this cell leaves behind. A puzzle's own buildings leave a lawn,
 // and the puzzle then refuses the move.
 fn Stroke.ground_under(self, site: Cell) -> Tile {
+  claim if @puzzle_start is none { result == :lawn }
+
   if @puzzle_start is some(start) and not start.at(site).is_building() { return start.at(site) }
   :lawn
 }
@@ -109,6 +111,7 @@ pub fn Stroke.reach(edit self, cell: Cell) {
       // A building doesn't flatten what it's carried over.
       @after = @before
       @after.put(cell, building)
+      if @before.site_of(building) is some(site) { @after.put(site, @ground_under(site)) }
     }
   }
 }

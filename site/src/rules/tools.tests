@@ -33,3 +33,12 @@ test "paint leaves no gaps, however fast the pointer goes" (from: Cell, to: Cell
   expect cells.last() == to
   for i in 1..cells.size { expect grid.distance(cells[i - 1], cells[i]) == 1 }
 }
+
+test "in a puzzle, a building that's moved leaves what the puzzle began with" {
+  ground = each("o", "~", "H", "t", ".")
+  start = clearing(["k{ground}.K"])
+  expect Stroke(clearing(["kA.K"]), :carry(:door(:ada)), 2, puzzle_start: start).after
+    == clearing(["k{ground}AK"])
+  expect Stroke(start, :carry(:door(:bakery)), 2, puzzle_start: start).after
+    == clearing(["k{ground}K."])
+}

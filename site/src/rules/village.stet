@@ -22,10 +22,12 @@ pub fn Village.new(kennel: Cell) -> Village {
 
 pub fn Village.at(self, cell: Cell) -> Tile { @tiles[cell] }
 
+pub fn Village.site_of(self, building: Tile) -> Cell? { Cell.of(try @tiles.find(building)) }
+
 pub fn Village.door_of(self, source: Source) -> Cell? {
   claim if result is some(cell) { @at(cell) == :door(source) }
 
-  Cell.of(try @tiles.find(:door(source)))
+  @site_of(:door(source))
 }
 
 pub fn Village.sources(self) -> List<Source> {
