@@ -30,6 +30,7 @@ These hold for every village. The last column says where each proof stops, and w
 | Each print is on a cell that its carrier stepped to, and points back to the cell that they left. They had already been to its source. | `Day` | |
 | Trails never strengthen without a new footstep. Every print fades for each tick, and any new one is from a new step. The beagle's paws change nothing, and digging only takes prints away. A cell smells of a scent as strongly as its strongest print does. | `Day`, `Walk`, `Round`, `Trails.sniff` | That the ribbons and the bars show those strengths. |
 | Of two prints that start alike, the one on a lawn stays stronger than the one on cobbles or a bridge, for as long as that lasts. No scent lies in a stream. | `grass_stays_ahead`, `Tile.ground`, `Day` | That it lasts four times as long. |
+| The trails that are shown are the day's, less those on any cell that has changed since. So no stream smells, even while it's being dug. | `Day.trails_shown_on` | That the ribbons and the bars are drawn from those. |
 | The morning begins when the day has reached dawn, in the same village and on exactly the trails that are left then. | `Round` | That dawn is at six, and that the page starts a round on the village that's open. |
 | At each pace where there's a scent to follow, and so at every fork, the beagle follows the strongest that he hasn't yet traced, back the way it came. Two ways are closed to him: into water, and along a stretch that he has followed for that scent since his last find. Otherwise a broken trail would hold him all morning. | `Walk.advance` | Ties, how he casts about when there's nothing to follow, and that a watched or skipped morning is made of just these paces. |
 | A morning starts with no stretch followed. A pace along a print closes that one stretch, both ways, for that one scent. Casting about closes none, and a find opens them all again. | `Walk.new`, `Walk.advance`, `stretches_are_told_apart` | |
@@ -61,7 +62,7 @@ A cell is dug up only once the morning is over (`Round.dig_up`). The page plays 
 - People don't cut through their own homes. If Ada's is the only way between two shops, she skips the second, with "no way through".
 - A shower rinses the village as each day begins, and errands don't vary. So a village always scores the same, and only yesterday's trails count.
 - Homes are sources too. The butcher, the dairy, trees and bridges are additions.
-- Building during a day or a morning plays the rest of it out at once. A cell that's changed loses its scent when the stroke ends, and Undo doesn't bring that back.
+- Building during a day or a morning plays the rest of it out at once. A cell shows no scent from the moment that a stroke changes it. Canceling the stroke leaves its scents as they were, but once the stroke ends they're gone, and Undo doesn't bring them back.
 - When an empty field, the first village or a friend's replaces your village, the browser keeps the old one, through reloads and for every tab. Bringing it back is a replacement too, so doing that twice returns you to where you were. It's disabled when nothing is kept, or the kept village is the same as yours.
 - The unchanged first village, and a field with only lawn and the kennel, are never kept, and leave the kept one in place. So does replacing a village with an identical one.
 - Undo and Redo take a replacement as one step, with what it did to the kept village. Building and puzzles never touch that.

@@ -1,7 +1,8 @@
 // Flat shapes in flat colors, which all of the picture is made from.
 import browser
 import math { tau }
-import ./space { Point }
+import ../rules/grid { Cell }
+import ./space { Point, center }
 
 pub const midnight = "#17132f"
 
@@ -44,6 +45,17 @@ pub fn Brush.faintly(self, opacity: F64, draw: fn()) {
   @pen.global_alpha = before * opacity.clamp(0.0, 1.0)
   draw()
   @pen.global_alpha = before
+}
+
+// Draws everywhere but on these cells.
+pub fn Brush.around(self, cells: [Cell], draw: fn()) {
+  @pen.save()
+  @pen.begin_path()
+  @pen.rect(0, 0, space.width, space.height)
+  for cell in cells { @pen.rect(center(cell).x - 0.5, center(cell).y - 0.5, 1, 1) }
+  @pen.clip(:evenodd)
+  draw()
+  @pen.restore()
 }
 
 pub fn Brush.fill(self, color: Str) {

@@ -59,7 +59,9 @@ fn draw_ripples(brush: Brush, scene: Scene) {
 fn draw_trails(brush: Brush, scene: Scene) {
   if scene.village == scene.round.day.village { return ribbons.draw(brush, scene) }
 
-  brush.faintly(0.3, () => ribbons.draw(brush, scene))
+  // A ribbon in an outer lane overhangs the cell where it ends, so the changed cells are masked.
+  changed = scene.village.differences(scene.round.day.village)
+  brush.around(changed, () => brush.faintly(0.3, () => ribbons.draw(brush, scene)))
   plans.routes(brush, scene.planned)
 }
 

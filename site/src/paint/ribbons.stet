@@ -37,7 +37,7 @@ fn follows_on(print: Print, before: Print) -> Bool {
 
 pub fn draw(brush: Brush, scene: Scene) {
   lanes = scene.round.day.village.sources()
-  for ribbon in ribbons_of(scene.round.day.trails.prints) {
+  for ribbon in ribbons_of(scene.round.day.trails_shown_on(scene.village).prints) {
     if scene.spotlight is some(scent) and scent != ribbon.scent { continue }
     lane = lanes.find(ribbon.scent) else panic("a scent comes from a place in the village")
     offset = (F64(lane) - F64(lanes.size - 1) / 2.0) * min(0.17, 0.72 / F64(lanes.size))

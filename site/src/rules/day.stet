@@ -126,6 +126,16 @@ pub fn Day.finish(edit self) {
   while not @is_over() { @advance() }
 }
 
+// The trails to show on a map that may have changed since this day. A cell that differs has none.
+pub fn Day.trails_shown_on(self, map: Village) -> Trails {
+  claim result.prints == @trails.prints.filter(print => map.at(print.cell) == @village.at(print.cell))
+
+  // No stream smells, even one that's still being dug.
+  claim every print in result.prints { map.at(print.cell) != :stream }
+
+  @trails.only_on(cell => map.at(cell) == @village.at(cell))
+}
+
 pub fn Day.dig_up(edit self, cell: Cell) {
   claim @trails.prints == (old @trails.prints).filter(print => print.cell != cell)
   claim @village == old @village and @tick == old @tick and @walkers == old @walkers

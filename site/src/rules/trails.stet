@@ -72,6 +72,10 @@ pub fn Trails.wipe(edit self, cell: Cell) {
   @prints.retain(print => print.cell != cell)
 }
 
+pub fn Trails.only_on(self, is_wanted: fn(Cell) -> Bool) -> Trails {
+  Trails { prints: @prints.filter(print => is_wanted(print.cell)) }
+}
+
 pub data Whiff { key scent: Source, strength: Strength }
 
 // What can be smelled on a cell, strongest first. A scent is as strong as its strongest print.

@@ -2,9 +2,10 @@
 import ../rules/grid { Cell }
 import ../show
 import ../words
+import ../workshop
 
 pub view Whiffs(heading: Str, cell: Cell) {
-  live whiffs = show.round.day.trails.sniff(cell)
+  live whiffs = show.round.day.trails_shown_on(workshop.village).sniff(cell)
 
   <section class="whiffs">
     <h2 aria-live="polite">{heading}</h2>
