@@ -36,6 +36,7 @@ These hold for every village. The last column says where each proof stops, and w
 | A morning starts with no stretch followed. A pace along a print closes that one stretch, both ways, for that one scent. Casting about closes none, and a find opens them all again. | `Walk.new`, `Walk.advance`, `stretches_are_told_apart` | |
 | Each source scores once per morning, and only when he's at its door. It does score if he follows its scent there. | `Tally`, `Walk`, `Round` | The points for the trail that led there. |
 | The diary gains a chapter at each pace that finds a source or loses a trail. It leaves out only a trail that led round in a circle, and only if that scent has a chapter already. Its points add up to the score. | `Walk.advance`, `Round` | The reason that it gives for a loss or a miss, each chapter's details, and the wording. |
+| The diary's entries hold every chapter once, in order, and with all of its points. Chapters share an entry just when they're in a row and have the same headline. | `entries.of` | An entry's small line, and that the page shows each entry with its points. |
 | He never steps in a stream, and takes at most 120 paces. A skip always ends, at dawn or at breakfast. | `Walk`, `Round.skip_phase` | That a pace is to a neighboring cell, so that he can't jump a stream. |
 | There's one kennel, and no home or shop stands in two places. Building on a cell or clearing it changes no other, except where a moved building stood. That becomes a lawn, or in a puzzle, what the puzzle began with there. | `Village`, `Stroke.reach` | Which cells a stroke builds on, and that the page tells it which puzzle is open. |
 
@@ -59,6 +60,7 @@ A cell is dug up only once the morning is over (`Round.dig_up`). The page plays 
 - The fork rule has two exceptions. He won't follow a scent into water, or over the same ground twice with no find in between.
 - When there's no scent to follow, he casts about for one within three paces.
 - The diary doesn't tell of every circle. It leaves one out if that scent has a chapter already.
+- Chapters in a row with the same headline show as one entry, with their count and their total paces.
 - People don't cut through their own homes. If Ada's is the only way between two shops, she skips the second, with "no way through".
 - A shower rinses the village as each day begins, and errands don't vary. So a village always scores the same, and only yesterday's trails count.
 - Homes are sources too. The butcher, the dairy, trees and bridges are additions.

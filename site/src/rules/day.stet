@@ -128,7 +128,8 @@ pub fn Day.finish(edit self) {
 
 // The trails to show on a map that may have changed since this day. A cell that differs has none.
 pub fn Day.trails_shown_on(self, map: Village) -> Trails {
-  claim result.prints == @trails.prints.filter(print => map.at(print.cell) == @village.at(print.cell))
+  claim result.prints
+    == @trails.prints.filter(print => map.at(print.cell) == @village.at(print.cell))
 
   // No stream smells, even one that's still being dug.
   claim every print in result.prints { map.at(print.cell) != :stream }

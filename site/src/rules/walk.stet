@@ -16,7 +16,7 @@ pub type Ending = found(points: Int) | water | faded | circled
 
 pub data Chapter { chase: Chase, cell: Cell, ending: Ending }
 
-spec fn Chapter.points(self) -> Int {
+pub spec fn Chapter.points(self) -> Int {
   if @ending is :found(points) { points } else { 0 }
 }
 

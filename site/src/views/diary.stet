@@ -1,5 +1,6 @@
 // The story of the beagle's morning, as far as it has got.
 import browser
+import ../entries { Entry }
 import ../paint/thumbnail
 import ../rules/walk { Chapter, Walk }
 import ../show
@@ -19,7 +20,7 @@ pub view Diary() {
   }
 
   <ol class="chapters">
-    for i, chapter in @chapters key i { <Entry chapter={chapter}/> }
+    for i, entry in entries.of(@chapters) key i { <EntryRow entry={entry}/> }
   </ol>
   if show.phase == :errands {
     <p class="aside">
@@ -58,11 +59,13 @@ view Welcome() {
   </p>
 }
 
-view Entry(chapter: Chapter) {
+view EntryRow(entry: Entry) {
+  chapter = entry.first()
+
   <li class.lost={chapter.ending is not :found(_)}>
     <span class="swatch" style.background-color={chapter.chase.scent.color}></span>
-    <div><p>{words.headline(chapter)}</p><small>{words.detail(chapter)}</small></div>
-    if chapter.ending is :found(points) { <b>"+{points}"</b> }
+    <div><p>{entry.headline()}</p><small>{entry.detail()}</small></div>
+    if chapter.ending is :found(_) { <b>"+{entry.points()}"</b> }
   </li>
 }
 

@@ -1,5 +1,5 @@
-import test_tabs { css }
-import ../helpers { open_clearing, open_page, point, text_of, use_tool }
+import test_tabs { becomes_true, css }
+import ../helpers { open_clearing, open_page, play_a_day, point, text_of, use_tool }
 
 with test_tabs
 
@@ -34,6 +34,38 @@ test "the diary tells of a trail that led round in a circle, which scores nothin
   expect text_of(tab, ".chapters .lost p") == "Followed the lavender round in a circle."
   expect text_of(tab, ".chapters .lost small") == "6 paces. Ada had carried it."
   expect text_of(tab, ".score, .chapters b") == "Score: 28 | +16 | +12"
+}
+
+test "chapters in a row with the same headline are one entry" {
+  set_time_limit(120s)
+  tab = open_page()
+  use_tool(tab, "Cobbles", [(14, 6)])
+  play_a_day(tab)
+  expect text_of(tab, ".score, p.progress") == "Score: 235 | 6 of 7 traced · 68 of 120 paces"
+  expect tab.count(css(".chapters li")) == 8
+  expect tab.texts(css(".chapters b")).sum(points => points.to_int() else 0) == 235
+  expect tab.texts(css(".chapters li:nth-child(n + 7) :is(p, small)")) == [
+    "Lost the mint tea at the water’s edge.",
+    "2 paces. Dev had carried it.",
+    "Lost the mint tea where the trail had faded.",
+    "3 times, 3 paces in all.",
+  ]
+}
+
+test "an entry counts up while the morning is watched" {
+  set_time_limit(120s)
+  tab = open_page()
+  use_tool(tab, "Cobbles", [(14, 6)])
+  tab.reload()
+  tab.click("Hurry")
+  tab.click("Let Biscuit out")
+  for small in [
+    "1 pace. Dev had carried it.",
+    "2 times, 2 paces in all.",
+    "3 times, 3 paces in all.",
+  ] {
+    expect becomes_true(60s, () => text_of(tab, ".chapters li:nth-child(n + 8) small") == small)
+  }
 }
 
 test "the errands say who goes where, and what they have to skip" {
