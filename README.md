@@ -48,8 +48,9 @@ No proof covers the page's state, its views or its drawing, and none says that t
 - Wherever the strongest scents lead over dry ground to a source, he follows them all the way there, unless breakfast comes first. So a closed stretch only turns him from a circle or a dead end.
 - Each reason that the diary gives for a miss is true of that morning.
 - With no new footstep, a ribbon only narrows. It sways, but its twists keep their places. The nose's view draws all ribbons wider.
+- On a phone, name tags stay inside the map and clear of each other, in generated crowds of buildings.
 - Each puzzle can be solved. Examples cover the tools, saving, links, and what the page does and shows.
-- Tests read the ground, the ribbons with their lanes and thinning, the dotted routes and the beagle back from the canvas. The other drawing was checked by eye.
+- Tests read the ground, the ribbons with their lanes and thinning, the dotted routes, the name tags and the beagle back from the canvas. The other drawing was checked by eye.
 
 ### Checked as it runs
 
@@ -70,6 +71,7 @@ A cell is dug up only once the morning is over (`Round.dig_up`). The page plays 
 - Undo and Redo take a replacement as one step, with what it did to the kept village. Building and puzzles never touch that.
 - Your own Undo steps wait for you while a puzzle is open, unless another tab changes your village or the kept one.
 - A puzzle's card says "Solved" only while the map shows the village whose morning solved it. The Puzzles menu remembers it for good.
+- In a narrow window, name tags grow so that their type is at least 9 pixels. They then move as far as it takes to stay inside the map, and clear of each other and of the time of day.
 - Of two scents that are just as strong, he takes the one that was laid first.
 - Turning off after a stronger scent, or being called in for breakfast, isn't losing a trail, and gets no chapter.
 

@@ -115,15 +115,24 @@ pub fn Brush.glow(self, point: Point, radius: F64, color: Str) {
   @pen.fill_rect(point.x - radius, point.y - radius, radius * 2.0, radius * 2.0)
 }
 
+const tag_font = "600 20px system-ui, sans-serif"
+
+pub fn tag_height(size: F64) -> F64 { size * 29.0 / 20.0 }
+
+pub fn Brush.tag_width(self, words: Str, size: F64) -> F64 {
+  @pen.font = tag_font
+  (@pen.measure_text(words).width + 18.0) * (size / 20.0)
+}
+
 // Words on a rounded tag. They're set large and scaled down, since browsers enlarge tiny fonts.
 pub fn Brush.tag(self, point: Point, words: Str, size: F64, color: Str) {
   @at(point, () => {
     @pen.scale(size / 20.0, size / 20.0)
-    @pen.font = "600 20px system-ui, sans-serif"
+    @pen.font = tag_font
     @pen.text_align = :center
     @pen.text_baseline = :middle
-    width = @pen.measure_text(words).width + 18.0
-    @box(-width / 2.0, -15.0, width, 29.0, color, round: 14.0)
+    width = @tag_width(words, 20.0)
+    @box(-width / 2.0, -15.0, width, tag_height(20.0), color, round: 14.0)
     @pen.fill_style = midnight
     @pen.fill_text(words, 0, 0.5)
   })

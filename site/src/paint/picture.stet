@@ -7,6 +7,7 @@ import ./buildings
 import ./cues
 import ./figures
 import ./ground
+import ./names
 import ./plans
 import ./ribbons
 import ./scene { Scene }
@@ -43,7 +44,7 @@ pub fn Easel.draw(edit self, scene: Scene) {
   cues.paw_prints(@front, scene)
   if scene.cursor is some(cell) { plans.cursor(@front, cell) }
   for row in 0..grid.rows { draw_row(@front, scene, row) }
-  draw_names(@front, scene)
+  names.draw(@front, scene)
   weather.sky(@front, scene)
   cues.thoughts(@front, scene)
 }
@@ -88,23 +89,4 @@ fn draw_row(brush: Brush, scene: Scene, row: Int) {
   }
 
   figures.draw_beagle(brush, scene, row)
-}
-
-fn draw_names(brush: Brush, scene: Scene) {
-  for cell in 0..grid.cell_count {
-    :door(source) = scene.village.at(cell) else continue
-    is_traced = scene.walk()?.has_traced(source) else false
-    (words, color) = if is_traced {
-      ("✓ {source.title}", source.color)
-    } else {
-      ("{source.title}", "#fffaf0")
-    }
-
-    brush.tag(
-      center(cell).moved(0.0, if source.is_home() { -0.8 } else { -0.92 }),
-      words,
-      0.21,
-      color,
-    )
-  }
 }

@@ -1,6 +1,7 @@
 import ../rules/clock
 import ../rules/helpers { at_dawn, clearing, scattered }
 import ../rules/round { Round }
+import ./names
 
 fn bread_ribbons(row: Str) -> List<List<Int>> {
   ribbons = ribbons_of(at_dawn(clearing([row])).nose.trails.prints)
@@ -24,6 +25,7 @@ fn scene_of(round: Round, nose_radius: F64 = 0.0) -> Scene {
     spotlight: none,
     cursor: none,
     planned: [],
+    name_size: names.usual_size,
   }
 }
 

@@ -21,6 +21,7 @@ pub data Scene {
   spotlight: Source?,
   cursor: Cell?,
   planned: [Outing],
+  name_size: F64,
 }
 
 pub fn Scene.ticks(self) -> F64 {

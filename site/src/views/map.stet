@@ -1,5 +1,6 @@
 // The canvas: the loop that keeps it up to date, and the pointer and keys that build on it.
 import browser
+import ../paint/names
 import ../paint/picture { Easel }
 import ../paint/scene { Scene }
 import ../paint/space
@@ -10,6 +11,12 @@ import ../workshop
 
 // A hidden tab gets no frames, so a longer gap counts as this many seconds.
 const longest_frame = 0.5
+
+// Name tags are enlarged only in style.css's narrow layout, where the map is as wide as the window.
+fn name_size_on(canvas: HTMLCanvasElement) -> F64 {
+  if not Window.matches_media("(max-width: 66rem)") { return names.usual_size }
+  names.readable_size(F64(canvas.client_width))
+}
 
 fn animate(canvas: HTMLCanvasElement) {
   var easel = Easel.on(canvas) else return
@@ -25,6 +32,7 @@ fn animate(canvas: HTMLCanvasElement) {
       seconds,
       nose_radius: senses.nose_radius,
       spotlight: senses.spotlight,
+      name_size: name_size_on(canvas),
     })
 
     now = await Window.next_frame()
