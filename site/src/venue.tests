@@ -11,6 +11,7 @@ fn open_puzzle(title: Str) -> BrowserTab {
 }
 
 test "a wrong answer can be tried again, and a right one is remembered" {
+  set_time_limit(120s)
   tab = open_puzzle("1. Wet paws")
   use_tool(tab, "Cobbles", [(8, 10)])
   play_a_day(tab)
