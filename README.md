@@ -13,7 +13,7 @@ Press **Let Biscuit out** and watch. Then change the village with the tools, and
 - A source is worth 10 points, and one more for each scent under each pace of the trail that led there. Losing a trail loses those points, so build long, unbroken ways that many people share.
 - People prefer cobbles, and carry scents farther over them, but a trail there fades four times as fast as on grass. Cobbles over a stream make a bridge.
 - **Nose's view** dims everything but the ribbons. Point at a cell to smell it, or pick out one scent below the map.
-- There are six **Puzzles**, and **Share** copies a link to the village. Your own village, the last one that was replaced, the best morning that any version of it has had, and which puzzles you've solved are kept in the browser.
+- There are six **Puzzles**, and **Share** copies a link to the village. Your own village, the best morning that any version of it has had, the last village that was replaced, and which puzzles you've solved are kept in the browser.
 - **My village** starts again from an empty field or the first village, and brings back the last village that was replaced. Only one is kept, the latest.
 - On the map, the arrow keys and Enter do what the pointer does. **Rules** lists the other keys.
 
@@ -38,7 +38,7 @@ These hold for every village. The last column says where each proof stops, and w
 | The diary gains a chapter at each pace that finds a source or loses a trail. It leaves out only a trail that led round in a circle, and only if that scent has a chapter already. Its points add up to the score. | `Walk.advance`, `Round` | The reason that it gives for a loss or a miss, each chapter's details, and the wording. |
 | The diary's entries hold every chapter once, in order, and with all of its points. Chapters share an entry just when they're in a row and have the same headline. | `entries.of` | An entry's small line, and that the page shows each entry with its points. |
 | He never steps in a stream, and takes at most 120 paces. A skip always ends, at dawn or at breakfast. | `Walk`, `Round.skip_phase` | That a pace is to a neighboring cell, so that he can't jump a stream. |
-| There's one kennel, and no home or shop stands in two places. Building on a cell or clearing it changes no other, except where a moved building stood. That becomes a lawn, or in a puzzle, what the puzzle began with there. | `Village`, `Stroke.reach` | Which cells a stroke builds on, and that the page tells it which puzzle is open. |
+| There's one kennel, and no home or shop stands in two places. Building on a cell or clearing it changes no other, except where a moved building stood. That becomes a lawn, or in a puzzle, what the puzzle began with there. | `Village`, `Stroke.reach` | Which cells a stroke builds on, that the page tells it which puzzle is open, and that a puzzle's own buildings can't be moved. |
 | A village that's replaced is kept, cell for cell, and is the one on offer to bring back. The exceptions are the first village, a bare field, and a village that's the same as the new one, which all leave the kept one in place. | `Holding.replace` | That each way of replacing a village goes through it, when the menu's item is disabled, Undo and Redo, and saving for a reload or another tab. |
 
 No proof covers the page's state, its views or its drawing, and none says that the code can't panic.
