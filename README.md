@@ -12,6 +12,7 @@ Press **Let Biscuit out** and watch. Then change the village with the tools, and
 
 - A source is worth 10 points, and one more for each scent under each pace of the trail that led there. Losing a trail loses those points, so build long, unbroken ways that many people share.
 - People prefer cobbles, and carry scents farther over them, but a trail there fades four times as fast as on grass. Cobbles over a stream make a bridge.
+- In the **Errands** tab, plan when each resident leaves and where they call. Later trails are fresher at dawn, but everyone has to be home before 23:00.
 - **Nose's view** dims everything but the ribbons. Point at a cell to smell it, or pick out one scent below the map.
 - There are six **Puzzles**, and **Share** copies a link to the village. Your own village, the best morning that any version of it has had, the last village that was replaced, and which puzzles you've solved are kept in the browser.
 - **My village** starts again from an empty field or the first village, and brings back the last village that was replaced. Only one is kept, the latest.
@@ -65,17 +66,31 @@ A cell is dug up only once the morning is over (`Round.dig_up`). The page plays 
 - The diary doesn't tell of every circle. It leaves one out if that scent has a chapter already.
 - Chapters in a row with the same headline show as one entry, with their count and their total paces.
 - People don't cut through their own homes. If Ada's is the only way between two shops, she skips the second, with "no way through".
-- A shower rinses the village as each day begins, and errands don't vary. So a village always scores the same, and only yesterday's trails count.
+- A shower rinses the village as each day begins, and errands are the same each day until you change them. So a village always scores the same, and only yesterday's trails count.
 - Homes are sources too. The butcher, the dairy, trees and bridges are additions.
 - Building during a day or a morning plays the rest of it out at once. A cell shows no scent from the moment that a stroke changes it. Canceling the stroke leaves its scents as they were, but once the stroke ends they're gone, and Undo doesn't bring them back.
 - When an empty field, the first village or a friend's replaces your village, the browser keeps the old one, through reloads and for every tab. Bringing it back is a replacement too, so doing that twice returns you to where you were. It's disabled when nothing is kept, or the kept village is the same as yours.
-- The unchanged first village, and a field with only lawn and the kennel, are never kept, and leave the kept one in place. So does replacing a village with an identical one.
+- The first village with its map and its errands unchanged, and a field with only lawn and the kennel, are never kept, and leave the kept one in place. So does replacing a village with an identical one.
 - Undo and Redo take a replacement as one step, with what it did to the kept village. Building and puzzles never touch that.
 - Your own Undo steps wait for you while a puzzle is open, unless another tab changes your village or the kept one.
 - A puzzle's card says "Solved" only while the map shows the village whose morning solved it. The Puzzles menu remembers it for good.
 - In a narrow window, name tags grow so that their type is at least 9 pixels. They then move as far as it takes to stay inside the map, and clear of each other and of the time of day.
 - Of two scents that are just as strong, he takes the one that was laid first.
 - Turning off after a stronger scent, or being called in for breakfast, isn't losing a trail, and gets no chapter.
+
+### Errands
+
+- A resident who has a home leaves at a whole hour from 9:00 to 22:00, and several may share one. They have up to four calls, each at a shop or another resident's home, built or not, and no place twice.
+- Calls are tried in order. One is skipped if it's "not here", if there's "no way through", or if it's "too far" to be home before 23:00. It stays on the list, and later ones are still tried.
+- A step takes five minutes, and a call fifteen. Someone who makes no call stays home.
+- Whatever is planned, a resident who goes out leaves at their hour, makes every call that isn't skipped, in order, comes to no other door but their own, and is home before 23:00. If the only way home is through a place that they called at, they go back the way they came, and don't stop there again.
+- An empty field, the first village, the puzzles, and older saves and links have the usual errands. With those, every village has the paces, the score and the link that it had before errands could be planned.
+- Errands are part of the village. They're saved, shared, followed by other tabs, kept and brought back with it, and it then gives the same morning. Villages that differ only in errands are different.
+- Each change is one step of Undo, and choosing what's already set does nothing. Like building, a change plays out the rest of a day or a morning first. It changes no trail, and the new errands begin with the next new day.
+- Moving a home keeps its errands. Clearing it forgets them, and other people's calls there stay, as "not here".
+- A shop tool's hint names whoever has that shop on their list. Someone with no home has their usual list.
+- A link is refused whole if it's cut short, or has errands that the page wouldn't let you plan, such as any for someone with no home.
+- A puzzle's errands can't be changed. A friend's can, but nothing is saved unless you make the village yours.
 
 ## The code
 
