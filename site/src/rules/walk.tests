@@ -221,3 +221,23 @@ test "the model agrees on the first village and on each puzzle" {
   expect_model_morning(first_village)
   for puzzle in puzzles.all { expect_model_morning(puzzle.start) }
 }
+
+fn paces_and_score(village: Village) -> (Int, Int) {
+  walk = morning_in(village)
+  (walk.paces(), walk.score())
+}
+
+// These were recorded before errands could be planned.
+const usual_mornings: List<(Int, Int)> = [
+  (95, 585), (69, 328), (47, 188), (95, 477), (88, 261), (40, 260), (66, 270), (62, 372),
+  (76, 400), (0, 0), (45, 273), (75, 392), (92, 395), (54, 329), (0, 0), (61, 368),
+  (0, 0), (120, 421), (75, 275), (120, 297), (89, 219), (44, 255), (0, 0), (78, 165),
+  (59, 263), (71, 279), (53, 379), (71, 386), (0, 0), (64, 329), (92, 357), (75, 383),
+  (60, 412), (47, 304), (51, 327), (90, 442), (44, 299), (78, 497), (0, 0), (0, 0),
+]
+
+test "with the usual errands, a village has the paces and the score that it always had" {
+  for seed, morning in usual_mornings { expect paces_and_score(scattered(u32(seed))) == morning }
+  expect puzzles.all.map(puzzle => paces_and_score(puzzle.start))
+    == [(13, 28), (6, 12), (0, 0), (8, 32), (36, 171), (62, 436)]
+}
