@@ -1,5 +1,5 @@
 import ./rules/errands
-import ./rules/helpers { at_dawn, clearing, morning_in, scattered, scattered_over }
+import ./rules/helpers { at_dawn, both_ways, clearing, morning_in, scattered, scattered_over }
 import ./rules/puzzles
 import ./rules/source
 import ./rules/village { Village }
@@ -62,7 +62,7 @@ fn expect_true_reasons(village: Village) {
 }
 
 test "each reason for a miss is true of that morning" (seed: u32) {
-  expect_true_reasons(scattered(seed))
+  expect_true_reasons(each(both_ways(seed)))
 }
 
 // With few neighbors and long wades, some shops get no callers and some scents never come ashore.

@@ -1,5 +1,5 @@
 import ./grid
-import ./helpers { clearing, scattered }
+import ./helpers { both_ways, clearing }
 import ./source { Source }
 
 fn day_after(ticks: Int, rows: [Str]) -> Day {
@@ -39,7 +39,7 @@ test "an evening's trail is still on the cobbles at dawn" {
 }
 
 test "a smell grows only underfoot, and only if that walker has been to its source" (seed: u32) {
-  village = scattered(seed)
+  village = each(both_ways(seed))
   var day = Day(village)
   var visited = day.walkers.map(walker => Set.of([village.at(walker.cell())]))
   watched = day.walkers.map(walker => walker.outing.route[walker.outing.route.size / 3])
@@ -84,7 +84,7 @@ fn model_strength(village: Village, outing: errands.Outing, step: Int, scent: So
 }
 
 test "the trails at dawn agree with a plain model" (seed: u32) {
-  village = scattered(seed)
+  village = each(both_ways(seed))
   var expected = Map<(Source, Int, Source), Int>()
   for outing in errands.plan_outings(village) {
     for step in 1..outing.route.size {

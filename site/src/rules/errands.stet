@@ -1,22 +1,12 @@
-// Where each resident means to go, and the outing that comes of it in a given village.
+// The outing that comes of each resident's plan, in a given village.
 import ./clock
 import ./grid { Cell }
+import ./plan { Plan }
 import ./routes
 import ./source { Source }
 import ./village { Village }
 
 const ticks_per_call = 3
-
-data Habit { resident: Source, hour: Int, calls_at: List<Source> }
-
-const habits: List<Habit> = [
-  Habit { resident: :ada, hour: 9, calls_at: [:bakery, :fish_stall] },
-  Habit { resident: :bram, hour: 10, calls_at: [:butcher, :bakery, :ada] },
-  Habit { resident: :cora, hour: 12, calls_at: [:dairy, :fish_stall, :bram] },
-  Habit { resident: :dev, hour: 14, calls_at: [:fish_stall, :butcher, :cora] },
-  Habit { resident: :elsie, hour: 16, calls_at: [:bakery, :dairy, :dev] },
-  Habit { resident: :finn, hour: 17, calls_at: [:dairy, :butcher, :elsie] },
-]
 
 pub type Outcome = done | not_built | no_way | no_time
 
@@ -26,8 +16,13 @@ pub data Errand { key place: Source, outcome: Outcome }
 pub data Outing { key resident: Source, leaves_at: Int, errands: List<Errand>, route: List<Cell> }
   where route.size > 0
 
+// The tick at which they're home again, or none if they make no call and so stay there.
+pub fn Outing.back_at(self) -> Int? {
+  if @route.size == 1 { none } else { @leaves_at + @route.size - 1 }
+}
+
 pub fn plan_outings(village: Village) -> List<Outing> {
-  habits.filter_map(habit => plan_outing(village, habit))
+  village.plans.filter_map(plan => plan_outing(village, plan))
 }
 
 // Whether anyone's outing takes them out of this source's door.
@@ -38,11 +33,11 @@ pub fn is_carried(village: Village, source: Source) -> Bool {
 }
 
 // Returns none for someone who has no home here.
-fn plan_outing(village: Village, habit: Habit) -> Outing? {
-  home = try village.door_of(habit.resident)
-  leaves_at = clock.tick_at(habit.hour)
-  var outing = Outing { resident: habit.resident, leaves_at, errands: [], route: [home] }
-  for place in habit.calls_at {
+fn plan_outing(village: Village, plan: Plan) -> Outing? {
+  home = try village.door_of(plan.resident)
+  leaves_at = clock.tick_at(plan.hour)
+  var outing = Outing { resident: plan.resident, leaves_at, errands: [], route: [home] }
+  for place in plan.calls {
     outcome = outing.call_at(village, place)
     outing.errands.push(Errand { place, outcome })
   }

@@ -1,6 +1,7 @@
 import random
 import ./day { Day }
 import ./grid { Cell }
+import ./plan { Plan }
 import ./sketch
 import ./source { Source }
 import ./tile { Tile }
@@ -27,6 +28,24 @@ pub fn scattered_over(grounds: [Tile], seed: u32) -> Village {
   for source in Source.all { village.put(dice.below(grid.cell_count), :door(source)) }
   village
 }
+
+// The same village with drawn errands. Some keep their usual ones, and many leave late.
+pub fn replanned(village: Village, seed: u32) -> Village {
+  var dice = random.new(seed)
+  var planned = copy village
+  for resident in source.homes {
+    if dice.below(6) == 0 { continue }
+    var places = Source.all.filter(place => place != resident)
+    dice.shuffle(edit places)
+    hour = if dice.below(3) == 0 { 19 + dice.below(4) } else { 9 + dice.below(14) }
+    planned.set_plan(Plan { resident, hour, calls: places[..dice.below(5)] })
+  }
+
+  planned
+}
+
+// A busy village, once with the usual errands and once with drawn ones.
+pub fn both_ways(seed: u32) -> List<Village> { [scattered(seed), replanned(scattered(seed), seed)] }
 
 // The beagle at his kennel, after a whole day of errands.
 pub fn at_dawn(village: Village) -> Walk {

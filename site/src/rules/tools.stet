@@ -79,6 +79,10 @@ fn Stroke.ground_under(self, site: Cell) -> Tile {
 pub fn Stroke.reach(edit self, cell: Cell) {
   claim @work == old @work and @before == old @before and @puzzle_start == old @puzzle_start
 
+  // Moving a home keeps its errands, and so does all other building.
+  claim if @work is :carry(_) { @after.plans == @before.plans }
+  claim if @work is :paint(_) { @after.plans == old @after.plans }
+
   // A building that's carried changes only where it's put and where it stood.
   claim if @work is :carry(building) and building.is_building() {
     if @before.at(cell).is_building() {

@@ -1,5 +1,5 @@
 import ./first_village { first_village }
-import ./helpers { at, at_dawn, clearing, morning_in, scattered, scattered_over }
+import ./helpers { at, at_dawn, both_ways, clearing, morning_in, scattered, scattered_over }
 import ./puzzles
 
 fn story_of(rows: [Str]) -> List<(Source, Ending)> {
@@ -214,7 +214,7 @@ fn expect_model_morning(village: Village) {
 }
 
 test "each pace, the diary and the score agree with a plain model" (seed: u32) {
-  expect_model_morning(scattered(seed))
+  expect_model_morning(each(both_ways(seed)))
 }
 
 test "the model agrees on the first village and on each puzzle" {
