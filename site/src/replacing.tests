@@ -141,6 +141,30 @@ test "progress opens if it has no kept village, or one that can't be read" {
   expect tab.is_visible("Your best morning: 300") and tab.is_visible("Puzzles 1/6")
 }
 
+test "a friend's errands are saved with their village, and kept and brought back with it" {
+  set_time_limit(120s)
+  friends = villages.replanned(first_village, 1)
+  tab = open_page(address: "/?village={sketch.write_for_link(friends)}")
+  tab.click("Make it my village")
+  tab.reload()
+  expect friends != first_village and shown_in(tab) == friends
+  choose_village(tab, "Start from the first village")
+  tab.reload()
+  expect shown_in(tab) == first_village
+  expect bring_back(tab) == friends
+}
+
+test "a save with no errands, or ones that can't be read, has its maps and the usual errands" {
+  set_time_limit(120s)
+  tab = open_page()
+  (village, kept) = (sketch.write(dairy_village()), sketch.write(field_with_tree()))
+  errands = each("", `, "errands": "B12KxA23x", "kept_errands": "A16x"`)
+  tab.store(:local, "progress", "\{\"village\": \"{village}\", \"kept\": \"{kept}\"{errands}}")
+  tab.reload()
+  expect shown_in(tab) == dairy_village()
+  expect bring_back(tab) == field_with_tree()
+}
+
 data Version { mine: Village, kept: Village? }
 
 // The rules for a replaced village, as README.md gives them. `at` is the version that's open.

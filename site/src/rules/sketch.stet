@@ -1,5 +1,6 @@
-// A village as text, with a letter for each cell.
+// A village as text: its map, with a letter for each cell, and its errands.
 import ./grid { Cell, cell_count }
+import ./plan { Plan, usual_plans }
 import ./source { Source }
 import ./tile { Tile }
 import ./village { Village }
@@ -25,8 +26,8 @@ pub fn write(village: Village) -> Text {
   text
 }
 
-// Line breaks are ignored. Returns none unless the text is a whole village, with a kennel and with
-// no building twice.
+// Line breaks are ignored. Returns none unless the text is a whole map, with a kennel and with no
+// building twice. The village has the usual errands.
 pub fn parse(text: Str) -> Village? {
   letters = text.replace("\n", "")
   if letters.size != cell_count { return none }
@@ -43,9 +44,52 @@ pub fn parse(text: Str) -> Village? {
 // For a sketch that's written in the source.
 pub fn drawn(text: Str) -> Village { parse(text) else panic("that isn't a whole village") }
 
-// A link has only letters, since chat apps cut off dots at the end and treat tildes as markup.
-pub fn write_for_link(village: Village) -> Text {
-  write(village).replace(".", "g").replace("~", "w")
+// Only the plans that aren't the usual ones are written. "A16KSx" has Ada leave at 16:00 for the
+// bakery and the fish stall.
+pub fn write_errands(village: Village) -> Text {
+  var text = ""
+  for plan in village.plans {
+    if usual_plans.has(plan) { continue }
+    text.push(plan.resident.letter)
+    text.add(plan.hour.zero_pad(2))
+    for place in plan.calls { text.push(place.letter) }
+    text.push('x')
+  }
+
+  text
 }
 
-pub fn parse_link(text: Str) -> Village? { parse(text.replace("g", ".").replace("w", "~")) }
+fn source_with(letter: u8) -> Source? { Source.all.first_where(source => source.letter == letter) }
+
+fn parse_plan(text: [u8]) -> Plan? {
+  if text.size < 3 { return none }
+
+  var calls = List<Source>()
+  for letter in text[3..] { calls.push(try source_with(letter)) }
+  Plan { resident: try source_with(text[0]), hour: try text[1..3].utf8()?.to_int(), calls }
+}
+
+// Returns none unless the text is just what would be written for errands that can be planned here.
+pub fn with_errands(take village: Village, text: Str) -> Village? {
+  for part in text.split('x') {
+    if not part.is_empty() { village.set_plan(try parse_plan(part)) }
+  }
+
+  if write_errands(village) != text { return none }
+  village
+}
+
+// A link has only letters and digits, since chat apps cut off dots at the end and treat tildes as
+// markup. The errands come first, so that a link that's cut short always lacks some of its map.
+pub fn write_for_link(village: Village) -> Text {
+  write_errands(village) + write(village).replace(".", "g").replace("~", "w")
+}
+
+pub fn parse_link(text: Str) -> Village? {
+  (errands, map) = match text.cut_last('x') {
+    (plans, some(rest)) => ("{plans}x", rest)
+    (_, none) => ("", text)
+  }
+
+  with_errands(try parse(map.replace("g", ".").replace("w", "~")), errands)
+}
