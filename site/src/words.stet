@@ -1,9 +1,12 @@
 // The sentences that tell what happened.
-import ./rules/errands { Errand, Outcome }
+import ./rules/clock
+import ./rules/errands { Errand, Outcome, Outing }
 import ./rules/puzzles { Refusal }
 import ./rules/source { Source }
 import ./rules/tile { Tile }
+import ./rules/tools { Tool }
 import ./rules/trails { Strength }
+import ./rules/village { Village }
 import ./rules/walk { Chapter, Walk, paces_before_breakfast }
 
 pub table verdict(score: Int) -> Str {
@@ -61,6 +64,27 @@ pub fn why_missed(walk: Walk, source: Source) -> Str {
   if walk.scents_taken_up.has(source) { return "a stronger scent led him away" }
 
   "he never got on to its trail"
+}
+
+pub fn hint(tool: Tool, village: Village) -> Text {
+  some(:door(shop)) = tool.tile(village) else return tool.hint
+  if shop.is_home() { return tool.hint }
+
+  names = village.plans.filter(plan => plan.calls.has(shop)).map(plan => plan.resident.title)
+  last = names.last() else return "{tool.hint}, for nobody yet."
+  if names.size == 1 { return "{tool.hint}, for {last}." }
+  "{tool.hint}, for {names[..names.size - 1].join(", ")} and {last}."
+}
+
+pub fn departure(outing: Outing) -> Text {
+  (who, time) = (outing.resident, clock.time_text(outing.leaves_at))
+  if outing.back_at() is none { return "{who.title} would leave at {time}" }
+  "{who.title} leaves at {time}, with {who.smell}"
+}
+
+pub fn homecoming(outing: Outing) -> Text {
+  tick = outing.back_at() else return "Stays home"
+  "Back at {clock.time_text(tick)}"
 }
 
 pub fn errand_text(errand: Errand) -> Text { "{errand.place.title}{excuse(errand.outcome)}" }

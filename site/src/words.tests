@@ -1,5 +1,7 @@
 import ./rules/errands
+import ./rules/first_village { first_village }
 import ./rules/helpers { at_dawn, both_ways, clearing, morning_in, scattered, scattered_over }
+import ./rules/plan { Plan }
 import ./rules/puzzles
 import ./rules/source
 import ./rules/village { Village }
@@ -80,6 +82,28 @@ test "a chapter says how far he went, on whose trail, and what he passed over" {
     "1 pace. Ada had carried it. At a fork, it beat the warm bread.",
     "4 paces. Ada had carried it.",
   ]
+}
+
+test "with the usual errands, each shop's hint names its three customers, with a home or not" {
+  village = each(first_village, Village(0))
+  expect [Tool.bakery, :fish_stall, :butcher, :dairy].map(tool => hint(tool, village)) == [
+    "Warm bread, for Ada, Bram and Elsie.",
+    "Herring, for Ada, Cora and Dev.",
+    "Sausages, for Bram, Dev and Finn.",
+    "Ripe cheese, for Cora, Elsie and Finn.",
+  ]
+  expect hint(:home, village) == "Each of the six neighbors has a scent, and errands to run."
+}
+
+test "a shop's hint follows the lists, down to nobody" {
+  var village = copy first_village
+  hints = [Source.dev, :ada, :cora].map(resident => {
+    village.set_plan(Plan { resident, hour: 9, calls: [:bakery] })
+    hint(:fish_stall, village)
+  })
+
+  expect hints == ["Herring, for Ada and Cora.", "Herring, for Cora.", "Herring, for nobody yet."]
+  expect hint(:bakery, village) == "Warm bread, for Ada, Bram, Cora, Dev and Elsie."
 }
 
 expect [0, 1, 10, 11, 1000].map(strength => percent(strength)) == [0, 1, 1, 2, 100]

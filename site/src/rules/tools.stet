@@ -4,6 +4,7 @@ import ./source
 import ./tile { Tile }
 import ./village { Village }
 
+// A shop's hint is finished by `words.hint`, which names its customers.
 pub table Tool | title: Str   | hint: Str {
   move         | "Move"       | "Drag a building, or pick it and then its new spot."
   clear        | "Clear"      | "Turns anything but the kennel back into lawn."
@@ -13,10 +14,10 @@ pub table Tool | title: Str   | hint: Str {
   tree         | "Tree"       | "Everyone has to go round a tree."
   home         | "Home"       | "Each of the six neighbors has a scent, and errands to run."
   kennel       | "Kennel"     | "Biscuit starts here, and can find a trail up to three paces off."
-  bakery       | "Bakery"     | "Warm bread, for Ada, Bram and Elsie."
-  fish_stall   | "Fish stall" | "Herring, for Ada, Cora and Dev."
-  butcher      | "Butcher"    | "Sausages, for Bram, Dev and Finn."
-  dairy        | "Dairy"      | "Ripe cheese, for Cora, Elsie and Finn."
+  bakery       | "Bakery"     | "Warm bread"
+  fish_stall   | "Fish stall" | "Herring"
+  butcher      | "Butcher"    | "Sausages"
+  dairy        | "Dairy"      | "Ripe cheese"
 }
 
 // What the tool puts down. It's none for a home once everyone has moved in.

@@ -78,6 +78,15 @@ test "the errands say who goes where, and what they have to skip" {
     "Dairy (not here) → Fish stall → Bram",
     "Fish stall → Butcher → Cora",
   ]
+  expect text_of(tab, ".homecoming")
+    == "Back at 12:40 | Back at 13:05 | Back at 16:00 | Back at 17:55"
+}
+
+test "someone who can make none of their calls stays home" {
+  tab = open_clearing(["A.tKk"])
+  tab.click("Errands")
+  expect text_of(tab, ".summary > *")
+    == "Ada would leave at 9:00 | Bakery (no way through) → Fish stall (not here) | Stays home"
 }
 
 // Bram steps out at tick 24. That step wears 30 off his 1000, and the 239 ticks to dawn take 1

@@ -3,6 +3,7 @@ import browser
 import icons { Icon }
 import ../paint/thumbnail
 import ../rules/tools { Tool }
+import ../words
 import ../workshop
 
 pub view Toolbox() {
@@ -12,7 +13,7 @@ pub view Toolbox() {
         class="plain tool"
         aria-pressed={workshop.tool == tool}
         disabled={not workshop.tools_on_offer.has(tool)}
-        data-tip={tool.hint}
+        data-tip={words.hint(tool, workshop.village)}
         on.click={workshop.choose(tool)}
       >
         match tool {
@@ -34,7 +35,7 @@ pub view Toolbox() {
       <Icon name={icons.redo_2}/>"Redo"
     </button>
     <p class="hint">
-      if workshop.is_in_hand { "Now pick its new spot." } else { {workshop.tool.hint} }
+      if workshop.is_in_hand { "Now pick its new spot." } else { {words.hint(workshop.tool, workshop.village)} }
     </p>
   </div>
 }
