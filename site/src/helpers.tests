@@ -1,9 +1,10 @@
 import test_tabs { BrowserTab, TestColor, css, open_blank_tab, wait }
 import ./rules/helpers { clearing }
 import ./rules/sketch
+import ./rules/source { Source }
 
-pub fn open_page(address: Str = "/") -> BrowserTab {
-  tab = open_blank_tab()
+pub fn open_page(address: Str = "/", browser: Str = "tab") -> BrowserTab {
+  tab = open_blank_tab(browser: browser)
   tab.resize(1360, 860)
   tab.set_frame_rate(2)
   tab.visit(address)
@@ -83,4 +84,22 @@ pub fn play_a_day(tab: BrowserTab) {
   tab.click("Pause")
   tab.click("Skip to dawn")
   tab.click("Skip to breakfast")
+}
+
+// Opens a resident's errands, unless they're open already.
+pub fn plan_for(tab: BrowserTab, resident: Source) {
+  tab.click("Errands")
+  opener = css("#errands-{resident.name} > button")
+  if tab.attribute(opener, "aria-expanded") != "true" { tab.click(opener) }
+}
+
+pub fn set_hour(tab: BrowserTab, resident: Source, hour: Int) {
+  plan_for(tab, resident)
+  tab.type("Leaves at", "{hour}:00")
+}
+
+// What the Errands tab says of a resident.
+pub fn errands_of(tab: BrowserTab, resident: Source) -> Text {
+  tab.click("Errands")
+  text_of(tab, "#errands-{resident.name} .summary > *")
 }

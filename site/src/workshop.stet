@@ -4,6 +4,7 @@ import widgets/toasts
 import ./rules/errands
 import ./rules/grid { Cell }
 import ./rules/holding { Holding }
+import ./rules/plan { Plan }
 import ./rules/puzzles { Refusal }
 import ./rules/tools { Stroke, Tool }
 import ./rules/village { Village }
@@ -33,6 +34,7 @@ pub live village: Village = @stroke?.after else @built
 pub live outings = errands.plan_outings(@village)
 pub live is_changed_since_round = @village != show.round.day.village
 pub live tools_on_offer = Tool.all.filter(offered => venue.puzzle?.tools.has(offered) else true)
+pub live can_plan = venue.puzzle is none
 pub live can_undo = @history.can_undo()
 pub live can_redo = @history.can_redo()
 
@@ -114,6 +116,11 @@ pub fn cancel_stroke() { (@stroke, @is_in_hand) = (none, false) }
 
 pub fn rebuild(changed: Village) {
   change(() => @history.change(edit @holding, it => it.village = changed))
+}
+
+pub fn replan(plan: Plan) {
+  if not @can_plan or @built.plans.has(plan) { return }
+  change(() => @history.change(edit @holding, it => it.village.set_plan(plan)))
 }
 
 pub fn replace_with(other: Village) {

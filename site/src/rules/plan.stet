@@ -17,9 +17,8 @@ pub const usual_plans: List<Plan> = [
 ]
 
 pub fn Plan.is_allowed(self) -> Bool {
-  claim result == (9 <= @hour <= 22
-    and @calls.size <= 4
-    and every i, place in @calls {
+  claim result
+    == (9 <= @hour <= 22 and @calls.size <= 4 and every i, place in @calls {
       place != @resident and every earlier in 0..i { @calls[earlier] != place }
     })
 
@@ -29,4 +28,8 @@ pub fn Plan.is_allowed(self) -> Bool {
   }
 
   true
+}
+
+pub fn usual_plan(resident: Source) -> Plan {
+  usual_plans.first_where(plan => plan.resident == resident) else panic("only residents have plans")
 }

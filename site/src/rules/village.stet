@@ -44,6 +44,10 @@ pub fn Village.sources(self) -> List<Source> {
   Source.all.filter(source => @door_of(source) is not none)
 }
 
+pub fn Village.plan_of(self, resident: Source) -> Plan {
+  @plans.first_where(plan => plan.resident == resident) else panic("only residents have plans")
+}
+
 // Puts a tile on a cell, unless a building stands there. A building that's already in the village
 // moves, and leaves a lawn behind.
 pub fn Village.put(edit self, cell: Cell, tile: Tile) {

@@ -1,12 +1,47 @@
 // Who goes where, and when.
+import icons { Icon }
 import ../rules/errands { Outing }
+import ../rules/source { Source }
 import ../words
+import ../workshop
+import ./planner { Planner }
+
+// One resident is planned at a time, and stays open through a look at the diary.
+var chosen: Source? = none
 
 pub view ErrandList(outings: [Outing]) {
-  if outings.is_empty() { <p class="aside">"Nobody lives here yet. Build a home."</p> }
+  if outings.is_empty() {
+    <p class="aside">"Nobody lives here yet. Build a home."</p>
+  } else if workshop.can_plan {
+    <p class="lead">"Pick someone to plan their day."</p>
+  } else {
+    <p class="lead">"A puzzle’s errands can’t be changed."</p>
+  }
   <ul class="errands">
-    for outing in outings { <li><Summary outing={outing}/></li> }
+    for outing in outings {
+      if workshop.can_plan {
+        <Resident outing={outing}/>
+      } else {
+        <li><Summary outing={outing}/></li>
+      }
+    }
   </ul>
+}
+
+view Resident(outing: Outing) {
+  live is_open = @chosen == outing.resident
+
+  <li id="errands-{outing.resident.name}">
+    <button
+      class="plain opener"
+      aria-expanded={@is_open}
+      on.click={@chosen = if @is_open { none } else { outing.resident }}
+    >
+      <Summary outing={outing}/>
+      <span class="chevron"><Icon name={icons.chevron_down}/></span>
+    </button>
+    if @is_open { <Planner outing={outing}/> }
+  </li>
 }
 
 view Summary(outing: Outing) {

@@ -35,7 +35,11 @@ pub view Toolbox() {
       <Icon name={icons.redo_2}/>"Redo"
     </button>
     <p class="hint">
-      if workshop.is_in_hand { "Now pick its new spot." } else { {words.hint(workshop.tool, workshop.village)} }
+      if workshop.is_in_hand {
+        "Now pick its new spot."
+      } else {
+        {words.hint(workshop.tool, workshop.village)}
+      }
     </p>
   </div>
 }
