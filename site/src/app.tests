@@ -45,7 +45,7 @@ test "a day can be paused, carried on and skipped" {
 test "the rules open and close" {
   tab = open_page()
   tab.click("Rules")
-  expect tab.is_visible("How a beagle reads a village")
+  expect tab.is_visible("How a beagle reads a village") and tab.is_visible("Planning the errands")
   tab.press("escape")
   expect not tab.is_visible("How a beagle reads a village")
 }

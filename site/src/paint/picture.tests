@@ -1,5 +1,5 @@
-import test_tabs
-import ../helpers { open_page, point, shows_color, use_tool, wait_for_paint }
+import test_tabs { BrowserTab }
+import ../helpers { color_of, open_page, plan_for, point, shows_color, use_tool, wait_for_paint }
 import ../rules/source { Source }
 
 with test_tabs
@@ -23,4 +23,22 @@ test "a new neighbor's route is dotted on the map before the day is played" {
   wait_for_paint()
   expect shows_color(tab, 6, 1, Source.elsie.color)
     and not shows_color(tab, 6, 2, Source.elsie.color)
+}
+
+// Looks along the last of four lanes, across the stream on Dev's way to the fish stall.
+fn has_dots_of_dev(tab: BrowserTab) -> Bool {
+  wait_for_paint()
+  List
+    .filled_by(20, step => color_of(tab, 11.0 + F64(step) / 40.0, 8.195))
+    .any(found => "#{found.r.hex(2)}{found.g.hex(2)}{found.b.hex(2)}" == Source.dev.color)
+}
+
+test "the dotted routes follow a change of errands at once" {
+  set_time_limit(120s)
+  tab = open_page()
+  plan_for(tab, :dev)
+  tab.click("Remove Cora")
+  expect has_dots_of_dev(tab)
+  tab.click("Remove Fish stall")
+  expect not has_dots_of_dev(tab)
 }

@@ -30,6 +30,16 @@ pub fn Plan.is_allowed(self) -> Bool {
   true
 }
 
+// The places that could be added as its last call.
+pub fn Plan.places_on_offer(self) -> List<Source> {
+  claim every place: Source {
+    result.has(place) == (@calls.size < 4 and place != @resident and not @calls.has(place))
+  }
+
+  if @calls.size >= most_calls { return [] }
+  Source.all.filter(place => place != @resident and not @calls.has(place))
+}
+
 pub fn usual_plan(resident: Source) -> Plan {
   usual_plans.first_where(plan => plan.resident == resident) else panic("only residents have plans")
 }

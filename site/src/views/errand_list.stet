@@ -31,11 +31,16 @@ pub view ErrandList(outings: [Outing]) {
 view Resident(outing: Outing) {
   live is_open = @chosen == outing.resident
 
+  fn toggle() {
+    @chosen = if @is_open { none } else { outing.resident }
+    Window.scroll_into_view("errands-{outing.resident.name}")
+  }
+
   <li id="errands-{outing.resident.name}">
     <button
       class="plain opener"
       aria-expanded={@is_open}
-      on.click={@chosen = if @is_open { none } else { outing.resident }}
+      on.click={toggle()}
     >
       <Summary outing={outing}/>
       <span class="chevron"><Icon name={icons.chevron_down}/></span>

@@ -4,6 +4,7 @@ import widgets/dialog
 import widgets/shortcuts
 import ../keys
 import ../rules/nose { casting_range }
+import ../rules/plan { earliest_hour, latest_hour, most_calls }
 import ../rules/tally { points_per_source }
 import ../rules/walk { paces_before_breakfast }
 
@@ -23,6 +24,16 @@ pub view Help() {
         "the rest of their way. They take the easiest route, so cobbles tempt them and streams "
         "put them off. Every step wears some scent off their shoes, and grass wears off more "
         "than stone."
+      </p>
+      <h3>"Planning the errands"</h3>
+      <p>
+        "In the Errands tab, pick a resident. Set when they leave, from {earliest_hour}:00 to "
+        "{latest_hour}:00, and give them up to {most_calls} calls, at shops or other people’s homes. "
+        "To move a call, drag it, or press Enter on its handle, then the arrow keys and Enter. A "
+        "step takes five minutes, and a call fifteen. They skip a place that isn’t built, has no "
+        "way through, or is too far to be home before 23:00, and try the next. Changes begin with "
+        "the next new day, and “Usual errands” resets one resident. So does clearing their home. "
+        "A puzzle’s errands can’t be changed."
       </p>
       <h3>"By night"</h3>
       <p>

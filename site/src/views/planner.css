@@ -4,4 +4,10 @@ label { display: flex; align-items: center; gap: 0.6rem; margin: 0 }
 
 select { width: auto; background-color: var(--sheet) }
 
-footer { display: flex; justify-content: space-between; gap: 0.5rem }
+.calls { gap: 0.25rem; min-height: 0 }
+
+.calls > :global(li) { padding: 0.1rem 0.2rem; background: var(--sheet) }
+
+.call { flex: 1; display: flex; align-items: center; justify-content: space-between }
+
+footer { display: flex; align-items: center; justify-content: space-between; gap: 0.5rem }
