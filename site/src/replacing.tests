@@ -1,8 +1,9 @@
 import random
 import test_tabs { BrowserTab, css, wait }
-import ./helpers { choose_village, name_at, open_clearing, open_page, use_tool }
+import ./helpers { choose_village, name_at, open_clearing, open_page, set_hour, use_tool }
 import ./rules/first_village { first_village }
 import ./rules/helpers as villages
+import ./rules/plan { Plan }
 import ./rules/sketch
 import ./rules/village { Village }
 
@@ -190,7 +191,18 @@ fn Model.replace(edit self, mine: Village) {
 
 fn Model.forget_steps(edit self) { self = Model { versions: [@now()] } }
 
-type Step = plant | empty | first | friends | bring_back | undo | redo | reload | puzzle | other_tab
+type Step =
+  | plant
+  | replan
+  | empty
+  | first
+  | friends
+  | bring_back
+  | undo
+  | redo
+  | reload
+  | puzzle
+  | other_tab
 
 fn take_step(step: Step, edit tabs: List<BrowserTab>, edit model: Model, column: Int) {
   (tab, now) = (tabs[0], model.now())
@@ -199,6 +211,12 @@ fn take_step(step: Step, edit tabs: List<BrowserTab>, edit model: Model, column:
       use_tool(tab, "Tree", [(column, 5)])
       var mine = copy now.mine
       mine.put(villages.at(column, 5), :tree)
+      model.add(Version { mine, kept: now.kept })
+    }
+    :replan => if now.mine.sources().has(:ada) {
+      set_hour(tab, :ada, 9 + column)
+      var mine = copy now.mine
+      mine.set_plan(Plan { resident: :ada, hour: 9 + column, calls: [:bakery, :fish_stall] })
       model.add(Version { mine, kept: now.kept })
     }
     :empty => {
@@ -253,8 +271,8 @@ fn take_step(step: Step, edit tabs: List<BrowserTab>, edit model: Model, column:
 test "however villages replace each other, the last one that was worth keeping can be brought back" {
   set_time_limit(180s)
   var dice = random.new(each(0..4))
-  var steps: List<Step> =
-    Step.all + [Step.plant, :empty, :bring_back, :undo, :redo].flat_map(step => [step, step])
+  var steps: List<Step> = Step.all
+    + [Step.plant, :replan, :empty, :bring_back, :undo, :redo].flat_map(step => [step, step])
   dice.shuffle(edit steps)
 
   var tabs: List<BrowserTab> = [open_page(), open_page()]
