@@ -13,6 +13,10 @@ pub type Day {
   pub readonly trails: Trails,
 }
   claim 0 <= @tick <= clock.dawn
+  // Everyone waits at home until they're due to leave, and then takes a step at every tick.
+  claim every walker in @walkers {
+    walker.steps == max(0, min(@tick - walker.outing.leaves_at, walker.outing.route.size - 1))
+  }
   // A resident carries only scents from places already visited that day.
   claim every walker in @walkers { walker.carries_only_visited(@village) }
   // Each print fades by the ground that it's really on, and none is in a stream.
@@ -30,6 +34,7 @@ pub type Day {
 pub fn Day.new(village: Village) -> Day {
   claim result.village == village and result.tick == 0 and result.trails.prints.is_empty()
   claim every walker in result.walkers { walker.steps == 0 and walker.carried.is_empty() }
+  claim result.walkers.map(walker => walker.outing) == errands.plan_outings(village)
 
   walkers = errands.plan_outings(village).map(outing => Walker(outing))
   Day { village, tick: 0, walkers, trails: Trails() }
@@ -89,6 +94,8 @@ fn step_all(edit walkers: List<Walker>, village: Village, tick: Int) -> List<Pri
       walkers[w].steps == walker.steps + 1 and walker.treads_scents_into(result, village)
     }
   }
+
+  claim every w, walker in old walkers { walker.is_out(tick) or walkers[w].steps == walker.steps }
 
   var prints = List<Print>()
   for i in 0..walkers.size {

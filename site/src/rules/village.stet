@@ -36,6 +36,9 @@ pub fn Village.site_of(self, building: Tile) -> Cell? { Cell.of(try @tiles.find(
 
 pub fn Village.door_of(self, source: Source) -> Cell? {
   claim if result is some(cell) { @at(cell) == :door(source) }
+  claim if result is none {
+    every cell: Cell { @at(cell) != :door(source) }
+  }
 
   @site_of(:door(source))
 }

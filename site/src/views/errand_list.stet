@@ -37,11 +37,7 @@ view Resident(outing: Outing) {
   }
 
   <li id="errands-{outing.resident.name}">
-    <button
-      class="plain opener"
-      aria-expanded={@is_open}
-      on.click={toggle()}
-    >
+    <button class="plain opener" aria-expanded={@is_open} on.click={toggle()}>
       <Summary outing={outing}/>
       <span class="chevron"><Icon name={icons.chevron_down}/></span>
     </button>
