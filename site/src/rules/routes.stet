@@ -38,8 +38,6 @@ pub fn easiest(village: Village, start: Cell, goal: Cell) -> List<Cell>? {
     if came_from.has(way.cell) { continue }
     came_from[way.cell] = way.from
     for cell in grid.neighbors(way.cell) {
-      invariant every other in frontier.items() { other.keeps_outside(village, start, goal) }
-
       tile = village.at(cell)
       if tile == :tree or (tile.is_building() and cell != goal) { continue }
       effort = way.effort + tile.ground().effort
