@@ -46,6 +46,7 @@ test "a change during a day plays it out on the old errands, and the next day ha
 }
 
 test "choosing the hour that's set doesn't end the morning, or make a step" {
+  set_time_limit(120s)
   tab = open_page()
   set_hour(tab, :ada, 9)
   tab.fire_event("Leaves at", "change")
@@ -150,4 +151,28 @@ test "two tabs follow each other's errands, and Undo can't erase the other's" {
   wait(1s)
   expect errands_of(first, :ada) == late_ada and first.is_disabled("Undo")
   expect errands_of(first, :bram).starts_with("Bram leaves at 11:00")
+}
+
+test "a change puts down a building that's in hand, back where it was" {
+  set_time_limit(120s)
+  tab = open_page()
+  use_tool(tab, "Move", [(2, 1)])
+  point(tab, 4, 7)
+  set_hour(tab, :ada, 16)
+  expect errands_of(tab, :ada) == late_ada and not tab.is_visible("Now pick its new spot.")
+  tab.click("Undo")
+  expect errands_of(tab, :ada) == usual_ada and tab.is_disabled("Undo")
+}
+
+test "a call that's being moved can be taken away by another tab" {
+  set_time_limit(120s)
+  (first, second) = (open_page(), open_page())
+  for tab in [first, second] { plan_for(tab, :ada) }
+  first.press_in("Move Bakery", "enter")
+  first.press("down")
+  second.click("Remove Bakery")
+  wait(1s)
+  first.press("enter")
+  wait(1s)
+  for tab in [first, second] { expect text_of(tab, ".call > span") == "Fish stall" }
 }

@@ -1,6 +1,6 @@
 import ./day { Day }
 import ./grid
-import ./helpers { at, both_ways, clearing }
+import ./helpers { at, both_ways, clearing, replanned, scattered_over }
 
 fn outcomes(village: Village) -> List<Outcome> {
   plan_outings(village)[0].errands.map(errand => errand.outcome)
@@ -108,4 +108,44 @@ test "two residents can share an hour, and call on each other" {
   village.set_plan(Plan { resident: :bram, hour: 12, calls: [:ada] })
   expect plan_outings(village).map(outing => (outing.leaves_at, outing.back_at()))
     == [(48, some(57)), (48, some(57))]
+}
+
+// A plain model of a day's plan, in minutes. It shares only the search for a route.
+fn model_day(village: Village, plan: Plan, home: Cell) -> (List<Outcome>, Text?) {
+  var found = List<Outcome>(), here = home, steps = 0, minute = plan.hour * 60
+  var back: Text? = none
+  for place in plan.calls {
+    door = village.door_of(place) else {
+      found.push(:not_built)
+      continue
+    }
+
+    there = routes.easiest(village, here, door)?.size else {
+      found.push(:no_way)
+      continue
+    }
+
+    done_at = minute + there * 5 + 15
+    home_at = done_at + (routes.easiest(village, door, home)?.size else steps + there) * 5
+    found.push(if home_at < 23 * 60 { :done } else { :no_time })
+    if home_at < 23 * 60 {
+      (here, steps, minute) = (door, steps + there, done_at)
+      back = "{home_at / 60}:{(home_at % 60).zero_pad(2)}"
+    }
+  }
+
+  (found, back)
+}
+
+// In the woods, many doors are walled off, and some are the only way home from another.
+test "the calls that are skipped, their reasons and the time home agree with a plain model" (
+  seed: u32,
+) {
+  woods = replanned(scattered_over([:lawn, :lawn, :tree], seed), seed)
+  village = each(both_ways(seed) + [woods])
+  for outing in plan_outings(village) {
+    back = outing.back_at().map(tick => clock.time_text(tick))
+    expect (outing.errands.map(errand => errand.outcome), back)
+      == model_day(village, village.plan_of(outing.resident), outing.route[0])
+  }
 }

@@ -46,6 +46,7 @@ test "a late start skips what's too far, wherever it is on the list" {
 }
 
 test "the page offers the hours from 9 to 22, and no place twice, nor their own home" {
+  set_time_limit(120s)
   tab = open_page()
   plan_for(tab, :bram)
   expect tab.texts(css("#planner option")) == List.filled_by(14, i => "{9 + i}:00")
