@@ -26,8 +26,10 @@ These hold for every village. The last column says where each proof stops, and w
 
 | Rule | Where | Only tested |
 |-|-|-|
-| A resident carries only scents from places already visited that day, and starts each day with none. | `Day`, `Walker.step` | That a route begins at home, and goes from each cell to its neighbor. |
-| Anyone who's out picks up the scent of each door that they step off, and leaves it at each dry step until it has worn off. A print is never stronger than what's left on their shoes. | `Day.advance`, `Walker.step` | Who goes out and when, how much each ground wears off, and that a watched or skipped day takes every tick. |
+| Whatever is planned, a resident who goes out leaves home at the hour that was set, and is back there before 23:00. They stop at each call that isn't skipped, and reach none before the earlier ones. They come to no other door but their own. | `plan_outings`, `Day` | Which calls are skipped and why, that they stop only once at each, and the times that the page shows. |
+| No village has errands that leave outside 9:00 to 22:00, or have a fifth call, a place twice or the resident's own home. Any other plan for someone with a home is taken, and changes nobody else's. Building and moving keep all errands. Clearing a home resets just its own, and someone with no home has the usual ones. | `Village`, `Plan.is_allowed`, `Stroke.reach` | That the page's controls make the plan that was asked for, and that a puzzle refuses them. |
+| A resident carries only scents from places already visited that day, and starts each day with none. | `Day`, `Walker.step` | That a route goes from each cell to its neighbor. |
+| Anyone who's out picks up the scent of each door that they step off, and leaves it at each dry step until it has worn off. A print is never stronger than what's left on their shoes. | `Day.advance`, `Walker.step` | How much each ground wears off, and that a watched or skipped day takes every tick. |
 | Each print is on a cell that its carrier stepped to, and points back to the cell that they left. They had already been to its source. | `Day` | |
 | Trails never strengthen without a new footstep. Every print fades for each tick, and any new one is from a new step. The beagle's paws change nothing, and digging only takes prints away. A cell smells of a scent as strongly as its strongest print does. | `Day`, `Walk`, `Round`, `Trails.sniff` | That the ribbons and the bars show those strengths. |
 | Of two prints that start alike, the one on a lawn stays stronger than the one on cobbles or a bridge, for as long as that lasts. No scent lies in a stream. | `grass_stays_ahead`, `Tile.ground`, `Day` | That it lasts four times as long. |
@@ -40,19 +42,21 @@ These hold for every village. The last column says where each proof stops, and w
 | The diary's entries hold every chapter once, in order, and with all of its points. Chapters share an entry just when they're in a row and have the same headline. | `entries.of` | An entry's small line, and that the page shows each entry with its points. |
 | He never steps in a stream, and takes at most 120 paces. A skip always ends, at dawn or at breakfast. | `Walk`, `Round.skip_phase` | That a pace is to a neighboring cell, so that he can't jump a stream. |
 | There's one kennel, and no home or shop stands in two places. Building on a cell or clearing it changes no other, except where a moved building stood. That becomes a lawn, or in a puzzle, what the puzzle began with there. | `Village`, `Stroke.reach` | Which cells a stroke builds on, that the page tells it which puzzle is open, and that a puzzle's own buildings can't be moved. |
-| A village that's replaced is kept, cell for cell, and is the one on offer to bring back. The exceptions are the first village, a bare field, and a village that's the same as the new one, which all leave the kept one in place. | `Holding.replace` | That each way of replacing a village goes through it, when the menu's item is disabled, Undo and Redo, and saving for a reload or another tab. |
+| A village that's replaced is kept, cell for cell and with its errands, and is the one on offer to bring back. The exceptions are the first village with the usual errands, a bare field, and a village that's the same as the new one, which all leave the kept one in place. | `Holding.replace` | That each way of replacing a village goes through it, when the menu's item is disabled, Undo and Redo, and saving for a reload or another tab. |
 
 No proof covers the page's state, its views or its drawing, and none says that the code can't panic.
 
 ### Only tested
 
-- On generated villages, the routes' effort, the trails at dawn, and each pace, chapter and score are compared with plain models. Everyone is home by bedtime, and a morning is the same at any frame rate.
+- On generated villages, the routes' effort, the trails at dawn, and each pace, chapter and score are compared with plain models, and so are the skipped calls and the times home. All but the routes' effort are tried with drawn errands too. A morning is the same at any frame rate.
+- A village with drawn errands reads back the same from its link and from its saved text, and the link is refused wherever it's cut.
+- With the usual errands, 40 generated villages and the puzzles have the paces and scores that were recorded before errands could be planned.
 - Wherever the strongest scents lead over dry ground to a source, he follows them all the way there, unless breakfast comes first. So a closed stretch only turns him from a circle or a dead end.
 - Each reason that the diary gives for a miss is true of that morning.
 - With no new footstep, a ribbon only narrows. It sways, but its twists keep their places. The nose's view draws all ribbons wider.
-- Drawn sessions of building, replacing, undoing, reloading and changing tabs are compared with a plain model of the kept village.
+- Drawn sessions of building, planning, replacing, undoing, reloading and changing tabs are compared with a plain model of the kept village.
 - On a phone, name tags stay inside the map and clear of each other, in generated crowds of buildings.
-- Each puzzle can be solved. Examples cover the tools, saving, links, and what the page does and shows.
+- Each puzzle can be solved. Examples cover the tools, planning by pointer and by keys, saving, links, and what the page does and shows.
 - Tests read the ground, the ribbons with their lanes and thinning, the dotted routes, the name tags and the beagle back from the canvas. The other drawing was checked by eye.
 
 ### Checked as it runs
@@ -89,6 +93,7 @@ A cell is dug up only once the morning is over (`Round.dig_up`). The page plays 
 - Each change is one step of Undo, and choosing what's already set does nothing. Like building, a change plays out the rest of a day or a morning first. It changes no trail, and the new errands begin with the next new day.
 - Moving a home keeps its errands. Clearing it forgets them, and other people's calls there stay, as "not here".
 - A shop tool's hint names whoever has that shop on their list. Someone with no home has their usual list.
+- If saved errands can't be read, the village opens with its map and the usual ones.
 - A link is refused whole if it's cut short, or has errands that the page wouldn't let you plan, such as any for someone with no home.
 - A puzzle's errands can't be changed. A friend's can, but nothing is saved unless you make the village yours.
 
@@ -96,4 +101,4 @@ A cell is dug up only once the morning is over (`Round.dig_up`). The page plays 
 
 In site/src, rules/ has the rules, with no vars or views. paint/ draws the canvas, views/ has the markup, and the files beside them hold the page's state.
 
-It uses Stet's look, icons, menus, tabs, dialog, toasts, tooltips, shortcuts and extra/undo. It leaves out extra/zoomable, which pans by the same drag that builds here, and extra/data_table, since the diary and the errands are short lists of sentences with no columns.
+It uses Stet's look, icons, menus, tabs, dialog, toasts, tooltips, shortcuts, extra/sortable and extra/undo. It leaves out extra/zoomable, which pans by the same drag that builds here, and extra/data_table, since the diary and the errands are short lists of sentences with no columns. Calls are added from a menu and not the combobox's MultiSelect, since there are at most nine places to offer, and the list needs an order and a reason on each row.
