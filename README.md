@@ -65,8 +65,8 @@ A cell is dug up only once the morning is over (`Round.dig_up`). The page plays 
 
 ## More rules
 
-- The fork rule has two exceptions. He won't follow a scent into water, or over the same ground twice with no find in between.
-- When there's no scent to follow, he casts about for one within three paces.
+- The fork rule has two exceptions. He won't follow a scent into water, or over the same ground twice with no find in between. It ends when he turns for home.
+- When there's no scent to follow, he casts about for one within three paces. If he finds none, he turns for home.
 - The diary doesn't tell of every circle. It leaves one out if that scent has a chapter already.
 - Chapters in a row with the same headline show as one entry, with their count and their total paces.
 - People don't cut through their own homes. If Ada's is the only way between two shops, she skips the second, with "no way through".
@@ -82,13 +82,23 @@ A cell is dug up only once the morning is over (`Round.dig_up`). The page plays 
 - Of two scents that are just as strong, he takes the one that was laid first.
 - Turning off after a stronger scent, or being called in for breakfast, isn't losing a trail, and gets no chapter.
 
+### The trot home
+
+- He goes straight to his kennel by the fewest paces, and it's breakfast when he gets there. He follows no scent on the way, even one that he crosses.
+- He goes over lawns, cobbles and bridges, and round streams, trees and buildings. He may set off from a door. A village always gives the same way.
+- These paces count toward his 120, leave paw prints, and earn no points. If they run out on the way, it's breakfast where he stands. If there's no way home, he stays where he is.
+- At breakfast, a line between the diary's entries and the misses says which of those three happened. There's none if he never left the kennel, or had used all 120 paces before he could turn.
+- The reasons for misses are those of the moment when he turned. So "breakfast came first" is never the reason once he has turned, even if the trot uses up his paces.
+- If he missed a source, a small "?" marks the cell where he turned, from his first pace away from it and for as long as his paw prints show.
+- Until he turns, every morning is pace for pace what it was before he could trot home. Every village has the same score, and every puzzle the same answers.
+
 ### Errands
 
 - A resident who has a home leaves at a whole hour from 9:00 to 22:00, and several may share one. They have up to four calls, each at a shop or another resident's home, built or not, and no place twice.
 - Calls are tried in order. One is skipped if it's "not here", if there's "no way through", or if it's "too far" to be home before 23:00. It stays on the list, and later ones are still tried.
 - A step takes five minutes, and a call fifteen. Someone who makes no call stays home.
 - Whatever is planned, a resident who goes out leaves at their hour, makes every call that isn't skipped, in order, comes to no other door but their own, and is home before 23:00. If the only way home is through a place that they called at, they go back the way they came, and don't stop there again.
-- An empty field, the first village, the puzzles, and older saves and links have the usual errands. With those, every village has the paces, the score and the link that it had before errands could be planned.
+- An empty field, the first village, the puzzles, and older saves and links have the usual errands. With those, every village has the paces up to his turn for home, the score and the link that it had before errands could be planned.
 - Errands are part of the village. They're saved, shared, followed by other tabs, kept and brought back with it, and it then gives the same morning. Villages that differ only in errands are different.
 - Each change is one step of Undo, and choosing what's already set does nothing. Like building, a change plays out the rest of a day or a morning first. It changes no trail, and the new errands begin with the next new day.
 - Moving a home keeps its errands. Clearing it forgets them, and other people's calls there stay, as "not here".
