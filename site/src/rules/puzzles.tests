@@ -55,3 +55,30 @@ test "wherever a new home is put first, moving it costs no more than putting it 
     expect moved.differences(puzzle.start) == [goal]
   }
 }
+
+// Every cell where one use of the puzzle's first tool solves it.
+fn single_answers(puzzle: Puzzle) -> List<(Int, Int)> {
+  var spots = List<(Int, Int)>()
+  for cell in 0..grid.cell_count {
+    work = puzzle.tools[0].work_at(puzzle.start, cell) else continue
+    village = Stroke(puzzle.start, work, cell).after
+    if puzzle.refusal(village) is none and puzzle.is_solved_by(morning_in(village)) {
+      spots.push((grid.column(cell), grid.row(cell)))
+    }
+  }
+
+  spots
+}
+
+// These were recorded before he could trot home.
+test "the puzzles that one change solves have the answers that they always had" {
+  set_time_limit(120s)
+  expect all.map(single_answers) == [
+    [(8, 1), (9, 5), (9, 6)],
+    [(6, 4)],
+    [],
+    [(12, 0), (11, 1), (12, 1), (13, 1), (13, 2), (14, 2), (12, 3), (12, 4)],
+    [(4, 8), (5, 8), (6, 8), (7, 8), (8, 8), (9, 8), (10, 8)],
+    [],
+  ]
+}

@@ -241,3 +241,22 @@ test "with the usual errands, a village has the paces and the score that it alwa
   expect puzzles.all.map(puzzle => paces_and_score(puzzle.start))
     == [(13, 28), (6, 12), (0, 0), (8, 32), (36, 171), (62, 436)]
 }
+
+// A number that changes if any pace of these mornings does.
+fn fingerprint(villages: [Village]) -> Int {
+  var mixed = 0
+  for village in villages {
+    walk = morning_in(village)
+    for number in (walk.cells_behind + [walk.cell]).map(cell => Int(cell)) + [walk.score()] {
+      mixed = (mixed * 1009 + number + 1) % 1_000_000_007
+    }
+  }
+
+  mixed
+}
+
+// These were recorded before he could trot home.
+test "a morning takes him through the cells that it always did, for the same score" {
+  expect fingerprint(List.filled_by(40, seed => u32(seed)).flat_map(both_ways)) == 512649314
+  expect fingerprint(puzzles.all.map(puzzle => puzzle.start) + [first_village]) == 87342430
+}
