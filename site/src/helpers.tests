@@ -1,4 +1,4 @@
-import test_tabs { BrowserTab, TestColor, css, open_blank_tab, wait }
+import test_tabs { BrowserTab, TestColor, becomes_true, css, open_blank_tab, wait }
 import ./rules/helpers { clearing }
 import ./rules/sketch
 import ./rules/source { Source }
@@ -84,6 +84,13 @@ pub fn play_a_day(tab: BrowserTab) {
   tab.click("Pause")
   tab.click("Skip to dawn")
   tab.click("Skip to breakfast")
+}
+
+// Watches a day or a morning that's playing, and pauses it once he has taken this many paces.
+pub fn pause_after(tab: BrowserTab, paces: Int) {
+  if tab.attribute("Hurry", "aria-pressed") != "true" { tab.click("Hurry") }
+  expect becomes_true(90s, () => text_of(tab, "p.progress").ends_with("· {paces} of 120 paces"))
+  tab.click("Pause")
 }
 
 // Opens a resident's errands, unless they're open already.

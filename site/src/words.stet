@@ -60,7 +60,7 @@ pub fn why_missed(walk: Walk, source: Source) -> Str {
 
   if prints.all(print => print.strength == 0) { return "its trail had gone by dawn" }
   if walk.chapters.any(chapter => chapter.chase.scent == source) { return "he lost its trail" }
-  if walk.paces() == paces_before_breakfast { return "breakfast came first" }
+  if walk.turn is none and walk.paces() == paces_before_breakfast { return "breakfast came first" }
   if walk.scents_taken_up.has(source) { return "a stronger scent led him away" }
 
   "he never got on to its trail"

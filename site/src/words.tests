@@ -30,6 +30,12 @@ test "a source that he had no time for is put down to breakfast" {
   expect why_missed(walk, :ada) == "breakfast came first"
 }
 
+test "a miss isn't put down to breakfast if it's the trot home that uses up his paces" {
+  walk = morning_in(scattered(1425))
+  expect walk.turn?.paces == 99 and walk.paces() == 120 and walk.missed().has(:ada)
+  expect why_missed(walk, :ada) == "he never got on to its trail"
+}
+
 // In this village he sets off after the mint tea from the dairy, and then turns off after the
 // roses.
 test "a scent that he left for another isn't said to be one that he never met" {
@@ -41,7 +47,7 @@ fn expect_true_reasons(village: Village) {
   while not walk.is_over {
     lead = walk.nose.strongest_lead(walk.cell)
     walk.advance()
-    if not walk.is_over and lead is some(print) { taken.add(print.scent) }
+    if not walk.is_over and walk.turn is none and lead is some(print) { taken.add(print.scent) }
   }
 
   stepped_off = errands.plan_outings(village).flat_map(outing => outing.route.reversed()[1..])
@@ -55,7 +61,7 @@ fn expect_true_reasons(village: Village) {
       "the water washed its scent away" => was_carried and prints.is_empty()
       "its trail had gone by dawn" => not prints.is_empty() and not has_trail
       "he lost its trail" => was_lost
-      "breakfast came first" => has_trail and walk.paces() == 120
+      "breakfast came first" => has_trail and walk.paces() - walk.paces_homeward() == 120
       "a stronger scent led him away" => taken.has(scent) and not was_lost
       "he never got on to its trail" => has_trail and not taken.has(scent)
       else => false

@@ -1,5 +1,7 @@
 import test_tabs { BrowserTab }
-import ../helpers { color_of, open_page, plan_for, point, shows_color, use_tool, wait_for_paint }
+import ../helpers {
+  color_of, open_page, pause_after, plan_for, point, shows_color, use_tool, wait_for_paint,
+}
 import ../rules/source { Source }
 
 with test_tabs
@@ -7,8 +9,11 @@ with test_tabs
 const saddle = "#37302f"
 
 test "the beagle is drawn where he lost the herring, and goes home once the village changes" {
+  set_time_limit(120s)
   tab = open_page()
-  tab.click("Skip to breakfast")
+  tab.click("Let Biscuit out")
+  pause_after(tab, 46)
+  tab.click("Nose’s view")
   wait_for_paint()
   expect shows_color(tab, 14, 5, saddle)
   use_tool(tab, "Tree", [(0, 3)])

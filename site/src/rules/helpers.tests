@@ -54,8 +54,31 @@ pub fn at_dawn(village: Village) -> Walk {
   Walk(village, day.trails)
 }
 
+// His cells from the kennel to where he turned for home, or to where he is if he hasn't.
+pub fn way_out(walk: Walk) -> List<Cell> {
+  (walk.cells_behind + [walk.cell])[..walk.paces() - walk.paces_homeward() + 1]
+}
+
 pub fn morning_in(village: Village) -> Walk {
   var walk = at_dawn(village)
   walk.finish()
   walk
+}
+
+// A plain model, which goes out from where he stands until it finds no shorter way to anywhere.
+pub fn fewest_paces_home(village: Village, start: Cell) -> Int? {
+  var fewest = List<Int?>.filled(grid.cell_count, none)
+  fewest[start] = 0
+  loop {
+    before = copy fewest
+    for from in 0..grid.cell_count {
+      paces = 1 + (before[from] else continue)
+      for cell in grid.neighbors(from) {
+        if village.at(cell) is :stream | :tree | :door(_) { continue }
+        fewest[cell] = min(paces, fewest[cell] else paces)
+      }
+    }
+
+    if fewest == before { return fewest[village.kennel] }
+  }
 }

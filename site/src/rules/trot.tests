@@ -1,4 +1,4 @@
-import ./helpers { at, clearing, scattered, scattered_over }
+import ./helpers { at, clearing, fewest_paces_home, scattered, scattered_over }
 
 test "he goes over lawns, cobbles and bridges" {
   expect shortest_way(clearing(["k.oH."]), 4) == [3, 2, 1, 0]
@@ -31,28 +31,10 @@ test "a way may wind through the whole map" {
   expect shortest_way(maze, at(0, 10))?.size == 100
 }
 
-// A plain model, which goes out from where he stands until it finds no shorter way to anywhere.
-fn fewest_paces(village: Village, start: Cell) -> Int? {
-  var fewest = List<Int?>.filled(cell_count, none)
-  fewest[start] = 0
-  loop {
-    before = copy fewest
-    for from in 0..cell_count {
-      paces = 1 + (before[from] else continue)
-      for cell in grid.neighbors(from) {
-        if village.at(cell) is :stream | :tree | :door(_) { continue }
-        fewest[cell] = min(paces, fewest[cell] else paces)
-      }
-    }
-
-    if fewest == before { return fewest[village.kennel] }
-  }
-}
-
 test "a way home can be walked, and is as short as a plain model's" (seed: u32, start: Cell) {
   village = each(scattered(seed), scattered_over([:lawn, :cobbles, :bridge, :stream, :tree], seed))
   way = shortest_way(village, start)
-  expect way?.size == fewest_paces(village, start)
+  expect way?.size == fewest_paces_home(village, start)
   path = [start] + (way else return)
   expect path.last() == village.kennel
   for i in 1..path.size {

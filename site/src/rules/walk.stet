@@ -4,6 +4,7 @@ import ./nose { Nose, Stretch }
 import ./source { Source }
 import ./tally { Find }
 import ./trails { Print, Trails }
+import ./trot
 import ./village { Village }
 
 pub const paces_before_breakfast = 120
@@ -20,6 +21,9 @@ pub spec fn Chapter.points(self) -> Int {
   if @ending is :found(points) { points } else { 0 }
 }
 
+// Where he gave up and turned for home, and after how many paces. `way` is none if there's no way.
+pub data Turn { cell: Cell, paces: Int, way: List<Cell>? }
+
 pub type Walk {
   pub readonly nose: Nose,
   pub readonly cell: Cell,
@@ -27,6 +31,7 @@ pub type Walk {
   pub readonly chase: Chase? = none,
   pub readonly scents_taken_up: Set<Source> = Set(),
   pub readonly chapters: List<Chapter> = [],
+  pub readonly turn: Turn? = none,
   pub readonly is_over: Bool = false,
 }
   // He never gets his paws wet, and he's never late for breakfast.
@@ -72,6 +77,8 @@ pub fn Walk.new(village: Village, trails: Trails) -> Walk {
 }
 
 pub fn Walk.paces(self) -> Int { @cells_behind.size }
+
+pub fn Walk.paces_homeward(self) -> Int { @paces() - (@turn?.paces else @paces()) }
 
 pub fn Walk.score(self) -> Int {
   claim result == @nose.tally.finds.sum(find => 10 + find.story)
@@ -134,6 +141,7 @@ pub fn Walk.advance(edit self) {
   spec before = old self
   spec prints = before.nose.trails.prints
   spec has_lead = before.cells_behind.size < 120
+    and before.turn is none
     and any print in prints { before.could_follow(print) }
 
   // At a fork, he follows the strongest scent that he hasn't yet traced to its source, and the
@@ -174,9 +182,21 @@ pub fn Walk.advance(edit self) {
 
   if @paces() >= paces_before_breakfast {
     @is_over = true
+  } else if @turn is not none {
+    @trot_home()
   } else if @nose.strongest_lead(@cell) is some(lead) {
     @follow(lead)
   } else if @nose.cast_about(@cell) is some(cell) {
+    @cells_behind.push(@cell)
+    @cell = cell
+  } else {
+    @turn = Turn { cell: @cell, paces: @paces(), way: trot.shortest_way(@nose.village, @cell) }
+    @trot_home()
+  }
+}
+
+fn Walk.trot_home(edit self) {
+  if @turn?.way?.get(@paces_homeward()) is some(cell) {
     @cells_behind.push(@cell)
     @cell = cell
   } else {

@@ -1,5 +1,8 @@
 import ./first_village { first_village }
-import ./helpers { at, at_dawn, both_ways, clearing, morning_in, scattered, scattered_over }
+import ./helpers {
+  at, at_dawn, both_ways, clearing, fewest_paces_home, morning_in, scattered, scattered_over,
+  way_out,
+}
 import ./puzzles
 
 fn story_of(rows: [Str]) -> List<(Source, Ending)> {
@@ -15,7 +18,7 @@ test "a source is worth ten, and a point for each scent under each pace to it" {
 
 test "which way he turns depends on where he meets the trail" {
   walk = morning_in(clearing(["A...K", "tk"]))
-  expect walk.cells_behind + [walk.cell] == [at(1, 1), 1, 0, 1, 2, 3, 4]
+  expect walk.cells_behind + [walk.cell] == [at(1, 1), 1, 0, 1, 2, 3, 4, 3, 2, 1, at(1, 1)]
   expect walk.chapters.map(chapter => chapter.chase.passed_over) == [some(:bakery), none]
 }
 
@@ -63,6 +66,28 @@ test "a shop that nobody visits scores nothing, even next door" {
   expect story_of(["A..", "kY."]) == []
 }
 
+test "where he runs out of scents he turns for home, and the trot adds only paces" {
+  var walk = at_dawn(clearing(["A...K", "tk"]))
+  while not walk.has_traced(:bakery) { walk.advance() }
+  at_bakery = copy walk
+  walk.finish()
+  expect at_bakery.turn is none and (walk.turn?.cell, walk.turn?.paces) == (some(4), some(6))
+  expect (walk.cell, walk.paces(), walk.paces_homeward()) == (at(1, 1), 10, 4)
+  expect (walk.score(), walk.chapters) == (at_bakery.score(), at_bakery.chapters)
+}
+
+test "on the way home he crosses a trail that he could have followed, and keeps going" {
+  var walk = at_dawn(scattered(0)), has_crossed = false
+  while walk.turn is none { walk.advance() }
+  nose = copy walk.nose
+  while not walk.is_over {
+    if walk.nose.strongest_lead(walk.cell) is not none { has_crossed = true }
+    walk.advance()
+  }
+
+  expect has_crossed and walk.nose == nose and walk.cell == nose.village.kennel
+}
+
 test "each pace is to a neighboring cell, and each door scores once" (seed: u32) {
   village = scattered(seed)
   var walk = at_dawn(village)
@@ -98,7 +123,7 @@ test "wherever the strongest scents lead on to a source, he follows them there" 
   var walk = at_dawn(each(scattered(seed), scattered_over([:lawn], seed)))
   prints = walk.nose.trails.prints.filter(print => print.strength > 0)
   prints_at = List.filled_by(grid.cell_count, cell => prints.filter(print => print.cell == cell))
-  while not walk.is_over and walk.paces() < 120 {
+  while walk.turn is none and walk.paces() < 120 {
     way = way_to_a_source(walk, prints_at)
     score = walk.score()
     walk.advance()
@@ -185,6 +210,21 @@ fn Model.best_casts(self) -> List<Cell> {
   steps
 }
 
+// From where he turned, each pace brings him one nearer his kennel, until he's there or they run
+// out.
+fn expect_model_trot(morning: Walk) {
+  (village, turned_after) = (morning.nose.village, way_out(morning).size - 1)
+  path = (morning.cells_behind + [morning.cell])[turned_after..]
+  needed = fewest_paces_home(village, path[0])
+  expect path.size - 1 == min(needed else 0, 120 - turned_after)
+  for i in 1..path.size {
+    expect grid.distance(path[i - 1], path[i]) == 1
+    expect village.at(path[i]) is :lawn | :cobbles | :bridge | :kennel
+  }
+
+  expect fewest_paces_home(village, morning.cell) == needed.map(paces => paces - (path.size - 1))
+}
+
 fn expect_model_morning(village: Village) {
   var walk = at_dawn(village)
   prints = copy walk.nose.trails.prints
@@ -195,7 +235,7 @@ fn expect_model_morning(village: Village) {
     leads = model.leads(model.cell).sorted_by(lead => -lead.strength)
     if leads.first() is some(lead) {
       model.follow(lead)
-    } else if walk.is_over {
+    } else if walk.turn is not none {
       expect model.best_casts().is_empty()
       break
     } else {
@@ -207,7 +247,8 @@ fn expect_model_morning(village: Village) {
   }
 
   morning = morning_in(village)
-  expect morning.cells_behind == walk.cells_behind and morning.cell == model.cell
+  expect way_out(morning) == way_out(walk) and way_out(morning).last() == model.cell
+  expect_model_trot(morning)
   expect morning.chapters == model.diary
   expect morning.score()
     == model.diary.sum(entry => if entry.ending is :found(points) { points } else { 0 })
@@ -224,10 +265,11 @@ test "the model agrees on the first village and on each puzzle" {
 
 fn paces_and_score(village: Village) -> (Int, Int) {
   walk = morning_in(village)
-  (walk.paces(), walk.score())
+  (way_out(walk).size - 1, walk.score())
 }
 
-// These were recorded before errands could be planned.
+// These were recorded before errands could be planned. The paces are those before he turns for
+// home.
 const usual_mornings: List<(Int, Int)> = [
   (95, 585), (69, 328), (47, 188), (95, 477), (88, 261), (40, 260), (66, 270), (62, 372),
   (76, 400), (0, 0), (45, 273), (75, 392), (92, 395), (54, 329), (0, 0), (61, 368),
@@ -242,12 +284,12 @@ test "with the usual errands, a village has the paces and the score that it alwa
     == [(13, 28), (6, 12), (0, 0), (8, 32), (36, 171), (62, 436)]
 }
 
-// A number that changes if any pace of these mornings does.
+// A number that changes if any pace of these mornings does, up to where he turns for home.
 fn fingerprint(villages: [Village]) -> Int {
   var mixed = 0
   for village in villages {
     walk = morning_in(village)
-    for number in (walk.cells_behind + [walk.cell]).map(cell => Int(cell)) + [walk.score()] {
+    for number in way_out(walk).map(cell => Int(cell)) + [walk.score()] {
       mixed = (mixed * 1009 + number + 1) % 1_000_000_007
     }
   }
@@ -256,7 +298,7 @@ fn fingerprint(villages: [Village]) -> Int {
 }
 
 // These were recorded before he could trot home.
-test "a morning takes him through the cells that it always did, for the same score" {
+test "until he turns, a morning goes through the cells that it always did, for the same score" {
   expect fingerprint(List.filled_by(40, seed => u32(seed)).flat_map(both_ways)) == 512649314
   expect fingerprint(puzzles.all.map(puzzle => puzzle.start) + [first_village]) == 87342430
 }

@@ -1,5 +1,5 @@
 import test_tabs { becomes_true, css }
-import ../helpers { open_clearing, open_page, play_a_day, point, text_of, use_tool }
+import ../helpers { open_clearing, open_page, pause_after, play_a_day, point, text_of, use_tool }
 
 with test_tabs
 
@@ -19,7 +19,7 @@ test "the diary tells the first morning, and its points add up to the score" {
   ]
   expect text_of(tab, ".chapters b") == "+11 | +41 | +37 | +37 | +23 | +52"
   expect text_of(tab, ".scoreboard p")
-    == "Score: 201 | A decent walk | 6 of 7 traced · 46 of 120 paces"
+    == "Score: 201 | A decent walk | 6 of 7 traced · 62 of 120 paces"
   expect text_of(tab, ".missed li") == "Missed the fish stall: he lost its trail."
 }
 
@@ -41,7 +41,7 @@ test "chapters in a row with the same headline are one entry" {
   tab = open_page()
   use_tool(tab, "Cobbles", [(14, 6)])
   play_a_day(tab)
-  expect text_of(tab, ".score, p.progress") == "Score: 235 | 6 of 7 traced · 68 of 120 paces"
+  expect text_of(tab, ".score, p.progress") == "Score: 235 | 6 of 7 traced · 82 of 120 paces"
   expect tab.count(css(".chapters li")) == 8
   expect tab.texts(css(".chapters b")).sum(points => points.to_int() else 0) == 235
   expect tab.texts(css(".chapters li:nth-child(n + 7) :is(p, small)")) == [
@@ -102,8 +102,10 @@ test "pointing at a cell shows what's left on it" {
 }
 
 test "with the pointer off the map, the scents are those where he stands" {
+  set_time_limit(120s)
   tab = open_page()
-  tab.click("Skip to breakfast")
+  tab.click("Let Biscuit out")
+  pause_after(tab, 46)
   under_nose = text_of(tab, ".whiffs li")
   point(tab, 14, 5)
   expect under_nose.contains("herring") and under_nose == text_of(tab, ".whiffs li")

@@ -61,11 +61,11 @@ test "a fourth call goes last, leaves no room for a fifth, and can be moved to t
   add_call(tab, "Dev")
   expect errands_of(tab, :bram).ends_with("| Butcher → Bakery → Ada → Dev | Back at 15:10")
   expect not tab.is_visible("Add a call")
-  expect score_a_day(tab) == "Score: 235 | 6 of 7 traced · 70 of 120 paces"
+  expect score_a_day(tab) == "Score: 235 | 6 of 7 traced · 74 of 120 paces"
 
   move_up(tab, "Dev", 3)
   expect errands_of(tab, :bram).ends_with("| Dev → Butcher → Bakery → Ada | Back at 14:00")
-  expect score_a_day(tab) == "Score: 219 | 6 of 7 traced · 46 of 120 paces"
+  expect score_a_day(tab) == "Score: 219 | 6 of 7 traced · 62 of 120 paces"
   tab.click("Undo")
   expect text_of(tab, ".call > span") == "Butcher | Bakery | Ada | Dev"
 }
@@ -80,7 +80,7 @@ test "someone with no calls stays home when their home is moved, but not once it
   tab.click(css(".tool", text: "Fish stall"))
   expect text_of(tab, ".hint") == "Herring, for Ada and Cora."
   expect tab.attribute(css(".tool", text: "Fish stall"), "data-tip") == "Herring, for Ada and Cora."
-  expect score_a_day(tab) == "Score: 105 | 4 of 7 traced · 24 of 120 paces"
+  expect score_a_day(tab) == "Score: 105 | 4 of 7 traced · 28 of 120 paces"
   tab.click("Biscuit’s diary")
   expect tab.texts(css(".missed li")).has("Missed Dev’s door: nobody carried its scent.")
 
