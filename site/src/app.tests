@@ -46,6 +46,7 @@ test "the rules open and close" {
   tab = open_page()
   tab.click("Rules")
   expect tab.is_visible("How a beagle reads a village") and tab.is_visible("Planning the errands")
+  expect tab.is_visible("The trot home")
   tab.press("escape")
   expect not tab.is_visible("How a beagle reads a village")
 }

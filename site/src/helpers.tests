@@ -16,6 +16,13 @@ pub fn open_clearing(rows: [Str]) -> BrowserTab {
   open_page(address: "/?village={sketch.write_for_link(clearing(rows))}")
 }
 
+pub fn open_puzzle(title: Str) -> BrowserTab {
+  tab = open_page()
+  tab.click(css("#puzzles"))
+  tab.click(title)
+  tab
+}
+
 // The pixel at the center of a cell, or between cells if the numbers aren't whole.
 pub fn pixel_of(tab: BrowserTab, x: F64, y: F64) -> (F64, F64) {
   cell_width = tab.bounding_box(css("#map")).width / 17.0

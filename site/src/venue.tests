@@ -1,14 +1,7 @@
 import test_tabs { BrowserTab, css, wait }
-import ./helpers { name_at, open_clearing, open_page, play_a_day, press_along, text_of, use_tool }
+import ./helpers { name_at, open_clearing, open_page, open_puzzle, play_a_day, press_along, text_of, use_tool }
 
 with test_tabs
-
-fn open_puzzle(title: Str) -> BrowserTab {
-  tab = open_page()
-  tab.click(css("#puzzles"))
-  tab.click(title)
-  tab
-}
 
 test "a wrong answer can be tried again, and a right one is remembered" {
   set_time_limit(120s)

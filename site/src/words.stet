@@ -7,7 +7,7 @@ import ./rules/tile { Tile }
 import ./rules/tools { Tool }
 import ./rules/trails { Strength }
 import ./rules/village { Village }
-import ./rules/walk { Chapter, Walk, paces_before_breakfast }
+import ./rules/walk { Chapter, Trot, Walk, paces_before_breakfast }
 
 pub table verdict(score: Int) -> Str {
   0         => "Nothing to wag about"
@@ -49,6 +49,14 @@ pub fn detail(chapter: Chapter) -> Text {
   paces = "{chase.paces.with_noun("pace", "paces")}. {chase.carrier.title} had carried it."
   rival = chase.passed_over else return paces
   "{paces} At a fork, it beat the {rival.smell}."
+}
+
+pub fn trot_text(trot: Trot) -> Text {
+  match trot {
+    :got_home(paces) => "Trotted home in {paces.with_noun("pace", "paces")}."
+    :called_in => "Breakfast was called on the way home."
+    :no_way => "He couldn’t find a way home."
+  }
 }
 
 pub fn why_missed(walk: Walk, source: Source) -> Str {

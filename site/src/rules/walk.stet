@@ -24,6 +24,8 @@ pub spec fn Chapter.points(self) -> Int {
 // Where he gave up and turned for home, and after how many paces. `way` is none if there's no way.
 pub data Turn { cell: Cell, paces: Int, way: List<Cell>? }
 
+pub type Trot = got_home(paces: Int) | called_in | no_way
+
 pub type Walk {
   pub readonly nose: Nose,
   pub readonly cell: Cell,
@@ -90,6 +92,14 @@ pub fn Walk.has_traced(self, source: Source) -> Bool { @nose.tally.has(source) }
 
 pub fn Walk.missed(self) -> List<Source> {
   @nose.village.sources().filter(source => not @has_traced(source))
+}
+
+// What came of his turning for home. There's nothing to tell until breakfast, or if he never left.
+pub fn Walk.trot(self) -> Trot? {
+  turn = try @turn
+  if not @is_over or @paces() == 0 { return none }
+  if turn.way is none { return :no_way }
+  if @cell == @nose.village.kennel { :got_home(@paces_homeward()) } else { :called_in }
 }
 
 spec fn Walk.could_follow(self, print: Print) -> Bool {

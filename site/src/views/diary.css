@@ -17,6 +17,8 @@ ol, ul { margin: 0; padding: 0; list-style: none }
 
 .chapters .lost p { color: var(--muted-foreground); font-style: italic }
 
+.trot { margin: 0.5rem 0; font: 1rem / 1.25 var(--font-heading) }
+
 .missed { margin: 0.5rem 0; padding: 0.4rem 0.6rem; border-radius: 8px; background: var(--paper); font-size: 0.82rem }
 
 .portrait { display: block; width: 9rem; height: 9rem; margin: 0.4rem auto 0.8rem }

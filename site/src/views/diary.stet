@@ -34,6 +34,7 @@ pub view Diary() {
         "He found nothing to follow. He needs a trail within three paces of his kennel."
       </p>
     }
+    if walk.trot() is some(trot) { <p class="trot">{words.trot_text(trot)}</p> }
     <Missed walk={walk}/>
   }
   if workshop.is_changed_since_round {

@@ -47,6 +47,13 @@ pub view Help() {
         "or follow a scent over the same ground twice with no find in between. After "
         "{paces_before_breakfast} paces it’s time for breakfast."
       </p>
+      <h3>"The trot home"</h3>
+      <p>
+        "When he finds nothing more to follow, he trots back to his kennel by the shortest way, "
+        "round streams, trees and buildings. Those paces count toward his "
+        "{paces_before_breakfast}, and earn no points. If there’s no way home, he stays where he "
+        "is. If he missed a source, a “?” marks where he gave up."
+      </p>
       <h3>"The score"</h3>
       <p>
         "Each source scores once: {points_per_source} points, and one more for every scent under "

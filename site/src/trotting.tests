@@ -1,0 +1,135 @@
+import test_tabs { BrowserTab, css, wait }
+import ./helpers {
+  choose_village, open_page, open_puzzle, pause_after, plan_for, play_a_day, text_of, use_tool,
+}
+
+with test_tabs
+
+fn outcome(tab: BrowserTab) -> Text { text_of(tab, ".time, .score, p.progress, .trot") }
+
+// The first village, where he turns at the butcher's after 24 paces.
+fn open_without_devs_calls() -> BrowserTab {
+  tab = open_page()
+  plan_for(tab, :dev)
+  for place in ["Butcher", "Cora", "Fish stall"] { tab.click("Remove {place}") }
+  tab.click("Biscuit’s diary")
+  tab
+}
+
+const home_from_the_butchers =
+  "Breakfast | Score: 105 | 4 of 7 traced · 28 of 120 paces | Trotted home in 4 paces."
+
+test "he trots home, and the diary says so between its entries and the misses" {
+  set_time_limit(120s)
+  tab = open_without_devs_calls()
+  play_a_day(tab)
+  expect outcome(tab) == home_from_the_butchers
+  expect tab.count(css(".chapters + .trot + .missed")) == 1
+}
+
+type Sequel = building | skipping | carrying_on
+
+test "he can be paused on the way home, and the morning ends the same however it goes on" {
+  set_time_limit(120s)
+  tab = open_without_devs_calls()
+  tab.click("Start a new day")
+  tab.click("Skip to dawn")
+  pause_after(tab, 25)
+  wait(2s)
+  expect outcome(tab) == "Morning | Score: 105 | 4 of 7 traced · 25 of 120 paces"
+
+  match each(Sequel.all) {
+    :building => use_tool(tab, "Tree", [(5, 0)])
+    :skipping => tab.click("Skip to breakfast")
+    :carrying_on => {
+      tab.click("Carry on")
+      wait(3s)
+    }
+  }
+
+  expect outcome(tab) == home_from_the_butchers
+}
+
+test "he comes home from the water's edge, and then over the bridge that solves the puzzle" {
+  set_time_limit(120s)
+  tab = open_puzzle("1. Wet paws")
+  tab.click("Let Biscuit out")
+  tab.click("Skip to breakfast")
+  expect outcome(tab)
+    == "Breakfast | Score: 28 | 2 of 3 traced · 22 of 120 paces | Trotted home in 9 paces."
+  use_tool(tab, "Cobbles", [(9, 5)])
+  play_a_day(tab)
+  expect outcome(tab)
+    == "Breakfast | Score: 77 | 3 of 3 traced · 32 of 120 paces | Trotted home in 12 paces."
+  expect text_of(tab, ".brief b") == "Solved. Good dog!"
+}
+
+test "he comes home along the lane, round the trees" {
+  set_time_limit(120s)
+  tab = open_puzzle("2. Cold stone")
+  for cell in [(6, 5), (9, 5)] { use_tool(tab, "Lawn", [cell]) }
+  play_a_day(tab)
+  expect outcome(tab)
+    == "Breakfast | Score: 32 | 2 of 2 traced · 46 of 120 paces | Trotted home in 22 paces."
+  expect text_of(tab, ".brief b") == "Solved. Good dog!"
+}
+
+test "if he never leaves the kennel, the diary says nothing of going home" {
+  set_time_limit(120s)
+  tab = open_puzzle("3. Just out of reach")
+  tab.click("Let Biscuit out")
+  wait(2s)
+  expect outcome(tab) == "Breakfast | Score: 0 | 0 of 2 traced · 0 of 120 paces"
+  expect tab.texts(css(".leaf :is(p, li)")) == [
+    "He found nothing to follow. He needs a trail within three paces of his kennel.",
+    "Missed the bakery: he never got on to its trail.",
+    "Missed Ada’s door: he never got on to its trail.",
+  ]
+}
+
+test "with no way home he stays where he is, and from next door it's one pace" {
+  set_time_limit(120s)
+  tab = open_page()
+  choose_village(tab, "Start from an empty field")
+  use_tool(tab, "Home", [(4, 9)])
+  use_tool(tab, "Bakery", [(1, 10)])
+  use_tool(tab, "Fish stall", [(0, 10)])
+  use_tool(tab, "Tree", [(0, 9)])
+  play_a_day(tab)
+  expect outcome(tab)
+    == "Breakfast | Score: 48 | 3 of 3 traced · 7 of 120 paces | He couldn’t find a way home."
+  use_tool(tab, "Move", [(4, 9), (3, 7)])
+  play_a_day(tab)
+  expect outcome(tab)
+    == "Breakfast | Score: 56 | 3 of 3 traced · 12 of 120 paces | Trotted home in 1 pace."
+}
+
+test "if his paces run out on the way home, it's breakfast where he stands" {
+  set_time_limit(120s)
+  tab = open_page()
+  use_tool(tab, "Home", [(12, 3)])
+  use_tool(tab, "Dairy", [(4, 5)])
+  play_a_day(tab)
+  expect outcome(tab)
+    == "Breakfast | Score: 334 | 8 of 9 traced · 120 of 120 paces | "
+      + "Breakfast was called on the way home."
+  expect text_of(tab, ".missed li") == "Missed the fish stall: he lost its trail."
+}
+
+test "he has trotted home if he reaches the kennel with his last pace" {
+  set_time_limit(120s)
+  tab = open_page()
+  use_tool(tab, "Cobbles", [(14, 6)])
+  for cell in [(2, 9), (12, 0)] { use_tool(tab, "Home", [cell]) }
+  play_a_day(tab)
+  expect outcome(tab)
+    == "Breakfast | Score: 486 | 9 of 9 traced · 120 of 120 paces | Trotted home in 19 paces."
+}
+
+test "if he uses all his paces without turning, the diary says nothing of going home" {
+  set_time_limit(120s)
+  tab = open_page()
+  use_tool(tab, "Home", [(14, 7)])
+  play_a_day(tab)
+  expect outcome(tab) == "Breakfast | Score: 227 | 6 of 8 traced · 120 of 120 paces"
+}
