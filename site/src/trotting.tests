@@ -1,11 +1,31 @@
 import test_tabs { BrowserTab, css, wait }
 import ./helpers {
-  choose_village, open_page, open_puzzle, pause_after, plan_for, play_a_day, text_of, use_tool,
+  choose_village, color_of, open_clearing, open_page, open_puzzle, pause_after, plan_for,
+  play_a_day, shows_color, text_of, use_tool, wait_for_paint,
 }
 
 with test_tabs
 
 fn outcome(tab: BrowserTab) -> Text { text_of(tab, ".time, .score, p.progress, .trot") }
+
+const amber = "#ffd27a"
+const saddle = "#37302f"
+
+fn has_color(tab: BrowserTab, x: F64, y: F64, color: Str) -> Bool {
+  found = color_of(tab, x, y)
+  "#{found.r.hex(2)}{found.g.hex(2)}{found.b.hex(2)}" == color
+}
+
+// The cells that have a "?", which is found by the amber to the left of its stroke.
+fn marked_cells(tab: BrowserTab) -> List<(Int, Int)> {
+  wait_for_paint()
+  List
+    .filled_by(16 * 11, cell => (cell % 16, cell / 16))
+    .filter(((x, y)) => has_color(tab, F64(x) - 0.13, F64(y) - 0.25, amber))
+}
+
+// Whether he's drawn just where he waits at dawn in the first village, facing the same way.
+fn is_by_kennel(tab: BrowserTab) -> Bool { has_color(tab, 3.2, 8.25, saddle) }
 
 // The first village, where he turns at the butcher's after 24 paces.
 fn open_without_devs_calls() -> BrowserTab {
@@ -25,6 +45,44 @@ test "he trots home, and the diary says so between its entries and the misses" {
   play_a_day(tab)
   expect outcome(tab) == home_from_the_butchers
   expect tab.count(css(".chapters + .trot + .missed")) == 1
+  expect marked_cells(tab) == [(7, 8)] and is_by_kennel(tab)
+}
+
+// A paw print is much paler than the lawn. Each pace leaves its first one a quarter of the way
+// along.
+fn has_paw_print(tab: BrowserTab, x: F64, row: Int) -> Bool {
+  color_of(tab, x + 0.07, F64(row) + 0.45).b > 150
+}
+
+test "the mark comes once he has left that cell, and comes and goes with his paw prints" {
+  set_time_limit(120s)
+  tab = open_without_devs_calls()
+  tab.click("Start a new day")
+  tab.click("Skip to dawn")
+  pause_after(tab, 24)
+  expect marked_cells(tab).is_empty()
+  tab.click("Carry on")
+  pause_after(tab, 25)
+  expect marked_cells(tab) == [(7, 8)]
+
+  use_tool(tab, "Tree", [(5, 0)])
+  expect marked_cells(tab).is_empty() and not has_paw_print(tab, 5.75, 8)
+  tab.click("Undo")
+  expect marked_cells(tab) == [(7, 8)]
+    and has_paw_print(tab, 5.75, 8)
+    and has_paw_print(tab, 4.75, 8)
+  tab.click("Start a new day")
+  expect marked_cells(tab).is_empty()
+}
+
+// He leaves by Ada's, and only the way home from the bakery is along the bottom row.
+test "the last pace home leaves paw prints too" {
+  set_time_limit(120s)
+  tab = open_clearing(["....A", ".tt.", "K..k"])
+  tab.click("Skip to breakfast")
+  wait_for_paint()
+  expect text_of(tab, ".trot") == "Trotted home in 3 paces."
+  expect has_paw_print(tab, 2.25, 2) and not has_paw_print(tab, 2.0, 2)
 }
 
 type Sequel = building | skipping | carrying_on
@@ -57,11 +115,12 @@ test "he comes home from the water's edge, and then over the bridge that solves 
   tab.click("Skip to breakfast")
   expect outcome(tab)
     == "Breakfast | Score: 28 | 2 of 3 traced · 22 of 120 paces | Trotted home in 9 paces."
+  expect marked_cells(tab) == [(8, 3)]
   use_tool(tab, "Cobbles", [(9, 5)])
   play_a_day(tab)
   expect outcome(tab)
     == "Breakfast | Score: 77 | 3 of 3 traced · 32 of 120 paces | Trotted home in 12 paces."
-  expect text_of(tab, ".brief b") == "Solved. Good dog!"
+  expect text_of(tab, ".brief b") == "Solved. Good dog!" and marked_cells(tab).is_empty()
 }
 
 test "he comes home along the lane, round the trees" {
@@ -85,6 +144,7 @@ test "if he never leaves the kennel, the diary says nothing of going home" {
     "Missed the bakery: he never got on to its trail.",
     "Missed Ada’s door: he never got on to its trail.",
   ]
+  expect marked_cells(tab).is_empty()
 }
 
 test "with no way home he stays where he is, and from next door it's one pace" {
@@ -114,6 +174,7 @@ test "if his paces run out on the way home, it's breakfast where he stands" {
     == "Breakfast | Score: 334 | 8 of 9 traced · 120 of 120 paces | "
       + "Breakfast was called on the way home."
   expect text_of(tab, ".missed li") == "Missed the fish stall: he lost its trail."
+  expect marked_cells(tab) == [(1, 6)]
 }
 
 test "he has trotted home if he reaches the kennel with his last pace" {
@@ -132,4 +193,5 @@ test "if he uses all his paces without turning, the diary says nothing of going 
   use_tool(tab, "Home", [(14, 7)])
   play_a_day(tab)
   expect outcome(tab) == "Breakfast | Score: 227 | 6 of 8 traced · 120 of 120 paces"
+  expect marked_cells(tab).is_empty() and shows_color(tab, 3, 4, saddle)
 }

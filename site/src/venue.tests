@@ -1,5 +1,7 @@
 import test_tabs { BrowserTab, css, wait }
-import ./helpers { name_at, open_clearing, open_page, open_puzzle, play_a_day, press_along, text_of, use_tool }
+import ./helpers {
+  name_at, open_clearing, open_page, open_puzzle, play_a_day, press_along, text_of, use_tool,
+}
 
 with test_tabs
 

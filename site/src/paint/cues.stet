@@ -1,14 +1,20 @@
 // What shows where the beagle has been, and what's on his mind.
 import math { tau }
 import ../rules/walk { Chapter }
-import ./brush { Brush }
+import ./brush { Brush, midnight }
 import ./scene { Scene }
 import ./space { center }
 
 const cream = "#fffaf0"
+const amber = "#ffd27a"
 
 pub fn paw_prints(brush: Brush, scene: Scene) {
-  path = (scene.walk() else return).cells_behind
+  walk = scene.walk() else return
+
+  // A pace gets its prints when he takes the next, and the last one of the trot home at breakfast.
+  var path = copy walk.cells_behind
+  if walk.is_over and walk.paces_homeward() > 0 { path.push(walk.cell) }
+
   brush.faintly(
     0.55,
     () => for i in 1..path.size {
@@ -25,6 +31,15 @@ pub fn paw_prints(brush: Brush, scene: Scene) {
       }
     },
   )
+}
+
+// It sits high in its cell, clear of the name tag of any building below, and has a rim so that it
+// shows against a shop. On a phone, it grows with the tags.
+pub fn clue(brush: Brush, scene: Scene) {
+  cell = scene.walk()?.clue() else return
+  (middle, size) = (center(cell).moved(0.0, -0.25), max(0.28, scene.name_size))
+  brush.dot(middle.x, middle.y, size * 0.9, midnight)
+  brush.tag(middle, "?", size, amber)
 }
 
 pub fn thoughts(brush: Brush, scene: Scene) {

@@ -49,7 +49,12 @@ fn pose_in(scene: Scene) -> Pose {
 pub fn draw_beagle(brush: Brush, scene: Scene, row: Int) {
   if (scene.beagle().y - space.top_margin - 0.25).floor() != F64(row) { return }
 
-  side = if scene.walk() is some(walk) { facing(walk.cells_behind + [walk.cell]) } else { 1.0 }
+  // Once he's home he faces away from his kennel, or he'd hide it.
+  side = if scene.walk() is some(walk) and walk.trot() is not some(:got_home(_)) {
+    facing(walk.cells_behind + [walk.cell])
+  } else {
+    1.0
+  }
 
   brush.at(scene.beagle().moved(0.0, 0.48), () => {
     brush.pen.scale(side * beagle_size, beagle_size)

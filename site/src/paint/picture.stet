@@ -45,6 +45,7 @@ pub fn Easel.draw(edit self, scene: Scene) {
   if scene.cursor is some(cell) { plans.cursor(@front, cell) }
   for row in 0..grid.rows { draw_row(@front, scene, row) }
   names.draw(@front, scene)
+  cues.clue(@front, scene)
   weather.sky(@front, scene)
   cues.thoughts(@front, scene)
 }

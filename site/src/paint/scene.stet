@@ -40,13 +40,14 @@ pub fn Scene.walk(self) -> read Walk? {
 }
 
 pub fn Scene.beagle(self) -> Point {
-  by_kennel = center(@village.kennel).moved(0.4, 0.15)
-  walk = @walk() else return by_kennel
-  previous = walk.cells_behind.last() else return by_kennel
-  (if walk.paces() == 1 { by_kennel } else { center(previous) }).toward(
-    center(walk.cell),
-    @round.stride,
-  )
+  walk = @walk() else return @spot_on(@village.kennel)
+  previous = walk.cells_behind.last() else walk.cell
+  @spot_on(previous).toward(@spot_on(walk.cell), @round.stride)
+}
+
+// He stands beside his kennel, and not on it.
+fn Scene.spot_on(self, cell: Cell) -> Point {
+  if cell == @village.kennel { center(cell).moved(0.4, 0.15) } else { center(cell) }
 }
 
 // This is 1 inside the nose's view, and 0 outside it.

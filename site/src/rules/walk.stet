@@ -102,6 +102,12 @@ pub fn Walk.trot(self) -> Trot? {
   if @cell == @nose.village.kennel { :got_home(@paces_homeward()) } else { :called_in }
 }
 
+// The cell where he gave up with a source still to find, once he has left it.
+pub fn Walk.clue(self) -> Cell? {
+  if @paces_homeward() == 0 or @missed().is_empty() { return none }
+  @turn?.cell
+}
+
 spec fn Walk.could_follow(self, print: Print) -> Bool {
   print.cell == @cell
     and print.strength > 0

@@ -76,6 +76,31 @@ test "where he runs out of scents he turns for home, and the trot adds only pace
   expect (walk.score(), walk.chapters) == (at_bakery.score(), at_bakery.chapters)
 }
 
+test "he turns at Bram's door with two paces left, and stops two short of the kennel" {
+  var village = copy first_village
+  village.put(at(12, 3), :door(:elsie))
+  village.put(at(4, 5), :door(:dairy))
+  walk = morning_in(village)
+  expect (walk.turn?.cell, walk.turn?.paces) == (some(at(1, 6)), some(118))
+  expect fewest_paces_home(village, walk.cell) == 2 and walk.trot() == :called_in
+}
+
+test "he turns at the fish stall with just enough paces left" {
+  var village = copy first_village
+  village.put(at(14, 6), :bridge)
+  village.put(at(2, 9), :door(:elsie))
+  village.put(at(12, 0), :door(:finn))
+  walk = morning_in(village)
+  expect (walk.turn?.cell, walk.turn?.paces) == (village.door_of(:fish_stall), some(101))
+  expect walk.cell == village.kennel and walk.trot() == :got_home(19)
+}
+
+test "a cell where he's stuck isn't marked, even with a source missed" {
+  walk = morning_in(clearing(["SK..A.Y", "t...k"]))
+  expect walk.trot() == :no_way and walk.cell == 0
+  expect walk.missed() == [:dairy] and walk.clue() is none
+}
+
 test "on the way home he crosses a trail that he could have followed, and keeps going" {
   var walk = at_dawn(scattered(0)), has_crossed = false
   while walk.turn is none { walk.advance() }
