@@ -22,6 +22,8 @@ pub fn shifted(cell: Cell, right: Int, down: Int) -> Cell? {
 }
 
 pub fn neighbors(cell: Cell) -> List<Cell> {
+  claim every other: Cell { result.has(other) == (distance(cell, other) == 1) }
+
   [(0, 1), (1, 0), (-1, 0), (0, -1)].filter_map(((right, down)) => shifted(cell, right, down))
 }
 

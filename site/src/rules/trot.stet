@@ -2,37 +2,116 @@
 import ./grid { Cell, cell_count }
 import ./village { Village }
 
+// Whether he could walk through these cells from `start`, a pace at a time, and end at his kennel.
+pub spec fn leads_home(village: Village, start: Cell, way: [Cell]) -> Bool {
+  (way.last() else start) == village.kennel and every i, cell in way {
+    grid.distance(if i == 0 { start } else { way[i - 1] }, cell) == 1
+      and village.at(cell) is not :stream | :tree | :door(_)
+  }
+}
+
+// Whether this way leads home, and no other is shorter. It may be none only if no way does.
+pub spec fn is_shortest(village: Village, start: Cell, found: List<Cell>?) -> Bool {
+  (if found is some(way) { leads_home(village, start, way) }) and every other: List<Cell> {
+    if leads_home(village, start, other) { found is some(way) and way.size <= other.size }
+  }
+}
+
+// The way home from each cell, where one is known.
+type Ways = List<List<Cell>?>
+
 // The cells after `start` on a way to the kennel with the fewest paces, or none if there's no way.
+// The known ways spread out from the kennel, a pace farther each time round.
 pub fn shortest_way(village: Village, start: Cell) -> List<Cell>? {
-  paces_from = paces_to_kennel(village)
-  var way = List<Cell>(), cell = start
-  for left in reverse 0..(try paces_from[start]) {
-    cell = grid.neighbors(cell)
-        .first_where(next => is_open(village, next) and paces_from[next] == left)
-      else panic("every cell that was reached is beside a nearer one")
-    way.push(cell)
+  claim is_shortest(village, start, result)
+  claim never panics
+
+  var ways: Ways = List.filled(cell_count, none)
+  ways[village.kennel] = []
+  spec var paces = 0
+  loop {
+    invariant ways.size == cell_count and ways[village.kennel]?.size == 0
+    invariant every cell: Cell {
+      if ways[cell] is some(way) { leads_home(village, cell, way) and way.size <= paces }
+    }
+
+    invariant every cell: Cell {
+      every next: Cell {
+        is_settled(village, ways, cell, next) or (ways[cell] is none and ways[next]?.size == paces)
+      }
+    }
+
+    decreases ways.count(way => way is none)
+
+    wider: Ways = List.filled_by(cell_count, cell => way_from(village, ways, cell))
+    if wider == ways { break }
+    prove every cell: Cell {
+      if wider[cell] is some(way) { leads_home(village, cell, way) and way.size <= paces + 1 }
+    } by {
+      prove wider[cell] == way_from(village, ways, cell)
+    }
+
+    prove every cell: Cell {
+      if ways[cell] is none and wider[cell] is some(way) { way.size == paces + 1 }
+    } by {
+      prove wider[cell] == way_from(village, ways, cell)
+    }
+
+    prove every cell: Cell { ways[cell] is none or wider[cell] == ways[cell] }
+    prove every cell: Cell {
+      every next: Cell {
+        if grid.distance(cell, next) == 1 and is_open(village, next) and ways[next] is not none {
+          wider[cell] is not none
+        }
+      }
+    }
+
+    ways = wider
+    spec paces += 1
   }
 
-  way
+  prove every other: List<Cell> {
+    if leads_home(village, start, other) { ways[start] is some(way) and way.size <= other.size }
+  } by {
+    no_way_is_shorter(village, ways, start, other)
+  }
+
+  ways[start]
+}
+
+// A door gets a way, since he may set off from one, but no way goes through it.
+fn way_from(village: Village, ways: Ways, cell: Cell) -> List<Cell>? {
+  proved require ways.size == cell_count
+  proved require every other: Cell {
+    if ways[other] is some(way) { leads_home(village, other, way) }
+  }
+
+  claim if result is some(way) { leads_home(village, cell, way) }
+
+  if ways[cell] is not none { return ways[cell] }
+  next = try grid.neighbors(cell)
+    .first_where(other => is_open(village, other) and ways[other] is not none)
+  [next] + (try ways[next])
 }
 
 fn is_open(village: Village, cell: Cell) -> Bool {
   village.at(cell) is :lawn | :cobbles | :bridge | :kennel
 }
 
-// This spreads out from the kennel, a ring at a time. It counts the paces from a door too, since he
-// may set off from one, but goes no farther that way.
-fn paces_to_kennel(village: Village) -> List<Int?> {
-  var paces_from = List<Int?>.filled(cell_count, none)
-  var ring: List<Cell> = [village.kennel], paces = 0
-  while not ring.is_empty() {
-    for cell in ring { paces_from[cell] = paces }
-    beyond = ring.filter(cell => is_open(village, cell)).flat_map(grid.neighbors)
-    ring = every_cell.filter(cell => paces_from[cell] is none and beyond.has(cell))
-    paces += 1
+// Whether a pace to `next` would give this cell no better way than it has.
+spec fn is_settled(village: Village, ways: Ways, cell: Cell, next: Cell) -> Bool {
+  if grid.distance(cell, next) == 1 and is_open(village, next) and ways[next] is some(rest) {
+    ways[cell] is some(way) and way.size <= rest.size + 1
   }
-
-  paces_from
 }
 
-const every_cell: List<Cell> = List.filled_by(cell_count, cell => cell)
+proof fn no_way_is_shorter(village: Village, ways: Ways, start: Cell, other: [Cell]) {
+  require ways.size == cell_count and ways[village.kennel]?.size == 0
+  require every cell: Cell {
+    every next: Cell { is_settled(village, ways, cell, next) }
+  }
+
+  claim if leads_home(village, start, other) { ways[start] is some(way) and way.size <= other.size }
+
+  if other.size > 0 { no_way_is_shorter(village, ways, other[0], other[1..]) }
+}

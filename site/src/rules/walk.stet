@@ -45,6 +45,10 @@ pub type Walk {
   claim every find in @nose.tally.finds {
     any cell in @cells_behind + [@cell] { @nose.village.at(cell) == :door(find.source) }
   }
+  // Once he has turned, he keeps to a shortest way home, and only breakfast stops him short.
+  claim if @turn is some(turn) { trot.is_shortest(@nose.village, turn.cell, turn.way) }
+  claim if @turn is some(turn) { @has_kept_to(turn) }
+  claim if @is_over { @turn is not none or @cells_behind.size == 120 }
   claim every pub method { @carries_on_from(old self) }
   claim every pub method {
     if (old self).diary_adds_up() { @diary_adds_up() }
@@ -59,8 +63,18 @@ pub spec fn Walk.carries_on_from(self, earlier: Walk) -> Bool {
   @nose.village == earlier.nose.village
     and @nose.trails == earlier.nose.trails
     and (@is_over or not earlier.is_over)
+    and (earlier.turn is none or @turn == earlier.turn)
     and @nose.tally.finds.size >= earlier.nose.tally.finds.size
     and every i, find in earlier.nose.tally.finds { @nose.tally.finds[i] == find }
+}
+
+spec fn Walk.has_kept_to(self, turn: Turn) -> Bool {
+  way = turn.way else []
+  paces = @cells_behind.size - turn.paces
+  0 <= turn.paces < 120
+    and 0 <= paces <= way.size
+    and @cell == (if paces == 0 { turn.cell } else { way[paces - 1] })
+    and (if @is_over { paces == way.size or @cells_behind.size == 120 })
 }
 
 spec fn goes_along(path: [Cell], stretch: Stretch) -> Bool {
@@ -96,6 +110,16 @@ pub fn Walk.missed(self) -> List<Source> {
 
 // What came of his turning for home. There's nothing to tell until breakfast, or if he never left.
 pub fn Walk.trot(self) -> Trot? {
+  claim (result is none) == (not @is_over or @turn is none or @paces() == 0)
+  claim if result is some(:got_home(paces)) {
+    @cell == @nose.village.kennel and @turn?.paces == @paces() - paces
+  }
+
+  claim if result == :called_in { @paces() == 120 and @cell != @nose.village.kennel }
+  claim if result == :no_way {
+    every way: List<Cell> { not trot.leads_home(@nose.village, @cell, way) }
+  }
+
   turn = try @turn
   if not @is_over or @paces() == 0 { return none }
   if turn.way is none { return :no_way }
@@ -173,6 +197,23 @@ pub fn Walk.advance(edit self) {
     }
   }
 
+  // He turns for home just when he has paces left, and nothing to follow or to cast about for.
+  claim if before.turn is none {
+    is_at_a_loss = not has_lead and before.nose.cast_about(before.cell) is none
+    if before.paces() < 120 and is_at_a_loss {
+      @turn is some(turn) and (turn.cell, turn.paces) == (before.cell, before.paces())
+    } else {
+      @turn is none
+    }
+  }
+
+  // The trot home changes nothing that the score, a puzzle or the diary's entries depend on.
+  claim if @turn is not none {
+    identical(@nose, before.nose)
+      and @chapters == before.chapters
+      and identical(@scents_taken_up, before.scents_taken_up)
+  }
+
   // Casting about marks no stretch as followed, and writes nothing in the diary.
   claim has_lead or identical(@nose.followed, before.nose.followed)
   claim has_lead or @chapters == before.chapters
@@ -212,6 +253,8 @@ pub fn Walk.advance(edit self) {
 }
 
 fn Walk.trot_home(edit self) {
+  proved require @turn is not none and @paces() < paces_before_breakfast
+
   if @turn?.way?.get(@paces_homeward()) is some(cell) {
     @cells_behind.push(@cell)
     @cell = cell
@@ -224,11 +267,22 @@ pub fn Walk.finish(edit self) {
   claim terminates
   claim @is_over
 
-  while not @is_over { @advance() }
+  // He's never left standing in a field while he has paces to spare and a way to his kennel.
+  claim @cell == @nose.village.kennel
+    or @paces() == 120
+    or every way: List<Cell> { not trot.leads_home(@nose.village, @cell, way) }
+
+  while not @is_over {
+    decreases (120 - @paces(), if @is_over { 0 } else { 1 })
+
+    @advance()
+  }
 }
 
 fn Walk.follow(edit self, lead: Print) {
   proved require lead.cell == @cell and @nose.is_lead(lead) and @paces() < paces_before_breakfast
+  proved require @turn is none
+  claim @turn is none
   claim @has_just_followed(lead, old self)
   claim @has_kept_diary(lead.scent, old self)
   claim if (old self).diary_adds_up() { @diary_adds_up() }
