@@ -12,6 +12,7 @@ Press **Let Biscuit out** and watch. Then change the village with the tools, and
 
 - A source is worth 10 points, and one more for each scent under each pace of the trail that led there. Losing a trail loses those points, so build long, unbroken ways that many people share.
 - People prefer cobbles, and carry scents farther over them, but a trail there fades four times as fast as on grass. Cobbles over a stream make a bridge.
+- When he runs out of scents he trots home. If he missed a source, a **?** marks where he gave up.
 - In the **Errands** tab, plan when each resident leaves and where they call. Later trails are fresher at dawn, but everyone has to be home before 23:00.
 - **Nose's view** dims everything but the ribbons. Point at a cell to smell it, or pick out one scent below the map.
 - There are six **Puzzles**, and **Share** copies a link to the village. Your own village, the best morning that any version of it has had, the last village that was replaced, and which puzzles you've solved are kept in the browser.
@@ -35,29 +36,33 @@ These hold for every village. The last column says where each proof stops, and w
 | Of two prints that start alike, the one on a lawn stays stronger than the one on cobbles or a bridge, for as long as that lasts. No scent lies in a stream. | `grass_stays_ahead`, `Tile.ground`, `Day` | That it lasts four times as long. |
 | The trails that are shown are the day's, less those on any cell that has changed since. So no stream smells, even while it's being dug. | `Day.trails_shown_on` | That the ribbons and the bars are drawn from those. |
 | The morning begins when the day has reached dawn, in the same village and on exactly the trails that are left then. | `Round` | That dawn is at six, and that the page starts a round on the village that's open. |
-| At each pace where there's a scent to follow, and so at every fork, the beagle follows the strongest that he hasn't yet traced, back the way it came. Two ways are closed to him: into water, and along a stretch that he has followed for that scent since his last find. Otherwise a broken trail would hold him all morning. | `Walk.advance` | Ties, how he casts about when there's nothing to follow, and that a watched or skipped morning is made of just these paces. |
+| Until he turns for home, at each pace where there's a scent to follow, and so at every fork, the beagle follows the strongest that he hasn't yet traced, back the way it came. Two ways are closed to him: into water, and along a stretch that he has followed for that scent since his last find. Otherwise a broken trail would hold him all morning. | `Walk.advance` | Ties, how he casts about when there's nothing to follow, and that a watched or skipped morning is made of just these paces. |
 | A morning starts with no stretch followed. A pace along a print closes that one stretch, both ways, for that one scent. Casting about closes none, and a find opens them all again. | `Walk.new`, `Walk.advance`, `stretches_are_told_apart` | |
 | Each source scores once per morning, and only when he's at its door. It does score if he follows its scent there. | `Tally`, `Walk`, `Round` | The points for the trail that led there. |
 | The diary gains a chapter at each pace that finds a source or loses a trail. It leaves out only a trail that led round in a circle, and only if that scent has a chapter already. Its points add up to the score. | `Walk.advance`, `Round` | The reason that it gives for a loss or a miss, each chapter's details, and the wording. |
 | The diary's entries hold every chapter once, in order, and with all of its points. Chapters share an entry just when they're in a row and have the same headline. | `entries.of` | An entry's small line, and that the page shows each entry with its points. |
-| He never steps in a stream, and takes at most 120 paces. A skip always ends, at dawn or at breakfast. | `Walk`, `Round.skip_phase` | That a pace is to a neighboring cell, so that he can't jump a stream. |
+| He turns for home just when he has paces left, no scent to follow and nothing to cast about for. From then on, his finds, his score and the diary's chapters stay as they are. | `Walk.advance` | What he finds by casting about, that the reasons for misses stay too, and that mornings, scores and puzzles' answers are what they were before he could trot home. |
+| Once he has turned, he keeps to a way to his kennel that goes from each cell to its neighbor, and on to no stream, tree or door. No such way is shorter. At breakfast he's at his kennel, unless he has used all 120 paces or has no way there. | `shortest_way`, `Walk`, `Walk.finish` | That a village always gives the same way, and the paw prints and the "?". |
+| A morning that he turned in, after at least one pace, has a line about going home at breakfast, and no other does. It says that he trotted home only if he's at his kennel, and counts the paces since he turned. It says that breakfast was called only if he's elsewhere after 120 paces, and that there was no way only if there's none. | `Walk.trot` | The wording, and that the page shows it. |
+| He never steps in a stream, and takes at most 120 paces. A skip always ends, at dawn or at breakfast. | `Walk`, `Round.skip_phase` | That a pace before he turns is to a neighboring cell, so that he can't jump a stream. |
 | There's one kennel, and no home or shop stands in two places. Building on a cell or clearing it changes no other, except where a moved building stood. That becomes a lawn, or in a puzzle, what the puzzle began with there. | `Village`, `Stroke.reach` | Which cells a stroke builds on, that the page tells it which puzzle is open, and that a puzzle's own buildings can't be moved. |
 | A village that's replaced is kept, cell for cell and with its errands, and is the one on offer to bring back. The exceptions are the first village with the usual errands, a bare field, and a village that's the same as the new one, which all leave the kept one in place. | `Holding.replace` | That each way of replacing a village goes through it, when the menu's item is disabled, Undo and Redo, and saving for a reload or another tab. |
 
-No proof covers the page's state, its views or its drawing, and none says that the code can't panic.
+No proof covers the page's state, its views or its drawing, and only the search for his way home is proved never to panic.
 
 ### Only tested
 
 - On generated villages, the routes' effort, the trails at dawn, and each pace, chapter and score are compared with plain models, and so are the skipped calls and the times home. All but the routes' effort are tried with drawn errands too. A morning is the same at any frame rate.
 - A village with drawn errands reads back the same from its link and from its saved text, and the link is refused wherever it's cut.
-- With the usual errands, 40 generated villages and the puzzles have the paces and scores that were recorded before errands could be planned.
-- Wherever the strongest scents lead over dry ground to a source, he follows them all the way there, unless breakfast comes first. So a closed stretch only turns him from a circle or a dead end.
+- With the usual errands, 40 generated villages and the puzzles have the paces up to his turn and the scores that were recorded before errands could be planned.
+- Up to his turn, 80 generated mornings, the first village and the puzzles go through the cells that were recorded before he could trot home, for the same scores. Each puzzle is solved by the same single uses of its first tool.
+- Until he turns for home, wherever the strongest scents lead over dry ground to a source, he follows them all the way there, unless breakfast comes first. So a closed stretch only turns him from a circle or a dead end.
 - Each reason that the diary gives for a miss is true of that morning.
 - With no new footstep, a ribbon only narrows. It sways, but its twists keep their places. The nose's view draws all ribbons wider.
 - Drawn sessions of building, planning, replacing, undoing, reloading and changing tabs are compared with a plain model of the kept village.
 - On a phone, name tags stay inside the map and clear of each other, in generated crowds of buildings.
 - Each puzzle can be solved. Examples cover the tools, planning by pointer and by keys, saving, links, and what the page does and shows.
-- Tests read the ground, the ribbons with their lanes and thinning, the dotted routes, the name tags and the beagle back from the canvas. The other drawing was checked by eye.
+- Tests read the ground, the ribbons with their lanes and thinning, the dotted routes, the name tags, the paw prints, the "?" and the beagle back from the canvas. The other drawing was checked by eye.
 
 ### Checked as it runs
 

@@ -45,6 +45,8 @@ pub fn shortest_way(village: Village, start: Cell) -> List<Cell>? {
 
     wider: Ways = List.filled_by(cell_count, cell => way_from(village, ways, cell))
     if wider == ways { break }
+
+    // Each new way leads home in one more pace, old ones stay, and no cell beside one is left out.
     prove every cell: Cell {
       if wider[cell] is some(way) { leads_home(village, cell, way) and way.size <= paces + 1 }
     } by {
