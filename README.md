@@ -23,32 +23,51 @@ Press **Let Biscuit out** and watch. Then change the village with the tools, and
 
 ### Proved
 
-These hold for every village. The last column says where each proof stops, and what it names is only tested.
+These hold for every village. The last column names the parts of a rule that are only tested. Three more gaps apply to all of them:
 
-| Rule | Where | Only tested |
+- **The page.** The proofs cover the rules, and not what the page gives them or does with their answers. So the controls, the drawing, the wording, saving, links and Undo are only tested. So is that watching or skipping plays every step by these rules.
+- **Jumps.** That each step is to a neighboring cell is proved only for the trot home. So no proof says that he can't jump a stream before then.
+- **Panics.** Only the search for his way home is proved never to panic.
+
+A *print* is what one footstep leaves of one scent. A *stretch* is the ground between two neighboring cells. A *chapter* of the diary tells how one trail ended. To *cast about* is to look for a scent nearby, when there's none to follow where he stands.
+
+| Errands | Where | Only tested |
 |-|-|-|
-| Whatever is planned, a resident who goes out leaves home at the hour that was set, and is back there before 23:00. They stop at each call that isn't skipped, and reach none before the earlier ones. They come to no other door but their own. | `plan_outings`, `Day` | Which calls are skipped and why, that they stop only once at each, and the times that the page shows. |
-| No village has errands that leave outside 9:00 to 22:00, or have a fifth call, a place twice or the resident's own home. Any other plan for someone with a home is taken, and changes nobody else's. Building and moving keep all errands. Clearing a home resets just its own, and someone with no home has the usual ones. | `Village`, `Plan.is_allowed`, `Stroke.reach` | That the page's controls make the plan that was asked for, and that a puzzle refuses them. |
-| A resident carries only scents from places already visited that day, and starts each day with none. | `Day`, `Walker.step` | That a route goes from each cell to its neighbor. |
-| Anyone who's out picks up the scent of each door that they step off, and leaves it at each dry step until it has worn off. A print is never stronger than what's left on their shoes. | `Day.advance`, `Walker.step` | How much each ground wears off, and that a watched or skipped day takes every tick. |
-| Each print is on a cell that its carrier stepped to, and points back to the cell that they left. They had already been to its source. | `Day` | |
-| Trails never strengthen without a new footstep. Every print fades for each tick, and any new one is from a new step. The beagle's paws change nothing, and digging only takes prints away. A cell smells of a scent as strongly as its strongest print does. | `Day`, `Walk`, `Round`, `Trails.sniff` | That the ribbons and the bars show those strengths. |
-| Of two prints that start alike, the one on a lawn stays stronger than the one on cobbles or a bridge, for as long as that lasts. No scent lies in a stream. | `grass_stays_ahead`, `Tile.ground`, `Day` | That it lasts four times as long. |
-| The trails that are shown are the day's, less those on any cell that has changed since. So no stream smells, even while it's being dug. | `Day.trails_shown_on` | That the ribbons and the bars are drawn from those. |
-| The morning begins when the day has reached dawn, in the same village and on exactly the trails that are left then. | `Round` | That dawn is at six, and that the page starts a round on the village that's open. |
-| Until he turns for home, at each pace where there's a scent to follow, and so at every fork, the beagle follows the strongest that he hasn't yet traced, back the way it came. Two ways are closed to him: into water, and along a stretch that he has followed for that scent since his last find. Otherwise a broken trail would hold him all morning. | `Walk.advance` | Ties, how he casts about when there's nothing to follow, and that a watched or skipped morning is made of just these paces. |
-| A morning starts with no stretch followed. A pace along a print closes that one stretch, both ways, for that one scent. Casting about closes none, and a find opens them all again. | `Walk.new`, `Walk.advance`, `stretches_are_told_apart` | |
-| Each source scores once per morning, and only when he's at its door. It does score if he follows its scent there. | `Tally`, `Walk`, `Round` | The points for the trail that led there. |
-| The diary gains a chapter at each pace that finds a source or loses a trail. It leaves out only a trail that led round in a circle, and only if that scent has a chapter already. Its points add up to the score. | `Walk.advance`, `Round` | The reason that it gives for a loss or a miss, each chapter's details, and the wording. |
-| The diary's entries hold every chapter once, in order, and with all of its points. Chapters share an entry just when they're in a row and have the same headline. | `entries.of` | An entry's small line, and that the page shows each entry with its points. |
-| He turns for home just when he has paces left, no scent to follow and nothing to cast about for. From then on, his finds, his score and the diary's chapters stay as they are. | `Walk.advance` | What he finds by casting about, that the reasons for misses stay too, and that mornings, scores and puzzles' answers are what they were before he could trot home. |
-| Once he has turned, he keeps to a way to his kennel that goes from each cell to its neighbor, and on to no stream, tree or door. No such way is shorter. At breakfast he's at his kennel, unless he has used all 120 paces or has no way there. | `shortest_way`, `Walk`, `Walk.finish` | That a village always gives the same way, and the paw prints and the "?". |
-| A morning that he turned in, after at least one pace, has a line about going home at breakfast, and no other does. It says that he trotted home only if he's at his kennel, and counts the paces since he turned. It says that breakfast was called only if he's elsewhere after 120 paces, and that there was no way only if there's none. | `Walk.trot` | The wording, and that the page shows it. |
-| He never steps in a stream, and takes at most 120 paces. A skip always ends, at dawn or at breakfast. | `Walk`, `Round.skip_phase` | That a pace before he turns is to a neighboring cell, so that he can't jump a stream. |
-| There's one kennel, and no home or shop stands in two places. Building on a cell or clearing it changes no other, except where a moved building stood. That becomes a lawn, or in a puzzle, what the puzzle began with there. | `Village`, `Stroke.reach` | Which cells a stroke builds on, that the page tells it which puzzle is open, and that a puzzle's own buildings can't be moved. |
-| A village that's replaced is kept, cell for cell and with its errands, and is the one on offer to bring back. The exceptions are the first village with the usual errands, a bare field, and a village that's the same as the new one, which all leave the kept one in place. | `Holding.replace` | That each way of replacing a village goes through it, when the menu's item is disabled, Undo and Redo, and saving for a reload or another tab. |
+| A resident who goes out leaves at the hour that was set, and is home before 23:00. They stop at each call that isn't skipped, in order, and come to no other door but their own. | `plan_outings`, `Day` | Which calls are skipped and why, and that they stop only once at each. |
+| Errands always begin from 9:00 to 22:00, and have at most four calls, with no place twice and none at the resident's own home. Any such plan is accepted for someone with a home, and changes nobody else's. Someone with no home has the usual errands. | `Village`, `Plan.is_allowed` | That a puzzle's errands can't be changed. |
+| Building and moving keep everyone's errands. Clearing one cell resets only the errands of whoever lived there. | `Village`, `Stroke.reach` | That the Clear tool does nothing but clear cells. |
 
-No proof covers the page's state, its views or its drawing, and only the search for his way home is proved never to panic.
+| Trails | Where | Only tested |
+|-|-|-|
+| A resident starts each day with no scents, and carries only those from places already visited that day. | `Day`, `Walker.step` | |
+| They pick up the scent of each door that they leave, and tread it in at each dry step until it has worn off. A print is never stronger than what's left on their shoes. | `Day.advance`, `Walker.step` | How much each ground wears off. |
+| Each print lies where someone stepped after visiting its source, and points back to the cell that they came from. | `Day` | |
+| Trails never strengthen without a new footstep. Every print fades until dawn, Biscuit's paws change none, and digging only takes them away. A cell smells of a scent as strongly as its strongest print does. | `Day`, `Walk`, `Round`, `Trails.sniff` | |
+| Of two prints that start alike, the one on a lawn stays stronger than the one on cobbles or a bridge, until that one is gone. | `grass_stays_ahead`, `Tile.ground` | That it lasts four times as long. |
+| The trails that are shown are the day's, less those on any cell that has changed since. No stream smells, even while it's being dug. | `Day`, `Day.trails_shown_on` | |
+
+| The morning | Where | Only tested |
+|-|-|-|
+| It begins at dawn, in the day's village, and on exactly the trails that are left then. | `Round` | That dawn is at six. |
+| Until he turns for home, he follows the strongest scent under his nose that he hasn't yet traced, back the way it came. The two exceptions are a way into water, and a stretch that's closed to him. | `Walk.advance` | Which he takes in a tie. |
+| Following a scent along a stretch closes it, both ways, for that scent alone, so that a broken trail can't hold him all morning. Nothing else closes one. They're all open at dawn, and again after each find. | `Walk.new`, `Walk.advance`, `stretches_are_told_apart` | |
+| Each source scores once per morning, and only when he's at its door. It always scores if he follows its scent there. | `Tally`, `Walk`, `Round` | The points for the trail that led there. |
+| He never steps in a stream, and takes at most 120 paces. A skip always ends, at dawn or at breakfast. | `Walk`, `Round.skip_phase` | |
+| The diary gains a chapter whenever he finds a source or loses a trail, and its points add up to the score. It leaves out only a trail that led round in a circle, if that scent has a chapter already. | `Walk.advance`, `Round` | The reason that it gives for a loss or a miss, and each chapter's details. |
+| Chapters in a row with the same headline make one entry, and no others do. The entries hold every chapter once, in order, and with all of its points. | `entries.of` | An entry's count and paces. |
+
+| The trot home | Where | Only tested |
+|-|-|-|
+| He turns for home just when he has paces left, has no scent to follow where he stands, and finds none by casting about. | `Walk.advance` | All of casting about. No proof says that he finds a scent within three paces, and he does overlook one at a door or past his kennel (REVIEWS.md). |
+| Once he has turned, his finds, his score and the diary's chapters don't change. | `Walk.advance` | That the reasons for misses don't either. |
+| He takes a shortest way to his kennel, round streams, trees and other buildings. He's there at breakfast, unless he has used all 120 paces or has no way there. | `shortest_way`, `Walk`, `Walk.finish` | That a village always gives the same way, and where the "?" goes. |
+| At breakfast, the diary has a line about going home just if he left the kennel and later turned. That line is true: he got home in that many paces, or ran out of paces on the way, or had no way home. | `Walk.trot` | |
+
+| Building | Where | Only tested |
+|-|-|-|
+| There's one kennel, and no home or shop stands in two places. | `Village` | |
+| Building on a cell or clearing it changes no other, except where a moved building stood. That becomes a lawn, or in a puzzle, what the puzzle began with there. | `Village`, `Stroke.reach` | That a drag changes only the cells that it crosses, and that a puzzle's own buildings can't be moved. |
+| A village that's replaced is kept, with its errands, and is the one on offer to bring back. The exceptions are the unchanged first village, a bare field, and a village that's the same as the new one. Those leave the kept one in place. | `Holding.replace` | That each way of replacing a village keeps to this. |
 
 ### Only tested
 
