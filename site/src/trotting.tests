@@ -1,7 +1,7 @@
 import test_tabs { BrowserTab, css, wait }
 import ./helpers {
   choose_village, color_of, open_clearing, open_page, open_puzzle, pause_after, plan_for,
-  play_a_day, shows_color, text_of, use_tool, wait_for_paint,
+  play_a_day, set_hour, shows_color, text_of, use_tool, wait_for_paint,
 }
 
 with test_tabs
@@ -131,6 +131,39 @@ test "he comes home along the lane, round the trees" {
   expect outcome(tab)
     == "Breakfast | Score: 32 | 2 of 2 traced · 46 of 120 paces | Trotted home in 22 paces."
   expect text_of(tab, ".brief b") == "Solved. Good dog!"
+}
+
+test "he takes a longer way home, to keep off a scent that he hasn't traced" {
+  set_time_limit(120s)
+  tab = open_puzzle("5. Bath day")
+  use_tool(tab, "Stream", [(9, 8)])
+  play_a_day(tab)
+  expect outcome(tab)
+    == "Breakfast | Score: 122 | 4 of 6 traced · 40 of 120 paces | Trotted home in 16 paces."
+  expect text_of(tab, ".brief b") == "Solved. Good dog!" and marked_cells(tab) == [(11, 8)]
+}
+
+const waited = "He waited to be fetched, with a scent across every way home."
+
+test "with herring on the only bridge, he waits where he turned, and nothing marks the cell" {
+  set_time_limit(120s)
+  tab = open_page()
+  set_hour(tab, :ada, 16)
+  tab.click("Biscuit’s diary")
+  play_a_day(tab)
+  expect outcome(tab) == "Breakfast | Score: 217 | 6 of 7 traced · 46 of 120 paces | {waited}"
+  wait(2s)
+  expect marked_cells(tab).is_empty() and shows_color(tab, 14, 5, saddle)
+}
+
+test "he may wait to be fetched at a door" {
+  set_time_limit(120s)
+  tab = open_puzzle("6. The scenic route")
+  tab.click("Let Biscuit out")
+  tab.click("Skip to breakfast")
+  expect outcome(tab) == "Breakfast | Score: 436 | 9 of 10 traced · 62 of 120 paces | {waited}"
+  wait(2s)
+  expect marked_cells(tab).is_empty() and shows_color(tab, 13, 9, saddle)
 }
 
 test "if he never leaves the kennel, the diary says nothing of going home" {

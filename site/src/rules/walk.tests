@@ -113,6 +113,15 @@ test "on the way home he crosses a trail that he could have followed, and keeps 
   expect has_crossed and walk.nose == nose and walk.cell == nose.village.kennel
 }
 
+test "in the first village he comes home round the herring, in as few paces as over it" {
+  walk = morning_in(first_village)
+  expect (walk.turn?.cell, walk.turn?.paces) == (some(at(14, 5)), some(46))
+  expect walk.score() == 201 and walk.trot() == :got_home(16)
+  for (x, y) in [(9, 5), (9, 6), (9, 7), (7, 5), (7, 6), (7, 7)] {
+    expect not walk.cells_behind[46..].has(at(x, y))
+  }
+}
+
 test "each pace is to a neighboring cell, and each door scores once" (seed: u32) {
   village = scattered(seed)
   var walk = at_dawn(village)
