@@ -47,7 +47,7 @@ fn expect_true_reasons(village: Village) {
   while not walk.is_over {
     lead = walk.nose.strongest_lead(walk.cell)
     walk.advance()
-    if not walk.is_over and walk.turn is none and lead is some(print) { taken.add(print.scent) }
+    if not walk.is_over and lead is some(print) { taken.add(print.scent) }
   }
 
   stepped_off = errands.plan_outings(village).flat_map(outing => outing.route.reversed()[1..])

@@ -181,11 +181,10 @@ pub fn Walk.advance(edit self) {
   spec before = old self
   spec prints = before.nose.trails.prints
   spec has_lead = before.cells_behind.size < 120
-    and before.turn is none
     and any print in prints { before.could_follow(print) }
 
-  // At a fork, he follows the strongest scent that he hasn't yet traced to its source, and the
-  // diary tells what came of it.
+  // From dawn to breakfast, at a fork he follows the strongest scent that he hasn't yet traced to
+  // its source, and the diary tells what came of it.
   claim if has_lead {
     any taken in prints {
       before.could_follow(taken)

@@ -101,16 +101,14 @@ test "a cell where he's stuck isn't marked, even with a source missed" {
   expect walk.missed() == [:dairy] and walk.clue() is none
 }
 
-test "on the way home he crosses a trail that he could have followed, and keeps going" {
-  var walk = at_dawn(scattered(0)), has_crossed = false
-  while walk.turn is none { walk.advance() }
-  nose = copy walk.nose
-  while not walk.is_over {
-    if walk.nose.strongest_lead(walk.cell) is not none { has_crossed = true }
+test "from dawn to breakfast, he leaves a cell with a scent only along the strongest" (seed: u32) {
+  var walk = at_dawn(each(both_ways(seed)))
+  while not walk.is_over and walk.paces() < 120 {
+    leads = walk.nose.leads_at(walk.cell)
     walk.advance()
+    strongest = leads.map(lead => lead.strength).max() else continue
+    expect leads.any(lead => lead.strength == strongest and lead.from == walk.cell)
   }
-
-  expect has_crossed and walk.nose == nose and walk.cell == nose.village.kennel
 }
 
 test "in the first village he comes home round the herring, in as few paces as over it" {
@@ -157,7 +155,7 @@ test "wherever the strongest scents lead on to a source, he follows them there" 
   var walk = at_dawn(each(scattered(seed), scattered_over([:lawn], seed)))
   prints = walk.nose.trails.prints.filter(print => print.strength > 0)
   prints_at = List.filled_by(grid.cell_count, cell => prints.filter(print => print.cell == cell))
-  while walk.turn is none and walk.paces() < 120 {
+  while not walk.is_over and walk.paces() < 120 {
     way = way_to_a_source(walk, prints_at)
     score = walk.score()
     walk.advance()
