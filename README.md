@@ -12,7 +12,7 @@ Press **Let Biscuit out** and watch. Then change the village with the tools, and
 
 - A source is worth 10 points, and one more for each scent under each pace of the trail that led there. Losing a trail loses those points, so build long, unbroken ways that many people share.
 - People prefer cobbles, and carry scents farther over them, but a trail there fades four times as fast as on grass. Cobbles over a stream make a bridge.
-- When he runs out of scents he trots home. If he missed a source, a **?** marks where he gave up.
+- When he runs out of scents he trots home, and if he missed a source, a **?** marks where he gave up. If a scent lies across every way home, he waits to be fetched.
 - In the **Errands** tab, plan when each resident leaves and where they call. Later trails are fresher at dawn, but everyone has to be home before 23:00.
 - **Nose's view** dims everything but the ribbons. Point at a cell to smell it, or pick out one scent below the map.
 - There are six **Puzzles**, and **Share** copies a link to the village. Your own village, the best morning that any version of it has had, the last village that was replaced, and which puzzles you've solved are kept in the browser.
@@ -29,7 +29,7 @@ These hold for every village. The last column names the parts of a rule that are
 - **Jumps.** That each step is to a neighboring cell is proved only for the trot home. So no proof says that he can't jump a stream before then.
 - **Panics.** Only the search for his way home is proved never to panic.
 
-A *print* is what one footstep leaves of one scent. A *stretch* is the ground between two neighboring cells. A *chapter* of the diary tells how one trail ended. To *cast about* is to look for a scent nearby, when there's none to follow where he stands.
+A *print* is what one footstep leaves of one scent. A *stretch* is the ground between two neighboring cells. A *chapter* of the diary tells how one trail ended. To *cast about* is to look for a scent nearby, when there's none to follow where he stands. A way home is *clear* if it crosses no cell with a scent that he could follow.
 
 | Errands | Where | Only tested |
 |-|-|-|
@@ -49,7 +49,7 @@ A *print* is what one footstep leaves of one scent. A *stretch* is the ground be
 | The morning | Where | Only tested |
 |-|-|-|
 | It begins at dawn, in the day's village, and on exactly the trails that are left then. | `Round` | That dawn is at six. |
-| Until he turns for home, he follows the strongest scent under his nose that he hasn't yet traced, back the way it came. The two exceptions are a way into water, and a stretch that's closed to him. | `Walk.advance` | Which he takes in a tie. |
+| From dawn to breakfast, he follows the strongest scent under his nose that he hasn't yet traced, back the way it came. The two exceptions are a way into water, and a stretch that's closed to him. | `Walk.advance` | Which he takes in a tie. |
 | Following a scent along a stretch closes it, both ways, for that scent alone, so that a broken trail can't hold him all morning. Nothing else closes one. They're all open at dawn, and again after each find. | `Walk.new`, `Walk.advance`, `stretches_are_told_apart` | |
 | Each source scores once per morning, and only when he's at its door. It always scores if he follows its scent there. | `Tally`, `Walk`, `Round` | The points for the trail that led there. |
 | He never steps in a stream, and takes at most 120 paces. A skip always ends, at dawn or at breakfast. | `Walk`, `Round.skip_phase` | |
@@ -60,8 +60,8 @@ A *print* is what one footstep leaves of one scent. A *stretch* is the ground be
 |-|-|-|
 | He turns for home just when he has paces left, has no scent to follow where he stands, and finds none by casting about. | `Walk.advance` | All of casting about. No proof says that he finds a scent within three paces, and he does overlook one at a door or past his kennel (REVIEWS.md). |
 | Once he has turned, his finds, his score and the diary's chapters don't change. | `Walk.advance` | That the reasons for misses don't either. |
-| He takes a shortest way to his kennel, round streams, trees and other buildings. He's there at breakfast, unless he has used all 120 paces or has no way there. | `shortest_way`, `Walk`, `Walk.finish` | That a village always gives the same way, and where the "?" goes. |
-| At breakfast, the diary has a line about going home just if he left the kennel and later turned. That line is true: he got home in that many paces, or ran out of paces on the way, or had no way home. | `Walk.trot` | |
+| He takes a shortest clear way to his kennel, round streams, trees and other buildings. He's there at breakfast, unless he has used all 120 paces or has no clear way there. | `shortest_way`, `Nose.scented_cells`, `Walk`, `Walk.finish` | That a village always gives the same way, and where the "?" goes. |
+| At breakfast, the diary has a line about going home just if he left the kennel and later turned. That line is true: he got home in that many paces, or ran out of paces on the way, or waited where he turned with ways home but none clear, or had no way home. | `Walk.trot` | |
 
 | Building | Where | Only tested |
 |-|-|-|
@@ -75,7 +75,7 @@ A *print* is what one footstep leaves of one scent. A *stretch* is the ground be
 - A village with drawn errands reads back the same from its link and from its saved text, and the link is refused wherever it's cut.
 - With the usual errands, 40 generated villages and the puzzles have the paces up to his turn and the scores that were recorded before errands could be planned.
 - Up to his turn, 80 generated mornings, the first village and the puzzles go through the cells that were recorded before he could trot home, for the same scores. Each puzzle is solved by the same single uses of its first tool.
-- Until he turns for home, wherever the strongest scents lead over dry ground to a source, he follows them all the way there, unless breakfast comes first. So a closed stretch only turns him from a circle or a dead end.
+- Wherever the strongest scents lead over dry ground to a source, he follows them all the way there, unless breakfast comes first. So a closed stretch only turns him from a circle or a dead end.
 - Each reason that the diary gives for a miss is true of that morning.
 - With no new footstep, a ribbon only narrows. It sways, but its twists keep their places. The nose's view draws all ribbons wider.
 - Drawn sessions of building, planning, replacing, undoing, reloading and changing tabs are compared with a plain model of the kept village.
@@ -89,7 +89,7 @@ A cell is dug up only once the morning is over (`Round.dig_up`). The page plays 
 
 ## More rules
 
-- The fork rule has two exceptions. He won't follow a scent into water, or over the same ground twice with no find in between. It ends when he turns for home.
+- The fork rule has two exceptions. He won't follow a scent into water, or over the same ground twice with no find in between.
 - When there's no scent to follow, he casts about for one within three paces. If he finds none, he turns for home.
 - The diary doesn't tell of every circle. It leaves one out if that scent has a chapter already.
 - Chapters in a row with the same headline show as one entry, with their count and their total paces.
@@ -108,10 +108,10 @@ A cell is dug up only once the morning is over (`Round.dig_up`). The page plays 
 
 ### The trot home
 
-- He goes straight to his kennel by the fewest paces, and it's breakfast when he gets there. He follows no scent on the way, even one that he crosses.
+- He goes to his kennel by the shortest clear way, and it's breakfast when he gets there. A scent that he has traced doesn't bar a way, and nor does one that leads only into water or over a closed stretch.
 - He goes over lawns, cobbles and bridges, and round streams, trees and buildings. He may set off from a door. A village always gives the same way.
-- These paces count toward his 120, leave paw prints, and earn no points. If they run out on the way, it's breakfast where he stands. If there's no way home, he stays where he is.
-- At breakfast, a line between the diary's entries and the misses says which of those three happened. There's none if he never left the kennel, or had used all 120 paces before he could turn.
+- These paces count toward his 120, leave paw prints, and earn no points. If they run out on the way, it's breakfast where he stands. If there are ways home but none is clear, he waits to be fetched where he turned. If there's no way home, he stays there too.
+- At breakfast, a line between the diary's entries and the misses says which of those four happened. There's none if he never left the kennel, or had used all 120 paces before he could turn.
 - The reasons for misses are those of the moment when he turned. So "breakfast came first" is never the reason once he has turned, even if the trot uses up his paces.
 - If he missed a source, a small "?" marks the cell where he turned, from his first pace away from it and for as long as his paw prints show.
 - Until he turns, every morning is pace for pace what it was before he could trot home. Every village has the same score, and every puzzle the same answers.

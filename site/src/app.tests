@@ -47,6 +47,10 @@ test "the rules open and close" {
   tab.click("Rules")
   expect tab.is_visible("How a beagle reads a village") and tab.is_visible("Planning the errands")
   expect tab.is_visible("The trot home")
+  expect tab.has_text(
+    css(".help"),
+    "If a scent lies across every way home, he waits to be fetched.",
+  )
   tab.press("escape")
   expect not tab.is_visible("How a beagle reads a village")
 }

@@ -55,6 +55,7 @@ pub fn trot_text(trot: Trot) -> Text {
   match trot {
     :got_home(paces) => "Trotted home in {paces.with_noun("pace", "paces")}."
     :called_in => "Breakfast was called on the way home."
+    :waited => "He waited to be fetched, with a scent across every way home."
     :no_way => "He couldn’t find a way home."
   }
 }

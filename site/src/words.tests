@@ -31,9 +31,9 @@ test "a source that he had no time for is put down to breakfast" {
 }
 
 test "a miss isn't put down to breakfast if it's the trot home that uses up his paces" {
-  walk = morning_in(scattered(1425))
-  expect walk.turn?.paces == 99 and walk.paces() == 120 and walk.missed().has(:ada)
-  expect why_missed(walk, :ada) == "he never got on to its trail"
+  walk = morning_in(scattered(8405))
+  expect walk.turn?.paces == 112 and walk.paces() == 120 and walk.missed().has(:fish_stall)
+  expect why_missed(walk, :fish_stall) == "he never got on to its trail"
 }
 
 // In this village he sets off after the mint tea from the dairy, and then turns off after the

@@ -66,7 +66,7 @@ pub fn morning_in(village: Village) -> Walk {
 }
 
 // A plain model, which goes out from where he stands until it finds no shorter way to anywhere.
-pub fn fewest_paces_home(village: Village, start: Cell) -> Int? {
+pub fn fewest_paces_home(village: Village, start: Cell, avoided: [Cell] = []) -> Int? {
   var fewest = List<Int?>.filled(grid.cell_count, none)
   fewest[start] = 0
   loop {
@@ -74,7 +74,7 @@ pub fn fewest_paces_home(village: Village, start: Cell) -> Int? {
     for from in 0..grid.cell_count {
       paces = 1 + (before[from] else continue)
       for cell in grid.neighbors(from) {
-        if village.at(cell) is :stream | :tree | :door(_) { continue }
+        if village.at(cell) is :stream | :tree | :door(_) or avoided.has(cell) { continue }
         fewest[cell] = min(paces, fewest[cell] else paces)
       }
     }

@@ -52,6 +52,15 @@ pub fn Nose.strongest_lead(self, cell: Cell) -> Print? {
   @leads_at(cell).max_by(print => print.strength)
 }
 
+// The cells that have a scent that he could follow.
+pub fn Nose.scented_cells(self) -> List<Cell> {
+  claim every cell: Cell {
+    result.has(cell) == any print in @trails.prints { print.cell == cell and @is_lead(print) }
+  }
+
+  @trails.prints.filter(print => @is_lead(print)).map(print => print.cell)
+}
+
 data Cast { cell: Cell, first_step: Cell, paces: Int }
 
 // The first step toward the richest cell in range, which is the one with most scents to follow.

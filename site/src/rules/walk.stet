@@ -21,10 +21,11 @@ pub spec fn Chapter.points(self) -> Int {
   if @ending is :found(points) { points } else { 0 }
 }
 
-// Where he gave up and turned for home, and after how many paces. `way` is none if there's no way.
-pub data Turn { cell: Cell, paces: Int, way: List<Cell>? }
+// Where he gave up and turned for home, and after how many paces. `way` is none if no way is clear
+// of scents, and `is_cut_off` says that he'd have none even without them.
+pub data Turn { cell: Cell, paces: Int, way: List<Cell>?, is_cut_off: Bool }
 
-pub type Trot = got_home(paces: Int) | called_in | no_way
+pub type Trot = got_home(paces: Int) | called_in | waited | no_way
 
 pub type Walk {
   pub readonly nose: Nose,
@@ -45,8 +46,14 @@ pub type Walk {
   claim every find in @nose.tally.finds {
     any cell in @cells_behind + [@cell] { @nose.village.at(cell) == :door(find.source) }
   }
-  // Once he has turned, he keeps to a shortest way home, and only breakfast stops him short.
-  claim if @turn is some(turn) { trot.is_shortest(@nose.village, turn.cell, turn.way) }
+  // Once he has turned, he keeps to a shortest clear way home, and only breakfast stops him short.
+  claim if @turn is some(turn) {
+    trot.is_shortest(@nose.village, @nose.scented_cells(), turn.cell, turn.way)
+      and turn.is_cut_off == not has_way_home(@nose.village, [], turn.cell)
+  }
+  claim if @turn is not none {
+    every print in @nose.trails.prints { not @could_follow(print) }
+  }
   claim if @turn is some(turn) { @has_kept_to(turn) }
   claim if @is_over { @turn is not none or @cells_behind.size == 120 }
   claim every pub method { @carries_on_from(old self) }
@@ -75,6 +82,10 @@ spec fn Walk.has_kept_to(self, turn: Turn) -> Bool {
     and 0 <= paces <= way.size
     and @cell == (if paces == 0 { turn.cell } else { way[paces - 1] })
     and (if @is_over { paces == way.size or @cells_behind.size == 120 })
+}
+
+spec fn has_way_home(village: Village, avoided: [Cell], start: Cell) -> Bool {
+  any way: List<Cell> { trot.leads_home(village, avoided, start, way) }
 }
 
 spec fn goes_along(path: [Cell], stretch: Stretch) -> Bool {
@@ -116,13 +127,19 @@ pub fn Walk.trot(self) -> Trot? {
   }
 
   claim if result == :called_in { @paces() == 120 and @cell != @nose.village.kennel }
-  claim if result == :no_way {
-    every way: List<Cell> { not trot.leads_home(@nose.village, @cell, way) }
+  claim if result == :no_way { not has_way_home(@nose.village, [], @cell) }
+  claim if result == :waited {
+    @turn?.paces == @paces()
+      and has_way_home(@nose.village, [], @cell)
+      and not has_way_home(@nose.village, @nose.scented_cells(), @cell)
   }
 
   turn = try @turn
   if not @is_over or @paces() == 0 { return none }
-  if turn.way is none { return :no_way }
+  if turn.way is none {
+    return if turn.is_cut_off { :no_way } else { :waited }
+  }
+
   if @cell == @nose.village.kennel { :got_home(@paces_homeward()) } else { :called_in }
 }
 
@@ -246,9 +263,15 @@ pub fn Walk.advance(edit self) {
     @cells_behind.push(@cell)
     @cell = cell
   } else {
-    @turn = Turn { cell: @cell, paces: @paces(), way: trot.shortest_way(@nose.village, @cell) }
+    @turn = @turn_for_home()
     @trot_home()
   }
+}
+
+fn Walk.turn_for_home(self) -> Turn {
+  way = trot.shortest_way(@nose.village, @nose.scented_cells(), @cell)
+  is_cut_off = trot.shortest_way(@nose.village, [], @cell) is none
+  Turn { cell: @cell, paces: @paces(), way, is_cut_off }
 }
 
 fn Walk.trot_home(edit self) {
@@ -266,10 +289,10 @@ pub fn Walk.finish(edit self) {
   claim terminates
   claim @is_over
 
-  // He's never left standing in a field while he has paces to spare and a way to his kennel.
+  // He's never left standing in a field while he has paces to spare and a clear way home.
   claim @cell == @nose.village.kennel
     or @paces() == 120
-    or every way: List<Cell> { not trot.leads_home(@nose.village, @cell, way) }
+    or not has_way_home(@nose.village, @nose.scented_cells(), @cell)
 
   while not @is_over {
     decreases (120 - @paces(), if @is_over { 0 } else { 1 })

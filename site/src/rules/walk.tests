@@ -242,19 +242,25 @@ fn Model.best_casts(self) -> List<Cell> {
   steps
 }
 
-// From where he turned, each pace brings him one nearer his kennel, until he's there or they run
-// out.
-fn expect_model_trot(morning: Walk) {
+// From where he turned, each pace brings him one nearer his kennel by ways that are clear of
+// scents, until he's there or they run out.
+fn expect_model_trot(morning: Walk, model: Model) {
   (village, turned_after) = (morning.nose.village, way_out(morning).size - 1)
   path = (morning.cells_behind + [morning.cell])[turned_after..]
-  needed = fewest_paces_home(village, path[0])
+  scented = List
+    .filled_by(grid.cell_count, cell => Cell(cell))
+    .filter(cell => not model.leads(cell).is_empty())
+  needed = fewest_paces_home(village, path[0], avoided: scented)
   expect path.size - 1 == min(needed else 0, 120 - turned_after)
   for i in 1..path.size {
     expect grid.distance(path[i - 1], path[i]) == 1
-    expect village.at(path[i]) is :lawn | :cobbles | :bridge | :kennel
+    expect village.at(path[i]) is :lawn | :cobbles | :bridge | :kennel and not scented.has(path[i])
   }
 
-  expect fewest_paces_home(village, morning.cell) == needed.map(paces => paces - (path.size - 1))
+  expect fewest_paces_home(village, morning.cell, avoided: scented)
+    == needed.map(paces => paces - (path.size - 1))
+  expect (morning.trot() == :waited)
+    == (turned_after < 120 and needed is none and fewest_paces_home(village, path[0]) is not none)
 }
 
 fn expect_model_morning(village: Village) {
@@ -280,7 +286,7 @@ fn expect_model_morning(village: Village) {
 
   morning = morning_in(village)
   expect way_out(morning) == way_out(walk) and way_out(morning).last() == model.cell
-  expect_model_trot(morning)
+  expect_model_trot(morning, model)
   expect morning.chapters == model.diary
   expect morning.score()
     == model.diary.sum(entry => if entry.ending is :found(points) { points } else { 0 })

@@ -49,10 +49,11 @@ pub view Help() {
       </p>
       <h3>"The trot home"</h3>
       <p>
-        "When he finds nothing more to follow, he trots back to his kennel by the shortest way, "
-        "round streams, trees and buildings. Those paces count toward his "
-        "{paces_before_breakfast}, and earn no points. If there’s no way home, he stays where he "
-        "is. If he missed a source, a “?” marks where he gave up."
+        "When he finds nothing more to follow, he trots back to his kennel by the shortest way "
+        "that crosses no scent that he could follow, round streams, trees and buildings. Those "
+        "paces count toward his {paces_before_breakfast}, and earn no points. If he missed a "
+        "source, a “?” marks the spot that he left. If a scent lies across every way home, he "
+        "waits to be fetched. If there’s no way home at all, he stays where he is too."
       </p>
       <h3>"The score"</h3>
       <p>
