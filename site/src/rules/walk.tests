@@ -4,6 +4,7 @@ import ./helpers {
   way_out,
 }
 import ./puzzles
+import ./tile { Tile }
 
 fn story_of(rows: [Str]) -> List<(Source, Ending)> {
   morning_in(clearing(rows)).chapters.map(chapter => (chapter.chase.scent, chapter.ending))
@@ -64,6 +65,32 @@ test "he doesn't give up on a whole trail because he once turned off it" {
 
 test "a shop that nobody visits scores nothing, even next door" {
   expect story_of(["A..", "kY."]) == []
+}
+
+fn first_village_with(cell: Cell, tile: Tile) -> Village {
+  var village = copy first_village
+  village.put(cell, tile)
+  village
+}
+
+test "he casts up to a door, and coming to it that way doesn't score it" {
+  var walk = at_dawn(clearing(["kAK"]))
+  walk.advance()
+  expect walk.cell == 1 and walk.score() == 0
+  walk.finish()
+  expect walk.chapters.map(chapter => chapter.ending) == [:found(12), :found(11)]
+}
+
+test "with only the bakery's door in reach at dawn, he goes all round the village" {
+  walk = morning_in(first_village_with(at(10, 0), :kennel))
+  expect (walk.turn?.cell, walk.turn?.paces) == (some(at(1, 6)), some(65))
+}
+
+test "he crosses his kennel to a scent beyond it" {
+  walk = morning_in(first_village_with(at(13, 8), :kennel))
+  expect (walk.turn?.cell, walk.turn?.paces) == (some(at(12, 7)), some(20))
+  expect walk.cells_behind[6..10] == [at(13, 10), at(13, 9), at(13, 8), at(13, 7)]
+  expect (walk.score(), walk.paces()) == (17, 22)
 }
 
 test "where he runs out of scents he turns for home, and the trot adds only paces" {
