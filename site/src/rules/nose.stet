@@ -61,12 +61,34 @@ pub fn Nose.scented_cells(self) -> List<Cell> {
   @trails.prints.filter(print => @is_lead(print)).map(print => print.cell)
 }
 
+spec fn can_step(village: Village, from: Cell, to: Cell) -> Bool {
+  grid.distance(from, to) == 1 and village.at(to) is not :stream | :tree
+}
+
+spec fn can_cross(village: Village, from: Cell, to: Cell) -> Bool {
+  can_step(village, from, to) and village.at(to) is not :door(_)
+}
+
+// Whether he could walk to `goal` in one, two or three paces, without going through a door.
+spec fn is_in_reach(village: Village, start: Cell, goal: Cell) -> Bool {
+  can_step(village, start, goal) or any first: Cell {
+    can_cross(village, start, first) and (can_step(village, first, goal) or any second: Cell {
+      can_cross(village, first, second) and can_step(village, second, goal)
+    })
+  }
+}
+
 data Cast { cell: Cell, first_step: Cell, paces: Int }
 
 // The first step toward the richest cell in range, which is the one with most scents to follow.
 // Between equals he picks the nearer.
 pub fn Nose.cast_about(self, start: Cell) -> Cell? {
   claim if result is some(cell) { @village.at(cell) != :stream }
+
+  // He overlooks no scent that he could walk to and follow.
+  claim every print in @trails.prints {
+    if @is_lead(print) and is_in_reach(@village, start, print.cell) { result is not none }
+  }
 
   casts = casts_from(@village, start)
   richest = try casts.max_by(cast => (@richness(cast.cell), -cast.paces))

@@ -253,17 +253,24 @@ fn Model.follow(edit self, lead: Print) {
 }
 
 // Tries every walk of up to three paces, and gives the first steps of the best ones.
-fn Model.best_casts(self) -> List<Cell> {
+fn Model.best_casts(self, is_second_try: Bool) -> List<Cell> {
   var ways: List<List<Cell>> = [[@cell]]
   var steps = List<Cell>(), best = (1, -3)
   for paces in 1..=3 {
     ways = ways.flat_map(way => grid.neighbors(way[paces - 1]).map(cell => way + [cell]))
-    ways.retain(way => @village.at(way[paces]) is :lawn | :cobbles | :bridge)
+    ways.retain(way => match @village.at(way[paces]) {
+      :lawn | :cobbles | :bridge => true
+      :kennel | :door(_) => is_second_try
+      :stream | :tree => false
+    })
+
     for way in ways {
       worth = (scent_count(@leads(way[paces])), -paces)
       if worth > best { (best, steps) = (worth, []) }
       if worth == best { steps.push(way[1]) }
     }
+
+    ways.retain(way => @village.at(way[paces]) is not :door(_))
   }
 
   steps
@@ -301,10 +308,11 @@ fn expect_model_morning(village: Village) {
     if leads.first() is some(lead) {
       model.follow(lead)
     } else if walk.turn is not none {
-      expect model.best_casts().is_empty()
+      expect model.best_casts(false).is_empty() and model.best_casts(true).is_empty()
       break
     } else {
-      expect model.best_casts().has(walk.cell)
+      first_try = model.best_casts(false)
+      expect (if first_try.is_empty() { model.best_casts(true) } else { first_try }).has(walk.cell)
       model.cell = walk.cell
     }
 
