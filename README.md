@@ -51,14 +51,14 @@ A *print* is what one footstep leaves of one scent. A *stretch* is the ground be
 | It begins at dawn, in the day's village, and on exactly the trails that are left then. | `Round` | That dawn is at six. |
 | From dawn to breakfast, he follows the strongest scent under his nose that he hasn't yet traced, back the way it came. The two exceptions are a way into water, and a stretch that's closed to him. | `Walk.advance` | Which he takes in a tie. |
 | Following a scent along a stretch closes it, both ways, for that scent alone, so that a broken trail can't hold him all morning. Nothing else closes one. They're all open at dawn, and again after each find. | `Walk.new`, `Walk.advance`, `stretches_are_told_apart` | |
-| Each source scores once per morning, and only when he's at its door. It always scores if he follows its scent there. | `Tally`, `Walk`, `Round` | The points for the trail that led there. |
+| Each source scores once per morning, and only when he's at its door. It always scores if he follows its scent there, and never when he casts about. | `Tally`, `Walk`, `Round` | The points for the trail that led there. |
 | He never steps in a stream, and takes at most 120 paces. A skip always ends, at dawn or at breakfast. | `Walk`, `Round.skip_phase` | |
 | The diary gains a chapter whenever he finds a source or loses a trail, and its points add up to the score. It leaves out only a trail that led round in a circle, if that scent has a chapter already. | `Walk.advance`, `Round` | The reason that it gives for a loss or a miss, and each chapter's details. |
 | Chapters in a row with the same headline make one entry, and no others do. The entries hold every chapter once, in order, and with all of its points. | `entries.of` | An entry's count and paces. |
 
 | The trot home | Where | Only tested |
 |-|-|-|
-| He turns for home just when he has paces left, has no scent to follow where he stands, and finds none by casting about. | `Walk.advance` | All of casting about. No proof says that he finds a scent within three paces, and he does overlook one at a door or past his kennel (REVIEWS.md). |
+| He turns for home just when he has paces left, has no scent to follow where he stands, and finds none by casting about. So he never turns with a scent to follow within three paces, by a way that keeps out of streams and trees and goes through no door. | `Walk.advance`, `Nose.cast_about` | Which way he casts, and that he doesn't cast when nothing is in reach. |
 | Once he has turned, his finds, his score and the diary's chapters don't change. | `Walk.advance` | That the reasons for misses don't either. |
 | He takes a shortest clear way to his kennel, round streams, trees and other buildings. He's there at breakfast, unless he has used all 120 paces or has no clear way there. | `shortest_way`, `Nose.scented_cells`, `Walk`, `Walk.finish` | That a village always gives the same way, and where the "?" goes. |
 | At breakfast, the diary has a line about going home just if he left the kennel and later turned. That line is true: he got home in that many paces, or ran out of paces on the way, or waited where he turned with ways home but none clear, or had no way home. | `Walk.trot` | |
@@ -73,8 +73,8 @@ A *print* is what one footstep leaves of one scent. A *stretch* is the ground be
 
 - On generated villages, the routes' effort, the trails at dawn, and each pace, chapter and score are compared with plain models, and so are the skipped calls and the times home. All but the routes' effort are tried with drawn errands too. A morning is the same at any frame rate.
 - A village with drawn errands reads back the same from its link and from its saved text, and the link is refused wherever it's cut.
-- With the usual errands, 40 generated villages and the puzzles have the paces up to his turn and the scores that were recorded before errands could be planned.
-- Up to his turn, 80 generated mornings, the first village and the puzzles go through the cells that were recorded before he could trot home, for the same scores. Each puzzle is solved by the same single uses of its first tool.
+- With the usual errands, 40 generated villages and the puzzles have the paces and the scores that were recorded before errands could be planned, up to where a first cast finds nothing.
+- Up to there, 80 generated mornings, the first village and the puzzles go through the cells that were recorded before he could trot home, for the same scores, and the rest of the morning lowers none. Every single use of a puzzle's first tool that solved it then still does. For Bath day, the one puzzle that another find could spoil, those are all of its answers.
 - Wherever the strongest scents lead over dry ground to a source, he follows them all the way there, unless breakfast comes first. So a closed stretch only turns him from a circle or a dead end.
 - Each reason that the diary gives for a miss is true of that morning.
 - With no new footstep, a ribbon only narrows. It sways, but its twists keep their places. The nose's view draws all ribbons wider.
@@ -90,7 +90,7 @@ A cell is dug up only once the morning is over (`Round.dig_up`). The page plays 
 ## More rules
 
 - The fork rule has two exceptions. He won't follow a scent into water, or over the same ground twice with no find in between.
-- When there's no scent to follow, he casts about for one within three paces. If he finds none, he turns for home.
+- When there's no scent to follow, he casts about for one within three paces, over lawns, cobbles and bridges. If that finds none, he casts a second time, and may cross his kennel, and go up to a door but not through one. Coming to a door that way doesn't score it. He starts with the first cast again at each pace, and turns for home when both find nothing.
 - The diary doesn't tell of every circle. It leaves one out if that scent has a chapter already.
 - Chapters in a row with the same headline show as one entry, with their count and their total paces.
 - People don't cut through their own homes. If Ada's is the only way between two shops, she skips the second, with "no way through".
@@ -114,7 +114,7 @@ A cell is dug up only once the morning is over (`Round.dig_up`). The page plays 
 - At breakfast, a line between the diary's entries and the misses says which of those four happened. There's none if he never left the kennel, or had used all 120 paces before he could turn.
 - The reasons for misses are those of the moment when he turned. So "breakfast came first" is never the reason once he has turned, even if the trot uses up his paces.
 - If he missed a source, a small "?" marks the cell where he turned, from his first pace away from it and for as long as his paw prints show.
-- Until he turns, every morning is pace for pace what it was before he could trot home. Every village has the same score, and every puzzle the same answers.
+- Until a first cast finds nothing, every morning is pace for pace what it was before he could cast twice or trot home. No village scores less than it did, and whatever solved a puzzle still does.
 
 ### Errands
 
@@ -122,7 +122,7 @@ A cell is dug up only once the morning is over (`Round.dig_up`). The page plays 
 - Calls are tried in order. One is skipped if it's "not here", if there's "no way through", or if it's "too far" to be home before 23:00. It stays on the list, and later ones are still tried.
 - A step takes five minutes, and a call fifteen. Someone who makes no call stays home.
 - Whatever is planned, a resident who goes out leaves at their hour, makes every call that isn't skipped, in order, comes to no other door but their own, and is home before 23:00. If the only way home is through a place that they called at, they go back the way they came, and don't stop there again.
-- An empty field, the first village, the puzzles, and older saves and links have the usual errands. With those, every village has the paces up to his turn for home, the score and the link that it had before errands could be planned.
+- An empty field, the first village, the puzzles, and older saves and links have the usual errands. With those, every village has the link that it had before errands could be planned, and the same morning until a first cast finds nothing.
 - Errands are part of the village. They're saved, shared, followed by other tabs, kept and brought back with it, and it then gives the same morning. Villages that differ only in errands are different.
 - Each change is one step of Undo, and choosing what's already set does nothing. Like building, a change plays out the rest of a day or a morning first. It changes no trail, and the new errands begin with the next new day.
 - Moving a home keeps its errands. Clearing it forgets them, and other people's calls there stay, as "not here".

@@ -32,7 +32,7 @@ test "a source that he had no time for is put down to breakfast" {
 
 test "a miss isn't put down to breakfast if it's the trot home that uses up his paces" {
   walk = morning_in(scattered(8405))
-  expect walk.turn?.paces == 112 and walk.paces() == 120 and walk.missed().has(:fish_stall)
+  expect walk.turn?.paces == 115 and walk.paces() == 120 and walk.missed().has(:fish_stall)
   expect why_missed(walk, :fish_stall) == "he never got on to its trail"
 }
 

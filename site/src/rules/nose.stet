@@ -2,6 +2,7 @@
 import ./grid { Cell }
 import ./source { Source }
 import ./tally { Tally }
+import ./tile { Tile }
 import ./trails { Print, Trails }
 import ./village { Village }
 
@@ -72,16 +73,19 @@ spec fn can_cross(village: Village, from: Cell, to: Cell) -> Bool {
 // Whether he could walk to `goal` in one, two or three paces, without going through a door.
 spec fn is_in_reach(village: Village, start: Cell, goal: Cell) -> Bool {
   can_step(village, start, goal) or any first: Cell {
-    can_cross(village, start, first) and (can_step(village, first, goal) or any second: Cell {
-      can_cross(village, first, second) and can_step(village, second, goal)
-    })
+    can_cross(village, start, first)
+      and (can_step(village, first, goal) or any second: Cell {
+        can_cross(village, first, second) and can_step(village, second, goal)
+      })
   }
 }
 
 data Cast { cell: Cell, first_step: Cell, paces: Int }
 
-// The first step toward the richest cell in range, which is the one with most scents to follow.
-// Between equals he picks the nearer.
+type Attempt = first | second
+
+// His next step toward a scent nearby. He tries the open ground first. Only if that has none does
+// he cross his kennel, or go up to a door.
 pub fn Nose.cast_about(self, start: Cell) -> Cell? {
   claim if result is some(cell) { @village.at(cell) != :stream }
 
@@ -90,7 +94,20 @@ pub fn Nose.cast_about(self, start: Cell) -> Cell? {
     if @is_lead(print) and is_in_reach(@village, start, print.cell) { result is not none }
   }
 
-  casts = casts_from(@village, start)
+  @cast(start, :first) else @cast(start, :second)
+}
+
+// The first step toward the richest cell in range, which is the one with most scents to follow.
+// Between equals he picks the nearer.
+fn Nose.cast(self, start: Cell, attempt: Attempt) -> Cell? {
+  claim if result is some(cell) { @village.at(cell) != :stream }
+  claim every print in @trails.prints {
+    if attempt == :second and @is_lead(print) and is_in_reach(@village, start, print.cell) {
+      result is not none
+    }
+  }
+
+  casts = casts_from(@village, start, attempt)
   richest = try casts.max_by(cast => (@richness(cast.cell), -cast.paces))
   if @richness(richest.cell) == 0 { return none }
   richest.first_step
@@ -98,30 +115,75 @@ pub fn Nose.cast_about(self, start: Cell) -> Cell? {
 
 fn Nose.richness(self, cell: Cell) -> Int { Set.of(@leads_at(cell).map(lead => lead.scent)).size }
 
-fn casts_from(village: Village, start: Cell) -> List<Cast> {
-  claim every cast in result { village.at(cast.first_step) != :stream }
+spec fn reaches(casts: [Cast], cell: Cell, paces: Int) -> Bool {
+  any cast in casts { cast.cell == cell and cast.paces <= paces }
+}
 
-  var casts = open_neighbors(village, start).map(cell => Cast { cell, first_step: cell, paces: 1 })
+fn casts_from(village: Village, start: Cell, attempt: Attempt) -> List<Cast> {
+  claim every cast in result { village.at(cast.first_step) != :stream }
+  claim every goal: Cell {
+    if attempt == :second and is_in_reach(village, start, goal) { reaches(result, goal, 3) }
+  }
+
+  var casts =
+    open_neighbors(village, start, attempt).map(cell => Cast { cell, first_step: cell, paces: 1 })
   var next = 0
   spec first_casts = casts.size
   while next < casts.size and casts[next].paces < casting_range {
     // The search ends, since no cell is added twice.
     invariant first_casts <= casts.size <= first_casts + grid.cell_count
+    invariant every cast in casts { next == casts.size or cast.paces <= casts[next].paces + 1 }
+    invariant every j in 0..casts.size {
+      every i in 0..j { casts[i].paces <= casts[j].paces }
+    }
+
+    invariant every cell: Cell {
+      if attempt == :second and can_step(village, start, cell) { reaches(casts, cell, 1) }
+    }
+
+    invariant every i in 0..next {
+      every cell: Cell {
+        if attempt == :second
+            and village.at(casts[i].cell) is not :door(_)
+            and can_step(village, casts[i].cell, cell) {
+          reaches(casts, cell, casts[i].paces + 1)
+        }
+      }
+    }
+
     decreases first_casts + grid.cell_count - next
 
     cast = copy casts[next]
-    for cell in open_neighbors(village, cast.cell) {
+    next += 1
+    if village.at(cast.cell) is :door(_) { continue }
+    spec earlier = casts
+    around = open_neighbors(village, cast.cell, attempt)
+    for at, cell in around {
+      invariant casts.size >= earlier.size and every i, other in earlier { casts[i] == other }
+      invariant every other in casts { other.paces <= cast.paces + 1 }
+      invariant every i in earlier.size..casts.size { casts[i].paces == cast.paces + 1 }
+      invariant every seen in around[..at] { reaches(casts, seen, cast.paces + 1) }
+
       if casts.any(other => other.cell == cell) { continue }
       casts.push(Cast { cell, first_step: cast.first_step, paces: cast.paces + 1 })
     }
 
+    prove every cell: Cell {
+      if attempt == :second and can_step(village, cast.cell, cell) { around.has(cell) }
+    }
+
     proof pigeonhole_in_range(casts[first_casts..], added => added.cell, 0, grid.cell_count)
-    next += 1
   }
 
   casts
 }
 
-fn open_neighbors(village: Village, cell: Cell) -> List<Cell> {
-  grid.neighbors(cell).filter(other => village.at(other) is :lawn | :cobbles | :bridge)
+fn open_neighbors(village: Village, cell: Cell, attempt: Attempt) -> List<Cell> {
+  grid.neighbors(cell).filter(other => is_open(village.at(other), attempt))
+}
+
+table is_open(tile: Tile, attempt: Attempt) -> Bool {
+  :lawn or :cobbles or :bridge | _       => true
+  :kennel or :door(_)          | :second => true
+  _                            | _       => false
 }

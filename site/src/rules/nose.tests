@@ -41,6 +41,17 @@ test "he casts toward two faint scents rather than one strong one" {
   expect nose_over([".....k.."], prints).cast_about(5) == 4
 }
 
+test "he casts up to a door or over his kennel, but not through a door" {
+  expect nose_over(["k..A."], [print_of(:dairy, 4, 3, 500)]).cast_about(0) == 1
+  expect nose_over([".k..."], [print_of(:dairy, 4, 3, 500)]).cast_about(0) == 1
+  expect nose_over(["kA..."], [print_of(:dairy, 4, 3, 500)]).cast_about(0) is none
+}
+
+test "a scent on open ground comes before a nearer and richer one at a door" {
+  prints = [print_of(:ada, 1, 2, 900), print_of(:dairy, 1, 2, 900), print_of(:bakery, 7, 6, 5)]
+  expect nose_over(["..Ak...."], prints).cast_about(3) == 4
+}
+
 test "he casts three paces, and not across water" {
   expect nose_over(["k....."], [print_of(:ada, 4, 3, 500)]).cast_about(0) == 1
   expect nose_over(["k....."], [print_of(:ada, 5, 4, 500)]).cast_about(0) is none

@@ -230,8 +230,8 @@ pub fn Walk.advance(edit self) {
       and identical(@scents_taken_up, before.scents_taken_up)
   }
 
-  // Casting about marks no stretch as followed, and writes nothing in the diary.
-  claim has_lead or identical(@nose.followed, before.nose.followed)
+  // Casting about scores no door, marks no stretch as followed, and writes nothing in the diary.
+  claim has_lead or identical(@nose, before.nose)
   claim has_lead or @chapters == before.chapters
 
   // The tally changes only at the door of a source that's new to him, and then gains just that one.

@@ -147,16 +147,19 @@ test "in the first village he comes home round the herring, in as few paces as o
   }
 }
 
-test "each pace is to a neighboring cell, and each door scores once" (seed: u32) {
+test "each pace is to a neighboring cell, and each door that a scent leads to scores once" (
+  seed: u32,
+) {
   village = scattered(seed)
   var walk = at_dawn(village)
   var doors = List<Cell>()
   while not walk.is_over {
     (cell, score) = (walk.cell, walk.score())
+    is_following = walk.nose.strongest_lead(cell) is not none
     walk.advance()
     expect grid.distance(cell, walk.cell) == (if walk.is_over { 0 } else { 1 })
     expect village.at(walk.cell) != :tree
-    is_new_door = village.at(walk.cell) is :door(_) and not doors.has(walk.cell)
+    is_new_door = is_following and village.at(walk.cell) is :door(_) and not doors.has(walk.cell)
     expect (walk.score() > score) == is_new_door
     if is_new_door { doors.push(walk.cell) }
   }
@@ -336,13 +339,36 @@ test "the model agrees on the first village and on each puzzle" {
   for puzzle in puzzles.all { expect_model_morning(puzzle.start) }
 }
 
-fn paces_and_score(village: Village) -> (Int, Int) {
-  walk = morning_in(village)
-  (way_out(walk).size - 1, walk.score())
+fn has_scent_over_open_ground(walk: Walk) -> Bool {
+  var cells = [walk.cell].list()
+  for _ in 0..3 {
+    around = cells.flat_map(grid.neighbors)
+    cells += around.filter(cell => walk.nose.village.at(cell) is :lawn | :cobbles | :bridge)
+  }
+
+  walk.nose.scented_cells().any(cell => cells.has(cell))
 }
 
-// These were recorded before errands could be planned. The paces are those before he turns for
-// home.
+// A morning up to where his first cast finds nothing. The rest of it may only add to the score.
+fn until_second_cast(village: Village) -> Walk {
+  var walk = at_dawn(village)
+  while walk.paces() < 120 and has_scent_over_open_ground(walk) {
+    walk.advance()
+    expect walk.turn is none
+  }
+
+  var whole = copy walk
+  whole.finish()
+  expect whole.score() >= walk.score()
+  walk
+}
+
+fn paces_and_score(village: Village) -> (Int, Int) {
+  walk = until_second_cast(village)
+  (walk.paces(), walk.score())
+}
+
+// These were recorded before errands could be planned.
 const usual_mornings: List<(Int, Int)> = [
   (95, 585), (69, 328), (47, 188), (95, 477), (88, 261), (40, 260), (66, 270), (62, 372),
   (76, 400), (0, 0), (45, 273), (75, 392), (92, 395), (54, 329), (0, 0), (61, 368),
@@ -351,17 +377,17 @@ const usual_mornings: List<(Int, Int)> = [
   (60, 412), (47, 304), (51, 327), (90, 442), (44, 299), (78, 497), (0, 0), (0, 0),
 ]
 
-test "with the usual errands, a village has the paces and the score that it always had" {
+test "until he casts again, a village with the usual errands has the paces and the score that it always had" {
   for seed, morning in usual_mornings { expect paces_and_score(scattered(u32(seed))) == morning }
   expect puzzles.all.map(puzzle => paces_and_score(puzzle.start))
     == [(13, 28), (6, 12), (0, 0), (8, 32), (36, 171), (62, 436)]
 }
 
-// A number that changes if any pace of these mornings does, up to where he turns for home.
+// A number that changes if any pace of these mornings does, up to his second cast.
 fn fingerprint(villages: [Village]) -> Int {
   var mixed = 0
   for village in villages {
-    walk = morning_in(village)
+    walk = until_second_cast(village)
     for number in way_out(walk).map(cell => Int(cell)) + [walk.score()] {
       mixed = (mixed * 1009 + number + 1) % 1_000_000_007
     }
@@ -371,7 +397,7 @@ fn fingerprint(villages: [Village]) -> Int {
 }
 
 // These were recorded before he could trot home.
-test "until he turns, a morning goes through the cells that it always did, for the same score" {
+test "until he casts again, a morning goes through the cells that it always did, for the same score" {
   expect fingerprint(List.filled_by(40, seed => u32(seed)).flat_map(both_ways)) == 512649314
   expect fingerprint(puzzles.all.map(puzzle => puzzle.start) + [first_village]) == 87342430
 }

@@ -43,9 +43,10 @@ pub view Help() {
       <h3>"In the morning"</h3>
       <p>
         "Biscuit follows the strongest scent that he hasn’t yet traced, back the way it came. If "
-        "there’s none, he makes for the richest spot within {casting_range} paces. He won’t swim, "
-        "or follow a scent over the same ground twice with no find in between. After "
-        "{paces_before_breakfast} paces it’s time for breakfast."
+        "there’s none, he makes for the richest spot within {casting_range} paces. If the open "
+        "ground has nothing, he tries doors, and crosses his kennel. A door scores only when its "
+        "own scent leads him there. He won’t swim, or follow a scent over the same ground twice "
+        "with no find in between. After {paces_before_breakfast} paces it’s time for breakfast."
       </p>
       <h3>"The trot home"</h3>
       <p>

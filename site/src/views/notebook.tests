@@ -41,14 +41,14 @@ test "chapters in a row with the same headline are one entry" {
   tab = open_page()
   use_tool(tab, "Cobbles", [(14, 6)])
   play_a_day(tab)
-  expect text_of(tab, ".score, p.progress") == "Score: 235 | 6 of 7 traced · 82 of 120 paces"
+  expect text_of(tab, ".score, p.progress") == "Score: 235 | 6 of 7 traced · 86 of 120 paces"
   expect tab.count(css(".chapters li")) == 8
   expect tab.texts(css(".chapters b")).sum(points => points.to_int() else 0) == 235
   expect tab.texts(css(".chapters li:nth-child(n + 7) :is(p, small)")) == [
     "Lost the mint tea at the water’s edge.",
     "2 paces. Dev had carried it.",
     "Lost the mint tea where the trail had faded.",
-    "3 times, 3 paces in all.",
+    "4 times, 4 paces in all.",
   ]
 }
 
