@@ -36,6 +36,34 @@ test "the diary tells of a trail that led round in a circle, which scores nothin
   expect text_of(tab, ".score, .chapters b") == "Score: 28 | +16 | +12"
 }
 
+test "a trail is said to have faded only where none of it is left" {
+  set_time_limit(120s)
+  tab = open_page()
+  use_tool(tab, "Stream", [(9, 8)])
+  play_a_day(tab)
+  expect text_of(tab, ".score, p.progress") == "Score: 212 | 6 of 7 traced · 68 of 120 paces"
+  expect tab.texts(css(".chapters li:nth-child(n + 7) :is(p, small)")) == [
+    "Lost the herring at the water’s edge.",
+    "2 paces. Dev had carried it.",
+    "Lost the herring where the trail had faded.",
+    "5 paces. Dev had carried it.",
+  ]
+}
+
+test "one pace into a dead end isn't called a circle" {
+  set_time_limit(120s)
+  tab = open_page()
+  use_tool(tab, "Kennel", [(15, 8)])
+  play_a_day(tab)
+  expect text_of(tab, ".score, p.progress") == "Score: 14 | 1 of 7 traced · 12 of 120 paces"
+  expect tab.texts(css(".chapters li:is(:nth-child(3), :nth-child(5)) :is(p, small)")) == [
+    "Gave up on the roses, with no way on that he hadn’t tried.",
+    "1 pace. Cora had carried it.",
+    "Gave up on the lavender, with no way on that he hadn’t tried.",
+    "1 pace. Ada had carried it.",
+  ]
+}
+
 test "chapters in a row with the same headline are one entry" {
   set_time_limit(120s)
   tab = open_page()
