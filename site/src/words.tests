@@ -83,6 +83,31 @@ test "each reason for a miss is true in a flooded village" (seed: u32) {
   expect_true_reasons(village)
 }
 
+test "each reason for a loss is true of the cell where he stopped" (seed: u32) {
+  village = each(both_ways(seed))
+  var walk = at_dawn(village)
+  while not walk.is_over {
+    told = walk.chapters.size
+    walk.advance()
+    chapter = walk.chapters.get(told) else continue
+    (scent, cell) = (chapter.chase.scent, walk.cell)
+    if walk.has_traced(scent) { continue }
+
+    ways_on = walk.nose.trails.prints
+      .filter(print => (print.cell, print.scent) == (cell, scent) and print.strength > 0)
+      .map(print => print.from)
+    reason = headline(chapter)
+    if ways_on.any(way => village.at(way) == :stream) {
+      expect reason == "Lost the {scent.smell} at the water’s edge."
+    } else if walk.nose.trails.sniff(cell).all(whiff => whiff.scent != scent) {
+      expect reason == "Lost the {scent.smell} where the trail had faded."
+    } else {
+      expect reason == "Gave up on the {scent.smell}, with no way on that he hadn’t tried."
+      expect ways_on.all(way => walk.cells_behind.has(way))
+    }
+  }
+}
+
 test "a chapter says how far he went, on whose trail, and what he passed over" {
   expect morning_in(clearing(["A...K", "tk"])).chapters.map(detail) == [
     "1 pace. Ada had carried it. At a fork, it beat the warm bread.",

@@ -170,28 +170,43 @@ spec fn Walk.has_just_followed(self, print: Print, before: Walk) -> Bool {
     }
 }
 
-// Whether this scent came to his cell out of a stream, or a print of it there has faded away.
-spec fn Walk.is_broken_here(self, scent: Source) -> Bool {
-  any print in @nose.trails.prints {
-    (print.cell, print.scent) == (@cell, scent)
-      and (print.strength == 0 or @nose.village.at(print.from) == :stream)
+spec fn Walk.can_smell(self, print: Print, scent: Source) -> Bool {
+  print.cell == @cell and print.scent == scent and print.strength > 0
+}
+
+// Whether this is a true account of why he stops following a scent, where he stands.
+spec fn Walk.bears_out(self, scent: Source, ending: Ending) -> Bool {
+  prints = @nose.trails.prints
+  is_found = @nose.village.at(@cell) == :door(scent)
+  is_left = any print in prints { @can_smell(print, scent) }
+  is_from_water = any print in prints {
+    @can_smell(print, scent) and @nose.village.at(print.from) == :stream
+  }
+
+  match ending {
+    :found(_) => is_found
+    :water => not is_found and is_from_water
+    :faded => not is_found and not is_left
+    :circled => not is_found and is_left and not is_from_water and every print in prints {
+      not @can_smell(print, scent) or @nose.followed.has(nose.stretch_of(print))
+    }
   }
 }
 
-// After a pace along this scent, the diary gains a chapter if he has found its source or lost its
-// trail. It leaves out only a circle after a scent that it has already told of.
+// After a pace along this scent, the diary gains a true chapter if he has found its source or lost
+// its trail. It leaves out only giving up on a scent that it has already told of.
 spec fn Walk.has_kept_diary(self, scent: Source, before: Walk) -> Bool {
   is_found = @nose.village.at(@cell) == :door(scent)
   goes_on = any print in @nose.trails.prints { print.scent == scent and @could_follow(print) }
   is_told = any chapter in before.chapters { chapter.chase.scent == scent }
-  if not is_found and (goes_on or (is_told and not @is_broken_here(scent))) {
+  if not is_found and (goes_on or (is_told and @bears_out(scent, :circled))) {
     return @chapters == before.chapters
   }
 
   @chapters.last() is some(latest)
     and @chapters == before.chapters + [latest]
     and (latest.chase.scent, latest.cell) == (scent, @cell)
-    and (latest.ending is :found(_)) == is_found
+    and @bears_out(scent, latest.ending)
 }
 
 pub fn Walk.advance(edit self) {
@@ -347,8 +362,6 @@ fn Walk.chase_along(self, lead: Print) -> Chase {
 }
 
 fn Walk.why_lost(self, scent: Source) -> Ending {
-  claim result is not :found(_) and (result == :circled) != @is_broken_here(scent)
-
   prints = @nose.trails.prints.filter(print => print.cell == @cell and print.scent == scent)
   if prints.any(print => print.strength > 0 and @nose.village.at(print.from) == :stream) {
     return :water

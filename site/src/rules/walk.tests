@@ -222,7 +222,7 @@ fn Model.ending(self, scent: Source) -> Ending? {
   if @leads(@cell).any(lead => lead.scent == scent) { return none }
   here = @prints_at[@cell].filter(print => print.scent == scent)
   if here.any(print => print.strength > 0 and @village.at(print.from) == :stream) { return :water }
-  if here.all(print => print.strength > 0) { :circled } else { :faded }
+  if scent_count(here) == 0 { :faded } else { :circled }
 }
 
 fn scent_count(prints: [Print]) -> Int {
