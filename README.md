@@ -53,7 +53,8 @@ A *print* is what one footstep leaves of one scent. A *stretch* is the ground be
 | Following a scent along a stretch closes it, both ways, for that scent alone, so that a broken trail can't hold him all morning. Nothing else closes one. They're all open at dawn, and again after each find. | `Walk.new`, `Walk.advance`, `stretches_are_told_apart` | |
 | Each source scores once per morning, and only when he's at its door. It always scores if he follows its scent there, and never when he casts about. | `Tally`, `Walk`, `Round` | The points for the trail that led there. |
 | He never steps in a stream, and takes at most 120 paces. A skip always ends, at dawn or at breakfast. | `Walk`, `Round.skip_phase` | |
-| The diary gains a chapter whenever he finds a source or loses a trail, and its points add up to the score. It leaves out only a trail that led round in a circle, if that scent has a chapter already. | `Walk.advance`, `Round` | The reason that it gives for a loss or a miss, and each chapter's details. |
+| The diary gains a chapter whenever he finds a source or loses a trail, and its points add up to the score. It leaves out only giving up on a scent that has a chapter already. | `Walk.advance`, `Round` | The reason that it gives for a miss, and each chapter's details. |
+| Its reason for a loss is true. At the water's edge, that scent came to his cell out of a stream. Where it had faded, none is left on his cell. Where he gave up, some is, and every way on is a closed stretch. | `Walk.advance` | |
 | Chapters in a row with the same headline make one entry, and no others do. The entries hold every chapter once, in order, and with all of its points. | `entries.of` | An entry's count and paces. |
 
 | The trot home | Where | Only tested |
@@ -76,7 +77,7 @@ A *print* is what one footstep leaves of one scent. A *stretch* is the ground be
 - With the usual errands, 40 generated villages and the puzzles have the paces and the scores that were recorded before errands could be planned, up to where a first cast finds nothing.
 - Up to there, 80 generated mornings, the first village and the puzzles go through the cells that were recorded before he could trot home, for the same scores, and the rest of the morning lowers none. Every single use of a puzzle's first tool that solved it then still does. For Bath day, the one puzzle that another find could spoil, those are all of its answers.
 - Wherever the strongest scents lead over dry ground to a source, he follows them all the way there, unless breakfast comes first. So a closed stretch only turns him from a circle or a dead end.
-- Each reason that the diary gives for a miss is true of that morning.
+- Each reason that the diary gives for a miss is true of that morning, except that "a stronger scent" may be one that won a tie.
 - With no new footstep, a ribbon only narrows. It sways, but its twists keep their places. The nose's view draws all ribbons wider.
 - Drawn sessions of building, planning, replacing, undoing, reloading and changing tabs are compared with a plain model of the kept village.
 - On a phone, name tags stay inside the map and clear of each other, in generated crowds of buildings.
@@ -91,7 +92,7 @@ A cell is dug up only once the morning is over (`Round.dig_up`). The page plays 
 
 - The fork rule has two exceptions. He won't follow a scent into water, or over the same ground twice with no find in between.
 - When there's no scent to follow, he casts about for one within three paces, over lawns, cobbles and bridges. If that finds none, he casts a second time, and may cross his kennel, and go up to a door but not through one. Coming to a door that way doesn't score it. He starts with the first cast again at each pace, and turns for home when both find nothing.
-- The diary doesn't tell of every circle. It leaves one out if that scent has a chapter already.
+- A trail is lost "at the water's edge" if its scent came to his cell out of a stream, and otherwise "where the trail had faded" if none of it is left on his cell. In every other loss he "gave up", and the diary leaves that out if the scent has a chapter already.
 - Chapters in a row with the same headline show as one entry, with their count and their total paces.
 - People don't cut through their own homes. If Ada's is the only way between two shops, she skips the second, with "no way through".
 - A shower rinses the village as each day begins, and errands are the same each day until you change them. So a village always scores the same, and only yesterday's trails count.
@@ -103,7 +104,7 @@ A cell is dug up only once the morning is over (`Round.dig_up`). The page plays 
 - Your own Undo steps wait for you while a puzzle is open, unless another tab changes your village or the kept one.
 - A puzzle's card says "Solved" only while the map shows the village whose morning solved it. The Puzzles menu remembers it for good.
 - In a narrow window, name tags grow so that their type is at least 9 pixels. They then move as far as it takes to stay inside the map, and clear of each other and of the time of day.
-- Of two scents that are just as strong, he takes the one that was laid first.
+- Of two scents that are just as strong, he takes the one that was laid first. The diary may still call the one that won the tie "stronger".
 - Turning off after a stronger scent, or being called in for breakfast, isn't losing a trail, and gets no chapter.
 
 ### The trot home

@@ -40,7 +40,7 @@ pub fn headline(chapter: Chapter) -> Text {
     :found(_) => "Traced the {scent.smell} to {scent.place}."
     :water => "Lost the {scent.smell} at the water’s edge."
     :faded => "Lost the {scent.smell} where the trail had faded."
-    :circled => "Followed the {scent.smell} round in a circle."
+    :gave_up => "Gave up on the {scent.smell}, with no way on that he hadn’t tried."
   }
 }
 

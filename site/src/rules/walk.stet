@@ -13,7 +13,7 @@ pub const paces_before_breakfast = 120
 // `passed_over` is the last scent that led another way at a fork, and was the weaker.
 pub data Chase { scent: Source, carrier: Source, passed_over: Source?, paces: Int, story: Int }
 
-pub type Ending = found(points: Int) | water | faded | circled
+pub type Ending = found(points: Int) | water | faded | gave_up
 
 pub data Chapter { chase: Chase, cell: Cell, ending: Ending }
 
@@ -187,7 +187,7 @@ spec fn Walk.bears_out(self, scent: Source, ending: Ending) -> Bool {
     :found(_) => is_found
     :water => not is_found and is_from_water
     :faded => not is_found and not is_left
-    :circled => not is_found and is_left and not is_from_water and every print in prints {
+    :gave_up => not is_found and is_left and not is_from_water and every print in prints {
       not @can_smell(print, scent) or @nose.followed.has(nose.stretch_of(print))
     }
   }
@@ -199,7 +199,7 @@ spec fn Walk.has_kept_diary(self, scent: Source, before: Walk) -> Bool {
   is_found = @nose.village.at(@cell) == :door(scent)
   goes_on = any print in @nose.trails.prints { print.scent == scent and @could_follow(print) }
   is_told = any chapter in before.chapters { chapter.chase.scent == scent }
-  if not is_found and (goes_on or (is_told and @bears_out(scent, :circled))) {
+  if not is_found and (goes_on or (is_told and @bears_out(scent, :gave_up))) {
     return @chapters == before.chapters
   }
 
@@ -362,17 +362,25 @@ fn Walk.chase_along(self, lead: Print) -> Chase {
 }
 
 fn Walk.why_lost(self, scent: Source) -> Ending {
-  prints = @nose.trails.prints.filter(print => print.cell == @cell and print.scent == scent)
-  if prints.any(print => print.strength > 0 and @nose.village.at(print.from) == :stream) {
-    return :water
+  proved require @nose.village.at(@cell) != :door(scent)
+  proved require every print in @nose.trails.prints {
+    not @can_smell(print, scent)
+      or @nose.village.at(print.from) == :stream
+      or @nose.followed.has(nose.stretch_of(print))
   }
 
-  if prints.any(print => print.strength == 0) { :faded } else { :circled }
+  claim @bears_out(scent, result)
+
+  left = @nose.trails.prints.filter(
+    print => print.cell == @cell and print.scent == scent and print.strength > 0
+  )
+  if left.any(print => @nose.village.at(print.from) == :stream) { return :water }
+  if left.is_empty() { :faded } else { :gave_up }
 }
 
-// After losing a scent he often circles over what's left of it, which isn't worth a chapter.
+// After losing a scent he often goes back over what's left of it, which isn't worth a chapter.
 fn Walk.end_chapter(edit self, chase: Chase, ending: Ending) {
-  is_old_news = ending == :circled and @chapters.any(chapter => chapter.chase.scent == chase.scent)
+  is_old_news = ending == :gave_up and @chapters.any(chapter => chapter.chase.scent == chase.scent)
   if not is_old_news { @chapters.push(Chapter { chase, cell: @cell, ending }) }
   @chase = none
 }

@@ -52,7 +52,7 @@ test "a trail that he takes up again after a find is one story" {
 // shops, to where he began.
 test "a trail that leads only where he has already followed it gets a chapter" {
   expect story_of(["....~A", ".~K..k", "..S..."])
-    == [(:fish_stall, :found(16)), (:bakery, :found(12)), (:ada, :circled)]
+    == [(:fish_stall, :found(16)), (:bakery, :found(12)), (:ada, :gave_up)]
 }
 
 // He takes one pace after the bread, turns off to Ada's, and goes on to the fish stall. From there
@@ -222,7 +222,7 @@ fn Model.ending(self, scent: Source) -> Ending? {
   if @leads(@cell).any(lead => lead.scent == scent) { return none }
   here = @prints_at[@cell].filter(print => print.scent == scent)
   if here.any(print => print.strength > 0 and @village.at(print.from) == :stream) { return :water }
-  if scent_count(here) == 0 { :faded } else { :circled }
+  if scent_count(here) == 0 { :faded } else { :gave_up }
 }
 
 fn scent_count(prints: [Print]) -> Int {
@@ -239,7 +239,7 @@ fn Model.follow(edit self, lead: Print) {
   @followed.push(lead)
   @cell = lead.from
   ending = @ending(lead.scent) else return
-  if ending != :circled or @diary.all(entry => entry.chase.scent != lead.scent) {
+  if ending != :gave_up or @diary.all(entry => entry.chase.scent != lead.scent) {
     chase = Chase {
       scent: lead.scent,
       carrier: lead.carrier,
@@ -336,6 +336,7 @@ test "each pace, the diary and the score agree with a plain model" (seed: u32) {
 
 test "the model agrees on the first village and on each puzzle" {
   expect_model_morning(first_village)
+  expect_model_morning(first_village_with(at(14, 6), :bridge))
   for puzzle in puzzles.all { expect_model_morning(puzzle.start) }
 }
 

@@ -29,9 +29,10 @@ test "the diary tells of a trail that led round in a circle, which scores nothin
   expect tab.texts(css(".chapters p")) == [
     "Traced the herring to the fish stall.",
     "Traced the warm bread to the bakery.",
-    "Followed the lavender round in a circle.",
+    "Gave up on the lavender, with no way on that he hadn’t tried.",
   ]
-  expect text_of(tab, ".chapters .lost p") == "Followed the lavender round in a circle."
+  expect text_of(tab, ".chapters .lost p")
+    == "Gave up on the lavender, with no way on that he hadn’t tried."
   expect text_of(tab, ".chapters .lost small") == "6 paces. Ada had carried it."
   expect text_of(tab, ".score, .chapters b") == "Score: 28 | +16 | +12"
 }
@@ -76,7 +77,7 @@ test "chapters in a row with the same headline are one entry" {
     "Lost the mint tea at the water’s edge.",
     "2 paces. Dev had carried it.",
     "Lost the mint tea where the trail had faded.",
-    "4 times, 4 paces in all.",
+    "2 times, 2 paces in all.",
   ]
 }
 
@@ -87,11 +88,7 @@ test "an entry counts up while the morning is watched" {
   tab.reload()
   tab.click("Hurry")
   tab.click("Let Biscuit out")
-  for small in [
-    "1 pace. Dev had carried it.",
-    "2 times, 2 paces in all.",
-    "3 times, 3 paces in all.",
-  ] {
+  for small in ["1 pace. Dev had carried it.", "2 times, 2 paces in all."] {
     expect becomes_true(60s, () => text_of(tab, ".chapters li:nth-child(n + 8) small") == small)
   }
 }
