@@ -1,3 +1,4 @@
+import random
 import test_tabs { BrowserTab, css, open_blank_tab }
 import ./helpers { name_at, pixel_of }
 
@@ -59,4 +60,25 @@ test "held sideways, one finger scrolls to the tools and back, and builds nothin
     == ["On this lawn", "Under this tree", "On this lawn"]
   tab.tap("Undo")
   expect name_at(tab, 5, 9) == "On this lawn" and tab.is_disabled("Undo")
+}
+
+// Room above and below the map is split by scrolling, so it takes twice as much as room beside it.
+test "in any window the whole map fits, and leaves a strip to scroll from" (seed: u32) {
+  set_time_limit(120s)
+  var dice = random.new(seed)
+  tab = open_by_touch(390, 800)
+  for _ in 0..40 {
+    (width, height) = (360 + dice.below(1100), 260 + dice.below(800))
+    tab.resize(width, height)
+    map = tab.bounding_box(css("#map"))
+    expect map.height <= F64(height) and (map.width / map.height).is_near(17.0 / 12.1, 0.01)
+    expect map.x >= 44.0 or F64(height) - map.height >= 88.0
+    expect not tab.overflows_horizontally(css("html"))
+  }
+}
+
+test "on an upright phone and in a wide window, the map takes all the width that it can" {
+  (width, height, place) = each((390, 800, (8.0, 374.0)), (1360, 860, (168.0, 840.0)))
+  map = open_by_touch(width, height).bounding_box(css("#map"))
+  expect (map.x, map.width) == place
 }
