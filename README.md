@@ -80,6 +80,7 @@ A *print* is what one footstep leaves of one scent. A *stretch* is the ground be
 - Each reason that the diary gives for a miss is true of that morning, except that "a stronger scent" may be one that won a tie.
 - With no new footstep, a ribbon only narrows. It sways, but its twists keep their places. The nose's view draws all ribbons wider.
 - Drawn sessions of building, planning, replacing, undoing, reloading and changing tabs are compared with a plain model of the kept village.
+- In 80 windows, from 360 by 260 up, the map fits and leaves a strip to scroll from. At three sideways sizes, emulated swipes reach the tools and come back, and build nothing.
 - On a phone, name tags stay inside the map and clear of each other, in generated crowds of buildings.
 - Each puzzle can be solved. Examples cover the tools, planning by pointer and by keys, saving, links, and what the page does and shows.
 - Tests read the ground, the ribbons with their lanes and thinning, the dotted routes, the name tags, the paw prints, the "?" and the beagle back from the canvas. The other drawing was checked by eye.
@@ -103,7 +104,8 @@ A cell is dug up only once the morning is over (`Round.dig_up`). The page plays 
 - Undo and Redo take a replacement as one step, with what it did to the kept village. Building and puzzles never touch that.
 - Your own Undo steps wait for you while a puzzle is open, unless another tab changes your village or the kept one.
 - A puzzle's card says "Solved" only while the map shows the village whose morning solved it. The Puzzles menu remembers it for good.
-- In a narrow window, name tags grow so that their type is at least 9 pixels. They then move as far as it takes to stay inside the map, and clear of each other and of the time of day.
+- The whole map fits in the window. One finger on the map builds, so wherever the page is scrolled, a strip at least 44 pixels across is in view beside, above or below it, to scroll from.
+- In a narrow or very low window, name tags grow so that their type is at least 9 pixels. They then move as far as it takes to stay inside the map, and clear of each other and of the time of day.
 - Of two scents that are just as strong, he takes the one that was laid first. The diary may still call the one that won the tie "stronger".
 - Turning off after a stronger scent, or being called in for breakfast, isn't losing a trail, and gets no chapter.
 

@@ -25,7 +25,18 @@ h1 { margin: 0 auto 0 0; font: italic 700 1.7rem / 1.3 var(--font-heading) }
 
 main { display: grid; min-height: 39rem; grid-template: "tools stage notebook" auto / 8.5rem minmax(0, 1fr) 20rem; gap: 1rem }
 
-.stage { grid-area: stage; display: grid; grid-template-columns: minmax(0, 1fr); gap: 0.5rem; align-content: start }
+/* The map is as wide as the stage, so this limit keeps all of its height in the window. */
+.stage {
+  --widest: calc((100svh - 1rem) * 17 / 12.1);
+  grid-area: stage;
+  justify-self: center;
+  width: 100%;
+  max-width: var(--widest);
+  display: grid;
+  grid-template-columns: minmax(0, 1fr);
+  gap: 0.5rem;
+  align-content: start;
+}
 
 #map {
   display: block;
@@ -66,6 +77,11 @@ main { display: grid; min-height: 39rem; grid-template: "tools stage notebook" a
   .page { padding: 0.5rem }
 
   main { grid-template: "stage" "tools" "notebook" / minmax(0, 1fr); gap: 0.6rem }
+
+  /* A finger on the map builds, so it needs a strip elsewhere to scroll from. That's 44 pixels, and
+     a few more since a touch snaps to the map. It's at the sides, unless there's ample room above
+     and below. */
+  .stage { max-width: max(min(100% - 2 * 48px, var(--widest)), (100svh - 2 * 96px) * 17 / 12.1) }
 }
 
 @media (max-width: 44rem) {

@@ -13,34 +13,24 @@ fn open_by_touch(width: Int, height: Int) -> BrowserTab {
   tab
 }
 
-// The middle of a strip of the window that's off the map, and at least 44 pixels across.
-fn spot_off_map(tab: BrowserTab, width: F64, height: F64) -> (F64, F64)? {
-  map = tab.bounding_box(css("#map"))
-  if map.x >= 44.0 { return (22.0, height / 2.0) }
-  if map.y >= 44.0 { return (width / 2.0, 22.0) }
-  if map.y + map.height <= height - 44.0 { return (width / 2.0, height - 22.0) }
-  none
-}
-
-// One finger goes this far down the window, from a spot off the map.
-fn swipe(tab: BrowserTab, width: Int, height: Int, down: F64) {
-  spot = spot_off_map(tab, F64(width), F64(height))
-  expect spot is not none
-  (x, y) = spot else return
-  top = tab.bounding_box(css("body")).y
-  tab.finger_down(css("body"), x, y - top)
-  tab.finger_move(css("body"), x, y - top + down)
+// One finger goes this far down the window, at the inner edge of the strip beside the map.
+fn swipe(tab: BrowserTab, height: F64, down: F64) {
+  start = height / 2.0 - tab.bounding_box(css("body")).y
+  expect tab.bounding_box(css("#map")).x > 44.0
+  tab.finger_down(css("body"), 44.0, start)
+  tab.finger_move(css("body"), 44.0, start + down)
   tab.finger_up()
 }
 
-fn swipe_to(tab: BrowserTab, width: Int, height: Int, target: Str) {
-  for _ in 0..30 {
+fn swipe_to(tab: BrowserTab, height: F64, target: Str) {
+  var swipes = 0
+  loop {
     box = tab.bounding_box(target)
-    if 0.0 <= box.y and box.y + box.height <= F64(height) { return }
-    swipe(tab, width, height, if box.y < 0.0 { 80.0 } else { -80.0 })
+    if 0.0 <= box.y and box.y + box.height <= height { return }
+    expect swipes < 20
+    swipe(tab, height, if box.y < 0.0 { 150.0 } else { -150.0 })
+    swipes += 1
   }
-
-  expect "{target} is out of reach" == ""
 }
 
 test "held sideways, one finger scrolls to the tools and back, and builds nothing" {
@@ -48,9 +38,9 @@ test "held sideways, one finger scrolls to the tools and back, and builds nothin
   (width, height) = each((844, 390), (667, 375), (1024, 768))
   tab = open_by_touch(width, height)
   expect tab.bounding_box(css("#map")).height <= F64(height)
-  for target in ["Undo", "Biscuit’s diary", "Tree"] { swipe_to(tab, width, height, target) }
+  for target in ["Undo", "Biscuit’s diary", "Tree"] { swipe_to(tab, F64(height), target) }
   tab.tap("Tree")
-  swipe_to(tab, width, height, "Let Biscuit out")
+  swipe_to(tab, F64(height), "Let Biscuit out")
   expect tab.is_disabled("Undo")
 
   pixel = pixel_of(tab, 5.0, 9.0)
@@ -63,11 +53,11 @@ test "held sideways, one finger scrolls to the tools and back, and builds nothin
 }
 
 // Room above and below the map is split by scrolling, so it takes twice as much as room beside it.
-test "in any window the whole map fits, and leaves a strip to scroll from" (seed: u32) {
+test "in any window the whole map fits, and leaves a strip to scroll from" {
   set_time_limit(120s)
-  var dice = random.new(seed)
+  var dice = random.new(0)
   tab = open_by_touch(390, 800)
-  for _ in 0..40 {
+  for _ in 0..80 {
     (width, height) = (360 + dice.below(1100), 260 + dice.below(800))
     tab.resize(width, height)
     map = tab.bounding_box(css("#map"))

@@ -59,6 +59,15 @@ test "a tag's type is at least 9 pixels on a phone, and 0.21 of a cell in a wide
   expect (type_size(tab, 6) / cell_width).is_near(0.21, 0.02)
 }
 
+test "a tag's type is at least 9 pixels where the window's height shrinks the map" with test_tabs {
+  set_time_limit(120s)
+  tab = open_clearing(["k.......", "........", "......A."])
+  for (width, height) in [(844, 390), (667, 375), (1024, 768), (1200, 400)] {
+    tab.resize(width, height)
+    expect type_size(tab, 6) >= 9.0
+  }
+}
+
 test "on a phone, the tags in the top corners keep off the map's edges and the time of day"
     with test_tabs {
   set_time_limit(120s)

@@ -13,7 +13,7 @@
 
 /* Where room is short, the buttons for speed keep only their icons. */
 @container (max-width: 42rem) {
-  .ghost { gap: 0; font-size: 0 }
+  .ghost { gap: 0; padding-inline: 0.55rem; font-size: 0 }
 
   .ghost :global(svg) { width: 1.1rem; height: 1.1rem }
 }

@@ -12,9 +12,9 @@ import ../workshop
 // A hidden tab gets no frames, so a longer gap counts as this many seconds.
 const longest_frame = 0.5
 
-// Name tags are enlarged only in style.css's narrow layout, where the map is as wide as the window.
+// Name tags are enlarged only where style.css shrinks the map, for a narrow window or a very low one.
 fn name_size_on(canvas: HTMLCanvasElement) -> F64 {
-  if not Window.matches_media("(max-width: 66rem)") { return names.usual_size }
+  if not Window.matches_media("(max-width: 66rem), (max-height: 28rem)") { return names.usual_size }
   names.readable_size(F64(canvas.client_width))
 }
 
