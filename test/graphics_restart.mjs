@@ -1,0 +1,77 @@
+#!/usr/bin/env node
+// Restarts Chromium's graphics under the built page, which a page test can't do.
+import assert from "node:assert/strict"
+import fs from "node:fs"
+import { chromium, until, withPage } from "./support/chromium.mjs"
+
+if (!chromium) {
+  fs.writeFileSync(process.env.SKIP_FILE, "Chromium wasn't found.")
+  process.exit(0)
+}
+
+function countRestorations() {
+  window.restorations = 0
+  addEventListener("contextrestored", event => restorations += event.target.id === "map", true)
+}
+
+// Each canvas is copied before it's read, since Chromium stops accelerating one that's read.
+async function readPictures() {
+  for (let frames = 0; frames < 2; frames++) await new Promise(requestAnimationFrame)
+  return [...document.querySelectorAll("canvas")].map(canvas => {
+    const pen = new OffscreenCanvas(96, 96).getContext("2d", { willReadFrequently: true })
+    pen.drawImage(canvas, 0, 0, 96, 96)
+    const name = canvas.id || canvas.ariaLabel || canvas.parentElement.innerText
+    return { name, pixels: pen.getImageData(0, 0, 96, 96).data.join() }
+  })
+}
+
+await withPage(countRestorations, async ({ toBrowser, toPage, run }) => {
+  const click = label => run(label => {
+    [...document.querySelectorAll("button")].find(each => each.textContent.trim() === label).click()
+  }, label)
+
+  async function clickCell(column, row) {
+    const map = await run(() => document.querySelector("#map").getBoundingClientRect().toJSON())
+    const [x, y] = [map.x + (column + 1) * map.width / 17, map.y + (row + 1.25) * map.width / 17]
+    for (const type of ["mousePressed", "mouseReleased"]) {
+      await toPage("Input.dispatchMouseEvent", { type, x, y, button: "left", clickCount: 1 })
+    }
+
+    await toPage("Input.dispatchMouseEvent", { type: "mouseMoved", x: 0, y: 0 })
+  }
+
+  async function restartGraphics() {
+    const before = await run(() => restorations)
+    await toBrowser("Browser.crashGpuProcess")
+    await until("the browser has recovered", async () => await run(() => restorations) > before)
+  }
+
+  async function expectPictures(wanted) {
+    let wrong
+    await until("the pictures are back", async () => {
+      const shown = await run(readPictures)
+      wrong = wanted.filter((picture, i) => picture.pixels !== shown[i].pixels)
+      return wrong.length === 0
+    }).catch(() => assert.fail(`not drawn again: ${wrong.map(each => each.name).join(", ")}`))
+  }
+
+  async function expectToSurvive(mishap) {
+    const [pictures, words] = [await run(readPictures), await run(() => document.body.innerText)]
+    await mishap()
+    await expectPictures(pictures)
+    assert.equal(await run(() => document.body.innerText), words)
+  }
+
+  assert((await run(readPictures)).some(picture => picture.name === "Biscuit the beagle"))
+  await expectToSurvive(restartGraphics)
+
+  // The first tree plays the morning out, and the second is the one to take back.
+  await click("Tree")
+  await clickCell(7, 0)
+  const withoutTree = await run(readPictures)
+  await clickCell(5, 9)
+  assert((await run(readPictures)).some((picture, i) => picture.pixels !== withoutTree[i].pixels))
+  await expectToSurvive(restartGraphics)
+  await click("Undo")
+  await expectPictures(withoutTree)
+})
