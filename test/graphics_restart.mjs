@@ -9,9 +9,25 @@ if (!chromium) {
   process.exit(0)
 }
 
-function countRestorations() {
+// Notes every canvas that's drawn on, whether or not it's in the page.
+function watchCanvases() {
+  window.pens = new Set()
+  const getContext = HTMLCanvasElement.prototype.getContext
+  HTMLCanvasElement.prototype.getContext = function (...options) {
+    const pen = getContext.apply(this, options)
+    pens.add(pen)
+    return pen
+  }
+
   window.restorations = 0
   addEventListener("contextrestored", event => restorations += event.target.id === "map", true)
+}
+
+// What the HTML standard has a browser do to a canvas that it loses and then restores.
+function loseCanvas(number) {
+  const pen = [...pens][number]
+  pen.reset()
+  for (const event of ["contextlost", "contextrestored"]) pen.canvas.dispatchEvent(new Event(event))
 }
 
 // Each canvas is copied before it's read, since Chromium stops accelerating one that's read.
@@ -25,7 +41,7 @@ async function readPictures() {
   })
 }
 
-await withPage(countRestorations, async ({ toBrowser, toPage, run }) => {
+await withPage(watchCanvases, async ({ toBrowser, toPage, run }) => {
   const click = label => run(label => {
     [...document.querySelectorAll("button")].find(each => each.textContent.trim() === label).click()
   }, label)
@@ -63,6 +79,12 @@ await withPage(countRestorations, async ({ toBrowser, toPage, run }) => {
   }
 
   assert((await run(readPictures)).some(picture => picture.name === "Biscuit the beagle"))
+
+  // A browser that's short of memory may take any one canvas, and leave the rest.
+  for (let number = await run(() => pens.size); number-- > 0;) {
+    await expectToSurvive(() => run(loseCanvas, number))
+  }
+
   await expectToSurvive(restartGraphics)
 
   // The first tree plays the morning out, and the second is the one to take back.
