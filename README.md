@@ -4,6 +4,7 @@ A village that's scored entirely by its smells. Residents carry scents from door
 
     stet run --watch    # serves the page, with Node 22.15 or later
     stet test           # the page tests need Chromium
+    stet test --scripts # also takes the built page's canvases away, and slow/ crashes a real GPU process
     stet prove
 
 ## Playing
@@ -83,6 +84,7 @@ A *print* is what one footstep leaves of one scent. A *stretch* is the ground be
 - In 80 windows, from 360 by 260 up, the map fits and leaves a strip to scroll from. At three sideways sizes, emulated swipes reach the tools and come back, and build nothing.
 - On a phone, name tags stay inside the map and clear of each other, in generated crowds of buildings.
 - Each puzzle can be solved. Examples cover the tools, planning by pointer and by keys, saving, links, and what the page does and shows.
+- Every picture comes back after any one canvas is lost, or all of them, and after a real crash of Chromium's GPU process.
 - Tests read the ground, the ribbons with their lanes and thinning, the dotted routes, the name tags, the paw prints, the "?" and the beagle back from the canvas. The other drawing was checked by eye.
 
 ### Checked as it runs
@@ -105,6 +107,7 @@ A cell is dug up only once the morning is over (`Round.dig_up`). The page plays 
 - Your own Undo steps wait for you while a puzzle is open, unless another tab changes your village or the kept one.
 - A puzzle's card says "Solved" only while the map shows the village whose morning solved it. The Puzzles menu remembers it for good.
 - The whole map fits in the window. One finger on the map builds, so wherever the page is scrolled, a strip at least 44 pixels across is in view beside, above or below it, to scroll from.
+- If the browser's graphics restart, every picture is drawn again, and the village, the morning and Undo are untouched.
 - In a narrow or very low window, name tags grow so that their type is at least 9 pixels. They then move as far as it takes to stay inside the map, and clear of each other and of the time of day.
 - Of two scents that are just as strong, he takes the one that was laid first. The diary may still call the one that won the tie "stronger".
 - Turning off after a stronger scent, or being called in for breakfast, isn't losing a trail, and gets no chapter.

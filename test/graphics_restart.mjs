@@ -1,5 +1,6 @@
 #!/usr/bin/env node
-// Restarts Chromium's graphics under the built page, which a page test can't do.
+// Takes the built page's canvases away and gives them back, which a page test can't do. With --crash
+// it also crashes Chromium's GPU process, on a GPU that's drawn in software, and that takes minutes.
 import assert from "node:assert/strict"
 import fs from "node:fs"
 import { chromium, until, withPage } from "./support/chromium.mjs"
@@ -8,6 +9,12 @@ if (!chromium) {
   fs.writeFileSync(process.env.SKIP_FILE, "Chromium wasn't found.")
   process.exit(0)
 }
+
+const crashes = process.argv.includes("--crash")
+const gpuFlags = [
+  "--enable-gpu", "--use-angle=swiftshader", "--ignore-gpu-blocklist", "--enable-gpu-rasterization",
+  "--disable-gpu-process-crash-limit",
+]
 
 // Notes every canvas that's drawn on, whether or not it's in the page.
 function watchCanvases() {
@@ -37,11 +44,17 @@ async function readPictures() {
     const pen = new OffscreenCanvas(96, 96).getContext("2d", { willReadFrequently: true })
     pen.drawImage(canvas, 0, 0, 96, 96)
     const name = canvas.id || canvas.ariaLabel || canvas.parentElement.innerText
-    return { name, pixels: pen.getImageData(0, 0, 96, 96).data.join() }
+    return { name, pixels: [...pen.getImageData(0, 0, 96, 96).data] }
   })
 }
 
-await withPage(watchCanvases, async ({ toBrowser, toPage, run }) => {
+// The GPU may round a smoothed edge differently from one drawing to the next, by 1 or 2 in 255.
+function looksSame(a, b) {
+  return a.pixels.every((level, i) => Math.abs(level - b.pixels[i]) <= (crashes ? 4 : 0))
+}
+
+await withPage(crashes ? gpuFlags : [], watchCanvases, async ({ toBrowser, toPage, run }) => {
+  const canvases = await run(() => [...Array(pens.size).keys()])
   const click = label => run(label => {
     [...document.querySelectorAll("button")].find(each => each.textContent.trim() === label).click()
   }, label)
@@ -58,7 +71,12 @@ await withPage(watchCanvases, async ({ toBrowser, toPage, run }) => {
 
   async function restartGraphics() {
     const before = await run(() => restorations)
-    await toBrowser("Browser.crashGpuProcess")
+    if (crashes) {
+      await toBrowser("Browser.crashGpuProcess")
+    } else {
+      for (const number of canvases) await run(loseCanvas, number)
+    }
+
     await until("the browser has recovered", async () => await run(() => restorations) > before)
   }
 
@@ -66,7 +84,7 @@ await withPage(watchCanvases, async ({ toBrowser, toPage, run }) => {
     let wrong
     await until("the pictures are back", async () => {
       const shown = await run(readPictures)
-      wrong = wanted.filter((picture, i) => picture.pixels !== shown[i].pixels)
+      wrong = wanted.filter((picture, i) => !looksSame(picture, shown[i]))
       return wrong.length === 0
     }).catch(() => assert.fail(`not drawn again: ${wrong.map(each => each.name).join(", ")}`))
   }
@@ -81,10 +99,7 @@ await withPage(watchCanvases, async ({ toBrowser, toPage, run }) => {
   assert((await run(readPictures)).some(picture => picture.name === "Biscuit the beagle"))
 
   // A browser that's short of memory may take any one canvas, and leave the rest.
-  for (let number = await run(() => pens.size); number-- > 0;) {
-    await expectToSurvive(() => run(loseCanvas, number))
-  }
-
+  for (const number of canvases) await expectToSurvive(() => run(loseCanvas, number))
   await expectToSurvive(restartGraphics)
 
   // The first tree plays the morning out, and the second is the one to take back.
@@ -92,7 +107,7 @@ await withPage(watchCanvases, async ({ toBrowser, toPage, run }) => {
   await clickCell(7, 0)
   const withoutTree = await run(readPictures)
   await clickCell(5, 9)
-  assert((await run(readPictures)).some((picture, i) => picture.pixels !== withoutTree[i].pixels))
+  assert((await run(readPictures)).some((picture, i) => !looksSame(picture, withoutTree[i])))
   await expectToSurvive(restartGraphics)
   await click("Undo")
   await expectPictures(withoutTree)

@@ -1,4 +1,4 @@
-// Opens the built site in a Chromium whose canvases are accelerated, and drives it by DevTools.
+// Opens the built site in Chromium, and drives it by DevTools.
 import { spawn, spawnSync } from "node:child_process"
 import { once } from "node:events"
 import fs from "node:fs"
@@ -11,8 +11,7 @@ const types = { ".html": "text/html", ".js": "text/javascript", ".css": "text/cs
 
 const flags = [
   "--headless", "--remote-debugging-pipe", "--window-size=1360,1000", "--disable-dev-shm-usage",
-  "--enable-gpu", "--use-angle=swiftshader", "--ignore-gpu-blocklist", "--enable-gpu-rasterization",
-  "--disable-gpu-process-crash-limit", "--force-prefers-reduced-motion",
+  "--force-prefers-reduced-motion",
   // Chromium won't start its sandbox for root.
   ...(process.getuid() === 0 ? ["--no-sandbox"] : []),
 ]
@@ -44,7 +43,7 @@ function connect(browser) {
 }
 
 export async function until(what, isSo) {
-  const deadline = Date.now() + 30_000
+  const deadline = Date.now() + 60_000
   while (!await isSo()) {
     if (Date.now() > deadline) throw Error(`gave up waiting until ${what}`)
     await sleep(200)
@@ -52,12 +51,13 @@ export async function until(what, isSo) {
 }
 
 // `prelude` runs in the page before its own scripts.
-export async function withPage(prelude, steps) {
+export async function withPage(moreFlags, prelude, steps) {
   const server = http.createServer(serve).listen(0, "127.0.0.1")
   await once(server, "listening")
   const profile = fs.mkdtempSync(path.join(os.tmpdir(), "beagle-"))
   const stdio = ["ignore", "ignore", "ignore", "pipe", "pipe"]
-  const browser = spawn(chromium, [...flags, `--user-data-dir=${profile}`], { stdio, timeout: 240_000 })
+  const allFlags = [...flags, ...moreFlags, `--user-data-dir=${profile}`]
+  const browser = spawn(chromium, allFlags, { stdio, timeout: 400_000 })
   const exited = once(browser, "exit")
   try {
     const toBrowser = connect(browser)

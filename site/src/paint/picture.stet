@@ -15,7 +15,9 @@ import ./space { center }
 import ./weather
 
 // The ground takes thousands of strokes, so it's kept on a second canvas until the village changes.
-pub type Easel { front: Brush, backdrop: Brush, backdrop_shows: Village? = none }
+pub type Easel { front: Brush, backdrop: Brush }
+
+var backdrop_shows: Village? = none
 
 pub fn Easel.on(canvas: HTMLCanvasElement) -> Easel? {
   spare = try document.create_element("canvas").as<HTMLCanvasElement>()
@@ -26,14 +28,21 @@ fn brush_for(canvas: HTMLCanvasElement) -> Brush? {
   canvas.width = try (space.width * space.pixels_per_unit).to_int()
   canvas.height = try (space.height * space.pixels_per_unit).to_int()
   pen = try canvas.get_context("2d")
-  pen.scale(space.pixels_per_unit, space.pixels_per_unit)
+  start_afresh(pen)
+  canvas.on_contextrestored(_ => start_afresh(pen))
   Brush { pen }
 }
 
-pub fn Easel.draw(edit self, scene: Scene) {
-  if @backdrop_shows != scene.village {
+// A canvas that the browser has lost and given back is like a new one: blank, and not to scale.
+fn start_afresh(pen: CanvasRenderingContext2D) {
+  pen.set_transform(space.pixels_per_unit, 0, 0, space.pixels_per_unit, 0, 0)
+  @backdrop_shows = none
+}
+
+pub fn Easel.draw(self, scene: Scene) {
+  if picture.backdrop_shows != scene.village {
     ground.draw(@backdrop, scene.village)
-    @backdrop_shows = scene.village
+    picture.backdrop_shows = scene.village
   }
 
   @front.pen.draw_image(@backdrop.pen.canvas, 0, 0, space.width, space.height)

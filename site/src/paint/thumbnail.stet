@@ -17,14 +17,25 @@ fn brush_for(canvas: HTMLCanvasElement, pixels: Int) -> Brush? {
   Brush { pen }
 }
 
-pub fn portrait(canvas: HTMLCanvasElement) {
+// These two draw their pictures again if the browser loses the canvas, since it comes back blank.
+pub fn show_portrait(canvas: HTMLCanvasElement) {
+  draw_portrait(canvas)
+  canvas.on_contextrestored(_ => draw_portrait(canvas))
+}
+
+pub fn show_tool(canvas: HTMLCanvasElement, tool: Tool) {
+  draw_tool(canvas, tool)
+  canvas.on_contextrestored(_ => draw_tool(canvas, tool))
+}
+
+fn draw_portrait(canvas: HTMLCanvasElement) {
   brush = brush_for(canvas, 360) else return
   brush.dot(0.0, 0.0, 0.5, "#a3cc74")
   brush.pen.translate(-0.05, 0.25)
   beagle.draw(brush, :waiting, 0.0)
 }
 
-pub fn draw(canvas: HTMLCanvasElement, tool: Tool) {
+fn draw_tool(canvas: HTMLCanvasElement, tool: Tool) {
   tile = tool.tile(Village(0)) else return
   brush = brush_for(canvas, 96) else return
   match tile {

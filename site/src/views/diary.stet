@@ -50,7 +50,7 @@ view Welcome() {
       class="portrait"
       role="img"
       aria-label="Biscuit the beagle"
-      on.mount={thumbnail.portrait(element)}
+      on.mount={thumbnail.show_portrait(element)}
     ></canvas>
     <p class="aside">"This is Biscuit. To him, a village is a record of who went where."</p>
   }

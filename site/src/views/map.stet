@@ -12,14 +12,15 @@ import ../workshop
 // A hidden tab gets no frames, so a longer gap counts as this many seconds.
 const longest_frame = 0.5
 
-// Name tags are enlarged only where style.css shrinks the map, for a narrow window or a very low one.
+// Name tags are enlarged only where style.css shrinks the map, for a narrow window or a very low
+// one.
 fn name_size_on(canvas: HTMLCanvasElement) -> F64 {
   if not Window.matches_media("(max-width: 66rem), (max-height: 28rem)") { return names.usual_size }
   names.readable_size(F64(canvas.client_width))
 }
 
 fn animate(canvas: HTMLCanvasElement) {
-  var easel = Easel.on(canvas) else return
+  easel = Easel.on(canvas) else return
   var last_frame = await Window.next_frame()
   loop {
     is_calm = Window.matches_media("(prefers-reduced-motion: reduce)")

@@ -22,7 +22,7 @@ pub view Toolbox() {
           else => <canvas
             class="picture"
             aria-hidden="true"
-            on.mount={thumbnail.draw(element, tool)}
+            on.mount={thumbnail.show_tool(element, tool)}
           ></canvas>
         }
         {tool.title}
