@@ -66,6 +66,23 @@ test "a stroke stops where the budget runs out" {
   expect text_of(tab, ".brief b") == "0 changes left" and tab.count(css(".toast")) == 1
 }
 
+test "a drag skips the cells that are refused, and goes on from there" {
+  set_time_limit(120s)
+  tab = open_puzzle("6. The scenic route")
+  for x in 3..=5 { use_tool(tab, "Tree", [(x, 2)]) }
+  (cobbles, tree) = ("On these cobbles", "Under this tree")
+  use_tool(tab, "Cobbles", [(3, 2), (3, 3), (4, 3), (5, 3)])
+  expect [3, 4, 5].map(x => name_at(tab, x, 2)) == [cobbles, tree, tree]
+  tab.click("Undo")
+  use_tool(tab, "Cobbles", [(3, 2), (3, 3), (4, 3), (5, 3), (5, 2)])
+  expect [3, 4, 5].map(x => name_at(tab, x, 2)) == [cobbles, tree, cobbles]
+
+  // The cell that it begins on may be refused too.
+  tab.click("Undo")
+  use_tool(tab, "Cobbles", [(4, 1), (4, 2)])
+  expect [1, 2].map(y => name_at(tab, 4, y)) == ["On this lawn", cobbles]
+}
+
 test "a puzzle's own buildings stay put, but the new home can be moved" {
   tab = open_puzzle("4. A new neighbor")
   use_tool(tab, "Home", [(1, 3), (1, 6)])
