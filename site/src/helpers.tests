@@ -2,6 +2,7 @@ import test_tabs { BrowserTab, TestColor, becomes_true, css, open_blank_tab, wai
 import ./rules/helpers { clearing }
 import ./rules/sketch
 import ./rules/source { Source }
+import ./rules/village { Village }
 
 pub fn open_page(address: Str = "/", browser: Str = "tab") -> BrowserTab {
   tab = open_blank_tab(browser: browser)
@@ -77,6 +78,12 @@ pub fn use_tool(tab: BrowserTab, tool: Str, cells: [(Int, Int)]) {
 pub fn choose_village(tab: BrowserTab, item: Str) {
   tab.click("My village")
   tab.click(item)
+}
+
+// The whole of the village that's open, read from its link.
+pub fn shown_in(tab: BrowserTab) -> Village? {
+  tab.click("Share")
+  sketch.parse_link(try tab.copied()?.cut('=').1)
 }
 
 // What the page calls a cell when it's pointed at.

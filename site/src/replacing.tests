@@ -1,6 +1,6 @@
 import random
 import test_tabs { BrowserTab, css, wait }
-import ./helpers { choose_village, name_at, open_clearing, open_page, set_hour, use_tool }
+import ./helpers { choose_village, name_at, open_clearing, open_page, set_hour, shown_in, use_tool }
 import ./rules/first_village { first_village }
 import ./rules/helpers as villages
 import ./rules/plan { Plan }
@@ -8,12 +8,6 @@ import ./rules/sketch
 import ./rules/village { Village }
 
 with test_tabs
-
-// The whole of the village that's open, read from its link.
-fn shown_in(tab: BrowserTab) -> Village? {
-  tab.click("Share")
-  sketch.parse_link(try tab.copied()?.cut('=').1)
-}
 
 fn can_bring_back(tab: BrowserTab) -> Bool {
   tab.click("My village")
