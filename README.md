@@ -81,6 +81,7 @@ A *print* is what one footstep leaves of one scent. A *stretch* is the ground be
 - Each reason that the diary gives for a miss is true of that morning, except that "a stronger scent" may be one that won a tie.
 - With no new footstep, a ribbon only narrows. It sways, but its twists keep their places. The nose's view draws all ribbons wider.
 - Drawn sessions of building, planning, replacing, undoing, reloading and changing tabs are compared with a plain model of the kept village.
+- Drawn drags in a puzzle are compared with a plain model, which changes just the cells that are crossed and that the budget allows.
 - In 80 windows, from 360 by 260 up, the map fits and leaves a strip to scroll from. At three sideways sizes, emulated swipes reach the tools and come back, and build nothing.
 - On a phone, name tags stay inside the map and clear of each other, in generated crowds of buildings.
 - Each puzzle can be solved. Examples cover the tools, planning by pointer and by keys, saving, links, and what the page does and shows.
@@ -105,6 +106,7 @@ A cell is dug up only once the morning is over (`Round.dig_up`). The page plays 
 - The first village with its map and its errands unchanged, and a field with only lawn and the kennel, are never kept, and leave the kept one in place. So does replacing a village with an identical one.
 - Undo and Redo take a replacement as one step, with what it did to the kept village. Building and puzzles never touch that.
 - Your own Undo steps wait for you while a puzzle is open, unless another tab changes your village or the kept one.
+- A cell that a puzzle refuses is skipped, even if the drag began there, and the drag goes on from it.
 - A puzzle's card says "Solved" only while the map shows the village whose morning solved it. The Puzzles menu remembers it for good.
 - The whole map fits in the window. One finger on the map builds, so wherever the page is scrolled, a strip at least 44 pixels across is in view beside, above or below it, to scroll from.
 - If the browser's graphics restart, every picture is drawn again, and the village, the morning and Undo are untouched.

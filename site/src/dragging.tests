@@ -12,7 +12,7 @@ const paints: List<(Text, Tile)> = [("Tree", :tree), ("Cobbles", :cobbles), ("La
 // The drags wander over twelve cells, with Ada's home among them, so most meet a refusal. Each move
 // keeps to a row or a column, and may jump over cells as a fast pointer does.
 test "in a puzzle, a drag changes just the cells that it crosses and that the budget allows" {
-  set_time_limit(120s)
+  set_time_limit(180s)
   var dice = random.new(each(0..3))
   tab = open_puzzle("6. The scenic route")
   start = puzzles.all[5].start

@@ -70,7 +70,8 @@ pub fn press(cell: Cell) {
   if work is :carry(_) and venue.puzzle?.start.at(cell).is_building() == true {
     complain(words.refusal(:fixed_building))
   } else {
-    propose(Stroke(@built, work, cell, puzzle_start: venue.puzzle?.start))
+    var begun = Stroke(@built, work, cell, puzzle_start: venue.puzzle?.start)
+    propose(edit begun)
   }
 }
 
@@ -84,13 +85,15 @@ pub fn point_at(target: Cell?) {
   way: List<Cell> = if was_off_map { [goal] } else { current.way_to(goal) }
   for cell in way {
     longer.reach(cell)
-    propose(longer)
+    propose(edit longer)
   }
 }
 
-fn propose(proposed: Stroke) {
+// If a puzzle refuses the stroke's latest cell, that cell is skipped, and it goes on from there.
+fn propose(edit proposed: Stroke) {
   if venue.puzzle?.refusal(proposed.after) is some(refusal) {
-    return complain(words.refusal(refusal))
+    complain(words.refusal(refusal))
+    proposed.after = @village
   }
 
   // Nobody can walk through a village that's being dug up, so the round is played out first.
