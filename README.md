@@ -2,10 +2,10 @@
 
 A village that's scored entirely by its smells. Residents carry scents from door to door all day, and at dawn Biscuit the beagle follows what's left of their trails. It's a web page that draws on a 2D canvas, written in Stet, whose pages are experimental. It has been tried only in Chromium.
 
-    stet run --watch    # serves the page, with Node 22.15 or later
-    stet test           # the page tests need Chromium
-    stet test --scripts # also takes the built page's canvases away, and slow/ crashes a real GPU process
+    stet run --watch            # serves the page, with Node 22.15 or later
+    stet test --scripts         # the page tests and the script need Chromium
     stet prove
+    slow/graphics_restart.sh    # crashes Chromium's GPU process under the page, in about 3 minutes
 
 ## Playing
 

@@ -53,7 +53,7 @@ pub fn Nose.strongest_lead(self, cell: Cell) -> Print? {
   @leads_at(cell).max_by(print => print.strength)
 }
 
-// The cells that have a scent that he could follow.
+// The cells that have a scent that he could follow. One may be listed several times.
 pub fn Nose.scented_cells(self) -> List<Cell> {
   claim every cell: Cell {
     result.has(cell) == any print in @trails.prints { print.cell == cell and @is_lead(print) }
@@ -132,11 +132,14 @@ fn casts_from(village: Village, start: Cell, attempt: Attempt) -> List<Cast> {
   while next < casts.size and casts[next].paces < casting_range {
     // The search ends, since no cell is added twice.
     invariant first_casts <= casts.size <= first_casts + grid.cell_count
+
+    // Nearer cells come first, so a cell that's found again was no farther the first time.
     invariant every cast in casts { next == casts.size or cast.paces <= casts[next].paces + 1 }
     invariant every j in 0..casts.size {
       every i in 0..j { casts[i].paces <= casts[j].paces }
     }
 
+    // The second attempt has every cell beside the start, and beside each that it has crossed.
     invariant every cell: Cell {
       if attempt == :second and can_step(village, start, cell) { reaches(casts, cell, 1) }
     }
@@ -159,17 +162,11 @@ fn casts_from(village: Village, start: Cell, attempt: Attempt) -> List<Cast> {
     spec earlier = casts
     around = open_neighbors(village, cast.cell, attempt)
     for at, cell in around {
-      invariant casts.size >= earlier.size and every i, other in earlier { casts[i] == other }
-      invariant every other in casts { other.paces <= cast.paces + 1 }
       invariant every i in earlier.size..casts.size { casts[i].paces == cast.paces + 1 }
       invariant every seen in around[..at] { reaches(casts, seen, cast.paces + 1) }
 
       if casts.any(other => other.cell == cell) { continue }
       casts.push(Cast { cell, first_step: cast.first_step, paces: cast.paces + 1 })
-    }
-
-    prove every cell: Cell {
-      if attempt == :second and can_step(village, cast.cell, cell) { around.has(cell) }
     }
 
     proof pigeonhole_in_range(casts[first_casts..], added => added.cell, 0, grid.cell_count)

@@ -61,14 +61,10 @@ pub fn shortest_way(village: Village, avoided: [Cell], start: Cell) -> List<Cell
       if wider[cell] is some(way) {
         leads_home(village, avoided, cell, way) and way.size <= paces + 1
       }
-    } by {
-      prove wider[cell] == way_from(village, avoided, ways, cell)
     }
 
     prove every cell: Cell {
       if ways[cell] is none and wider[cell] is some(way) { way.size == paces + 1 }
-    } by {
-      prove wider[cell] == way_from(village, avoided, ways, cell)
     }
 
     prove every cell: Cell { ways[cell] is none or wider[cell] == ways[cell] }
