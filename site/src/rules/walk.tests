@@ -185,14 +185,32 @@ test "wherever the strongest scents lead on to a source, he follows them there" 
   var walk = at_dawn(each(scattered(seed), scattered_over([:lawn], seed)))
   prints = walk.nose.trails.prints.filter(print => print.strength > 0)
   prints_at = List.filled_by(grid.cell_count, cell => prints.filter(print => print.cell == cell))
+
+  // The paces back into each door that he has left along its own scent, since his last find.
+  var ways_back_in = List<List<Cell>>()
   while not walk.is_over and walk.paces() < 120 {
     way = way_to_a_source(walk, prints_at)
-    score = walk.score()
+    (start, score, lead) = (walk.cell, walk.score(), walk.nose.strongest_lead(walk.cell))
     walk.advance()
-    if way is some(cells) {
+    if way is some(cells) and not ways_back_in.has(([start] + cells)[cells.size - 1..]) {
       expect walk.cell == cells[0] and (walk.score() > score) == (cells.size == 1)
     }
+
+    if lead is some(print) and walk.nose.village.at(start) == :door(print.scent) {
+      ways_back_in.push([walk.cell, start])
+    }
+
+    if walk.score() > score { ways_back_in.clear() }
   }
+}
+
+// He casts up to Ada's door, where only her lavender is left to follow. A pace later, its strongest
+// print leads straight back in.
+test "a stretch that he follows out of its scent's own door is closed like any other" {
+  village = scattered(1207621464)
+  walk = morning_in(village)
+  expect village.door_of(:ada) == 6 and walk.cells_behind[48..52] == [5, 6, 7, 23]
+  expect walk.missed().has(:ada)
 }
 
 // A plain model of a morning, from README.md. It shares no code with Walk, Nose or Tally.
