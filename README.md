@@ -7,10 +7,6 @@ A village that's scored entirely by its smells. Residents carry scents from door
     stet prove
     slow/graphics_restart.sh    # crashes Chromium's GPU process under the page, in about 3 minutes
 
-## An open question
-
-**Should he score a door that he has left along its own scent?** He can cast up to Ada's door, which doesn't score it, and find that her lavender is the strongest scent there. He follows it out, which closes that stretch, so he can't follow it back in, and he may miss her though her trail is whole. That's what the second cast and the closing of stretches give together, and it's what he does today. It cost him the source in 44 of 30,000 generated villages, none of which scores less than it did before he cast twice. Leaving the way back in open would be a new exception to the closing of stretches.
-
 ## Playing
 
 Press **Let Biscuit out** and watch. Then change the village with the tools, and press **Start a new day** to see what he makes of it.
@@ -81,7 +77,7 @@ A *print* is what one footstep leaves of one scent. A *stretch* is the ground be
 - A village with drawn errands reads back the same from its link and from its saved text, and the link is refused wherever it's cut.
 - With the usual errands, 40 generated villages and the puzzles have the paces and the scores that were recorded before errands could be planned, up to where a first cast finds nothing.
 - Up to there, 80 generated mornings, the first village and the puzzles go through the cells that were recorded before he could trot home, for the same scores, and the rest of the morning lowers none. Every single use of a puzzle's first tool that solved it then still does. For Bath day, the one puzzle that another find could spoil, those are all of its answers.
-- Wherever the strongest scents lead over dry ground to a source, he follows them all the way there, unless breakfast comes first. So a closed stretch only turns him from a circle or a dead end. The circle may be one out of a source's own door and back in, as in the open question above.
+- Wherever the strongest scents lead over dry ground to a source, he follows them all the way there, unless breakfast comes first. So a closed stretch only turns him from a circle or a dead end. The circle may be one out of a source's own door and back in.
 - Each reason that the diary gives for a miss is true of that morning, except that "a stronger scent" may be one that won a tie.
 - With no new footstep, a ribbon only narrows. It sways, but its twists keep their places. The nose's view draws all ribbons wider.
 - Drawn sessions of building, planning, replacing, undoing, reloading and changing tabs are compared with a plain model of the kept village.
@@ -99,6 +95,7 @@ A cell is dug up only once the morning is over (`Round.dig_up`). The page plays 
 ## More rules
 
 - The fork rule has two exceptions. He won't follow a scent into water, or over the same ground twice with no find in between.
+- A stretch that he follows out of its scent's own door closes like any other, so he may miss that source.
 - When there's no scent to follow, he casts about for one within three paces, over lawns, cobbles and bridges. If that finds none, he casts a second time, and may cross his kennel, and go up to a door but not through one. Coming to a door that way doesn't score it. He starts with the first cast again at each pace, and turns for home when both find nothing.
 - A trail is lost "at the water's edge" if its scent came to his cell out of a stream, and otherwise "where the trail had faded" if none of it is left on his cell. In every other loss he "gave up", and the diary leaves that out if the scent has a chapter already.
 - Chapters in a row with the same headline show as one entry, with their count and their total paces.
