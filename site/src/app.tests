@@ -67,6 +67,18 @@ test "the shortcuts run the day, and the nose's view comes and goes with the bea
   expect tab.attribute(css(".nose"), "aria-pressed") == "true"
 }
 
+test "at breakfast P begins a new day, a second P pauses it, and S skips to a dawn that waits" {
+  tab = open_page()
+  tab.click("Skip to breakfast")
+  for _ in 0..2 { tab.press("p") }
+  expect text_of(tab, ".play, .score, .verdict") == "Carry on | Score: 0 | Points so far"
+  expect text_of(tab, ".leaf p")
+    == "The villagers are on their errands, and Biscuit is asleep. His turn comes at dawn."
+  tab.press("s")
+  wait(2s)
+  expect text_of(tab, ".play, .time") == "Let Biscuit out | Dawn"
+}
+
 test "undoing in the middle of a stroke takes back only that stroke" {
   tab = open_page()
   use_tool(tab, "Tree", [(5, 8)])

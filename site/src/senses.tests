@@ -1,5 +1,8 @@
 import test_tabs { wait }
-import ./helpers { color_of, open_clearing, open_page, shows_color, stripe_of, wait_for_paint }
+import ./helpers {
+  color_of, open_clearing, open_page, play_a_day, shows_color, stripe_of, text_of, use_tool,
+  wait_for_paint,
+}
 
 with test_tabs
 
@@ -22,6 +25,20 @@ test "a scent's ribbon shows where it was carried, and nowhere else" {
   expect not shows_color(tab, 5, 2, Source.butcher.color)
   expect not shows_color(tab, 5, 1, Source.bakery.color)
   tab.click("warm bread")
+  wait_for_paint()
+  expect shows_color(tab, 5, 1, Source.bakery.color)
+}
+
+test "a scent stays picked out until a day begins without its source" {
+  set_time_limit(120s)
+  pressed = ".legend [aria-pressed=true]"
+  tab = open_page()
+  tab.click("herring")
+  use_tool(tab, "Clear", [(14, 8)])
+  expect text_of(tab, pressed) == "herring"
+  play_a_day(tab)
+  expect text_of(tab, ".score, p.progress") == "Score: 187 | 6 of 6 traced · 56 of 120 paces"
+  expect not tab.is_visible("herring") and text_of(tab, pressed) == ""
   wait_for_paint()
   expect shows_color(tab, 5, 1, Source.bakery.color)
 }

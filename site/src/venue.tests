@@ -1,7 +1,9 @@
-import test_tabs { BrowserTab, css, wait }
+import test_tabs { BrowserTab, becomes_true, css, wait }
 import ./helpers {
-  name_at, open_clearing, open_page, open_puzzle, play_a_day, press_along, text_of, use_tool,
+  name_at, open_clearing, open_page, open_puzzle, play_a_day, press_along, shown_in, text_of,
+  use_tool,
 }
+import ./rules/first_village { first_village }
 
 with test_tabs
 
@@ -19,6 +21,22 @@ test "a wrong answer can be tried again, and a right one is remembered" {
   expect text_of(tab, ".brief h2, .brief b") == "2. Cold stone | 2 changes left"
   tab.reload()
   expect text_of(tab, "#puzzles") == "Puzzles 1/6"
+}
+
+test "the last puzzle leads back home, and its mornings aren't the player's best" {
+  set_time_limit(120s)
+  tab = open_puzzle("6. The scenic route")
+  tab.click("Skip to breakfast")
+  expect text_of(tab, ".score, .verdict") == "Score: 436 | Worth baying about"
+  for cell in [(2, 2), (14, 5)] { use_tool(tab, "Tree", [cell]) }
+  play_a_day(tab)
+  expect text_of(tab, ".brief b, .scoreboard > *")
+    == "Solved. Good dog! | Score: 626 | Best in show | 10 of 10 traced · 94 of 120 paces"
+  tab.click("Back home")
+  expect text_of(tab, "#puzzles, .time") == "Puzzles 1/6 | Dawn"
+  expect text_of(tab, ".scoreboard > *")
+    == "Score: 0 | Points so far | 0 of 7 traced · 0 of 120 paces"
+  expect name_at(tab, 2, 2) == "On this lawn" and shown_in(tab) == first_village
 }
 
 test "the card stops saying Solved when the answer is undone" {
@@ -89,6 +107,25 @@ test "a puzzle's own buildings stay put, but the new home can be moved" {
   use_tool(tab, "Home", [(3, 7)])
   use_tool(tab, "Home", [(3, 7), (8, 2)])
   expect name_at(tab, 1, 3) == "At Ada’s door" and name_at(tab, 8, 2) == "At Bram’s door"
+}
+
+test "each refusal says why, and a drag that's refused all along is no step of Undo" {
+  set_time_limit(120s)
+  fixed = "This puzzle’s buildings stay where they are."
+  tab = open_puzzle("4. A new neighbor")
+  use_tool(tab, "Home", [(1, 3), (1, 6)])
+  expect tab.is_visible(fixed) and name_at(tab, 1, 3) == "At Ada’s door"
+  expect becomes_true(10s, () => not tab.is_visible(fixed))
+
+  use_tool(tab, "Home", [(12, 3)])
+  expect name_at(tab, 12, 3) == "At Bram’s door"
+  use_tool(tab, "Home", [(5, 8), (6, 8)])
+  expect tab.is_visible("There are no changes left. Undo one to try something else.")
+  expect name_at(tab, 5, 8) == "On this lawn" and name_at(tab, 6, 8) == "On this lawn"
+
+  tab.click("Undo")
+  expect name_at(tab, 12, 3) == "On this lawn"
+  expect text_of(tab, ".brief b") == "1 change left" and tab.is_disabled("Undo")
 }
 
 test "a new home that was put on a tree can be moved, and the tree comes back" {

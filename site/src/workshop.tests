@@ -1,8 +1,10 @@
-import test_tabs { css, wait }
+import test_tabs { BrowserTab, css, wait }
 import ./helpers {
-  color_of, name_at, open_page, pixel_of, play_a_day, point, press_along, text_of, use_tool,
-  wait_for_paint,
+  color_of, name_at, open_page, pixel_of, play_a_day, point, press_along, shown_in, text_of,
+  use_tool, wait_for_paint,
 }
+import ./rules/first_village { first_village }
+import ./rules/helpers as villages
 
 with test_tabs
 
@@ -76,6 +78,30 @@ test "the keys can build too, starting from the kennel" {
   tab.click("Dairy")
   for key in ["right", "right", "up", "enter"] { tab.press_in(css("#map"), key) }
   expect name_at(tab, 5, 7) == "At the dairy"
+}
+
+test "the keys' cursor stops at the edge, and the space bar builds there" {
+  tab = open_page()
+  tab.click("Tree")
+  for _ in 0..5 { tab.press_in(css("#map"), "left") }
+  tab.press_in(css("#map"), "space")
+  expect text_of(tab, ".time, .score") == "Breakfast | Score: 201"
+  expect shown_in(tab)?.differences(first_village) == [villages.at(0, 8)]
+  expect name_at(tab, 0, 8) == "Under this tree"
+}
+
+fn expect_nothing_built(tab: BrowserTab) {
+  expect text_of(tab, ".time") == "Dawn" and tab.is_disabled("Undo")
+  expect shown_in(tab) == first_village
+}
+
+test "clearing the kennel does nothing, and nor does the right button" {
+  tab = open_page()
+  use_tool(tab, "Clear", [(3, 8)])
+  expect_nothing_built(tab)
+  tab.click("Tree")
+  tab.right_click(css("#map"))
+  expect_nothing_built(tab)
 }
 
 test "there are six neighbors, and no more" {

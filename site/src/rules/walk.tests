@@ -81,6 +81,19 @@ test "he casts up to a door, and coming to it that way doesn't score it" {
   expect walk.chapters.map(chapter => chapter.ending) == [:found(12), :found(11)]
 }
 
+test "his fourth pace is a cast up to Ada's door, and his fifth follows her lavender out" {
+  var village = Village(at(3, 8))
+  village.put(at(4, 7), :door(:ada))
+  village.put(at(2, 7), :door(:bakery))
+  village.put(at(3, 7), :cobbles)
+  var walk = at_dawn(village)
+  for _ in 0..4 { walk.advance() }
+  expect walk.cell == at(4, 7) and walk.score() == 11
+  expect walk.nose.strongest_lead(walk.cell)?.scent == :ada
+  walk.advance()
+  expect walk.cell == at(3, 7) and walk.score() == 11
+}
+
 test "with only the bakery's door in reach at dawn, he goes all round the village" {
   walk = morning_in(first_village_with(at(10, 0), :kennel))
   expect (walk.turn?.cell, walk.turn?.paces) == (some(at(1, 6)), some(65))

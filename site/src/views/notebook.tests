@@ -23,6 +23,22 @@ test "the diary tells the first morning, and its points add up to the score" {
   expect text_of(tab, ".missed li") == "Missed the fish stall: he lost its trail."
 }
 
+test "the verdict changes at 250 points, and the best morning outlasts an Undo" {
+  set_time_limit(120s)
+  progress = "7 of 7 traced · 50 of 120 paces"
+  tab = open_page()
+  use_tool(tab, "Move", [(14, 8), (9, 8)])
+  play_a_day(tab)
+  expect text_of(tab, ".scoreboard p") == "Score: 249 | A decent walk | {progress}"
+  use_tool(tab, "Move", [(9, 8), (9, 9)])
+  play_a_day(tab)
+  expect text_of(tab, ".scoreboard p") == "Score: 250 | Tail up, nose down | {progress}"
+  tab.click("Undo")
+  play_a_day(tab)
+  expect text_of(tab, ".scoreboard > *")
+    == "Score: 249 | A decent walk | {progress} | Your best morning: 250"
+}
+
 test "the diary tells of a trail that led round in a circle, which scores nothing" {
   tab = open_clearing(["....~A", ".~K..k", "..S..."])
   tab.click("Skip to breakfast")
