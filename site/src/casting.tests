@@ -1,5 +1,5 @@
 import test_tabs { css }
-import ./helpers { choose_village, open_page, play_a_day, text_of, use_tool }
+import ./helpers { choose_village, open_page, outcome, play_a_day, text_of, use_tool }
 
 with test_tabs
 
@@ -12,8 +12,8 @@ test "he sets off after a scent at the door beside his kennel" {
   play_a_day(tab)
   expect text_of(tab, ".chapters :is(p, b)")
     == "Traced the warm bread to the bakery. | +12 | Traced the lavender to Ada’s door. | +11"
-  expect text_of(tab, ".score, p.progress, .trot")
-    == "Score: 23 | 2 of 2 traced · 4 of 120 paces | Trotted home in 1 pace."
+  expect outcome(tab)
+    == "Breakfast | Score: 23 | 2 of 2 traced · 4 of 120 paces | Trotted home in 1 pace."
 }
 
 test "he sets off after a scent at a door three paces away" {
@@ -23,8 +23,8 @@ test "he sets off after a scent at a door three paces away" {
   play_a_day(tab)
   expect text_of(tab, ".chapters li:first-child :is(p, b)")
     == "Traced the warm bread to the bakery. | +14"
-  expect text_of(tab, ".score, p.progress, .trot")
-    == "Score: 231 | 6 of 7 traced · 80 of 120 paces | Trotted home in 15 paces."
+  expect outcome(tab)
+    == "Breakfast | Score: 231 | 6 of 7 traced · 80 of 120 paces | Trotted home in 15 paces."
 }
 
 test "a door that he casts up to scores nothing, and he may follow its own scent out and miss it" {

@@ -12,15 +12,19 @@ pub fn open_page(address: Str = "/", browser: Str = "tab") -> BrowserTab {
   tab
 }
 
+pub fn link_to(village: Village) -> Text { "/?village={sketch.write_for_link(village)}" }
+
 // Opens a link to a village that has these rows in its top left corner.
-pub fn open_clearing(rows: [Str]) -> BrowserTab {
-  open_page(address: "/?village={sketch.write_for_link(clearing(rows))}")
+pub fn open_clearing(rows: [Str]) -> BrowserTab { open_page(address: link_to(clearing(rows))) }
+
+pub fn choose_puzzle(tab: BrowserTab, title: Str) {
+  tab.click(css("#puzzles"))
+  tab.click(title)
 }
 
 pub fn open_puzzle(title: Str) -> BrowserTab {
   tab = open_page()
-  tab.click(css("#puzzles"))
-  tab.click(title)
+  choose_puzzle(tab, title)
   tab
 }
 
@@ -35,6 +39,15 @@ pub fn color_of(tab: BrowserTab, x: F64, y: F64) -> TestColor {
   tab.color_at(css("#map"), pixel.0, pixel.1)
 }
 
+pub fn hex_of(color: TestColor) -> Text { "#{color.r.hex(2)}{color.g.hex(2)}{color.b.hex(2)}" }
+
+pub fn has_color(tab: BrowserTab, x: F64, y: F64, color: Str) -> Bool {
+  hex_of(color_of(tab, x, y)) == color
+}
+
+// The black of the beagle's back, which tells where he's drawn.
+pub const saddle = "#37302f"
+
 pub fn wait_for_paint() { wait(1100ms) }
 
 pub fn text_of(tab: BrowserTab, selector: Str) -> Text { tab.texts(css(selector)).join(" | ") }
@@ -46,7 +59,7 @@ pub fn stripe_of(tab: BrowserTab, x: Int, y: Int, color: Str) -> List<Int> {
   var stripe = List<Int>()
   for step in 0..50 {
     found = tab.color_at(css("#map"), left, top + (bottom - top) * F64(step) / 50.0)
-    if "#{found.r.hex(2)}{found.g.hex(2)}{found.b.hex(2)}" == color { stripe.push(step) }
+    if hex_of(found) == color { stripe.push(step) }
   }
 
   stripe
@@ -80,10 +93,15 @@ pub fn choose_village(tab: BrowserTab, item: Str) {
   tab.click(item)
 }
 
+// The link that Share copies, without the site's name.
+pub fn link_in(tab: BrowserTab) -> Text {
+  tab.click("Share")
+  "/?{tab.copied()?.cut('?').1 else panic("no link was copied")}"
+}
+
 // The whole of the village that's open, read from its link.
 pub fn shown_in(tab: BrowserTab) -> Village? {
-  tab.click("Share")
-  sketch.parse_link(try tab.copied()?.cut('=').1)
+  sketch.parse_link(try link_in(tab).strip_prefix("/?village="))
 }
 
 // What the page calls a cell when it's pointed at.
@@ -99,6 +117,9 @@ pub fn play_a_day(tab: BrowserTab) {
   tab.click("Skip to dawn")
   tab.click("Skip to breakfast")
 }
+
+// How the morning stands. The line about going home is there only while the diary is open.
+pub fn outcome(tab: BrowserTab) -> Text { text_of(tab, ".time, .score, p.progress, .trot") }
 
 // Watches a day or a morning that's playing, and pauses it once he has taken this many paces.
 pub fn pause_after(tab: BrowserTab, paces: Int) {

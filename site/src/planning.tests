@@ -1,7 +1,8 @@
 // How planning goes with the day, Undo, saving, links and puzzles.
 import test_tabs { BrowserTab, css, wait }
 import ./helpers {
-  choose_village, errands_of, open_page, plan_for, play_a_day, point, set_hour, text_of, use_tool,
+  choose_puzzle, choose_village, errands_of, link_in, open_page, plan_for, play_a_day, point,
+  set_hour, text_of, use_tool,
 }
 
 with test_tabs
@@ -14,11 +15,6 @@ fn with_late_ada() -> BrowserTab {
   tab = open_page()
   set_hour(tab, :ada, 16)
   tab
-}
-
-fn link_in(tab: BrowserTab) -> Text {
-  tab.click("Share")
-  "/?{tab.copied()?.cut('?').1 else panic("no link was copied")}"
 }
 
 fn scents_at(tab: BrowserTab, x: Int, y: Int) -> Text {
@@ -130,8 +126,7 @@ test "a puzzle has the usual errands and no way to change them, and one's own wa
   tab = with_late_ada()
   controls = css(".leaf :is(button, select)")
   expect tab.count(controls) > 0
-  tab.click(css("#puzzles"))
-  tab.click("2. Cold stone")
+  choose_puzzle(tab, "2. Cold stone")
   expect text_of(tab, ".departure") == "Ada leaves at 9:00, with lavender"
   expect tab.count(controls) == 0 and tab.is_visible("A puzzle’s errands can’t be changed.")
   tab.click("Back to my village")

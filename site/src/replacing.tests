@@ -1,6 +1,9 @@
 import random
-import test_tabs { BrowserTab, css, wait }
-import ./helpers { choose_village, name_at, open_clearing, open_page, set_hour, shown_in, use_tool }
+import test_tabs { BrowserTab, wait }
+import ./helpers {
+  choose_puzzle, choose_village, link_to, name_at, open_clearing, open_page, set_hour, shown_in,
+  use_tool,
+}
 import ./rules/first_village { first_village }
 import ./rules/helpers as villages
 import ./rules/plan { Plan }
@@ -16,11 +19,7 @@ fn can_bring_back(tab: BrowserTab) -> Bool {
   is_enabled
 }
 
-fn dairy_village() -> Village {
-  var village = copy first_village
-  village.put(villages.at(5, 8), :door(:dairy))
-  village
-}
+const dairy_village = villages.first_village_with([(villages.at(5, 8), :door(:dairy))])
 
 fn field_with_tree() -> Village {
   var field = Village(first_village.kennel)
@@ -58,17 +57,17 @@ test "an empty field and the first village aren't kept, and leave the kept villa
   choose_village(tab, "Start from an empty field")
   choose_village(tab, "Start from the first village")
   tab.reload()
-  expect bring_back(tab) == dairy_village()
+  expect bring_back(tab) == dairy_village
   expect not can_bring_back(tab)
 }
 
 test "bringing a village back keeps the one that it replaces" {
   set_time_limit(120s)
   tab = replace_dairy_and_plant_tree()
-  expect bring_back(tab) == dairy_village()
+  expect bring_back(tab) == dairy_village
   tab.reload()
   expect bring_back(tab) == field_with_tree()
-  expect bring_back(tab) == dairy_village()
+  expect bring_back(tab) == dairy_village
 }
 
 test "Undo takes back what a replacement did to the kept village" {
@@ -78,7 +77,7 @@ test "Undo takes back what a replacement did to the kept village" {
   tab.click("Undo")
   tab.reload()
   expect shown_in(tab) == field_with_tree()
-  expect bring_back(tab) == dairy_village()
+  expect bring_back(tab) == dairy_village
 }
 
 test "a village that's replaced in one tab can be brought back in another" {
@@ -89,7 +88,7 @@ test "a village that's replaced in one tab can be brought back in another" {
   wait(1s)
   use_tool(first, "Tree", [(0, 1)])
   expect name_at(first, 0, 1) == "Under this tree"
-  expect bring_back(first) == dairy_village()
+  expect bring_back(first) == dairy_village
 }
 
 // The second tab leaves the village as it found it, so only the kept one has changed.
@@ -97,8 +96,7 @@ test "Undo can't erase a village that another tab kept while a puzzle was open h
   set_time_limit(120s)
   first = open_page()
   use_tool(first, "Dairy", [(5, 8)])
-  first.click(css("#puzzles"))
-  first.click("1. Wet paws")
+  choose_puzzle(first, "1. Wet paws")
   second = open_page()
   choose_village(second, "Start from an empty field")
   use_tool(second, "Tree", [(0, 5)])
@@ -119,27 +117,27 @@ test "a replacement that can't be saved doesn't lose the village" {
   tab.set_storage_full(false)
   use_tool(tab, "Tree", [(0, 5)])
   tab.reload()
-  expect bring_back(tab) == dairy_village()
+  expect bring_back(tab) == dairy_village
 }
 
 test "progress opens if it has no kept village, or one that can't be read" {
   set_time_limit(120s)
   tab = open_page()
-  (village, kept) = (sketch.write(dairy_village()), each("", `, "kept": "kk"`))
+  (village, kept) = (sketch.write(dairy_village), each("", `, "kept": "kk"`))
   tab.store(
     :local,
     "progress",
     "\{\"village\": \"{village}\", \"best_score\": 300, \"solved\": [\"Wet paws\"]{kept}}",
   )
   tab.reload()
-  expect shown_in(tab) == dairy_village() and not can_bring_back(tab)
+  expect shown_in(tab) == dairy_village and not can_bring_back(tab)
   expect tab.is_visible("Your best morning: 300") and tab.is_visible("Puzzles 1/6")
 }
 
 test "a friend's errands are saved with their village, and kept and brought back with it" {
   set_time_limit(120s)
   friends = villages.replanned(first_village, 1)
-  tab = open_page(address: "/?village={sketch.write_for_link(friends)}")
+  tab = open_page(address: link_to(friends))
   tab.click("Make it my village")
   tab.reload()
   expect friends != first_village and shown_in(tab) == friends
@@ -152,11 +150,11 @@ test "a friend's errands are saved with their village, and kept and brought back
 test "a save with no errands, or ones that can't be read, has its maps and the usual errands" {
   set_time_limit(120s)
   tab = open_page()
-  (village, kept) = (sketch.write(dairy_village()), sketch.write(field_with_tree()))
+  (village, kept) = (sketch.write(dairy_village), sketch.write(field_with_tree()))
   errands = each("", `, "errands": "B12KxA23x", "kept_errands": "A16x"`)
   tab.store(:local, "progress", "\{\"village\": \"{village}\", \"kept\": \"{kept}\"{errands}}")
   tab.reload()
-  expect shown_in(tab) == dairy_village()
+  expect shown_in(tab) == dairy_village
   expect bring_back(tab) == field_with_tree()
 }
 
@@ -223,7 +221,7 @@ fn take_step(step: Step, edit tabs: List<BrowserTab>, edit model: Model, column:
     }
     :friends => {
       friends = villages.clearing(["A..K", "tk", "", "", "", "...."])
-      tab.visit("/?village={sketch.write_for_link(friends)}")
+      tab.visit(link_to(friends))
       tab.click("Make it my village")
       model.forget_steps()
       model.replace(friends)
@@ -245,8 +243,7 @@ fn take_step(step: Step, edit tabs: List<BrowserTab>, edit model: Model, column:
       model.forget_steps()
     }
     :puzzle => {
-      tab.click(css("#puzzles"))
-      tab.click("1. Wet paws")
+      choose_puzzle(tab, "1. Wet paws")
       use_tool(tab, "Cobbles", [(column, 5)])
       tab.click("Start over")
       tab.click("Back to my village")

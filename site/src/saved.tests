@@ -1,5 +1,5 @@
-import test_tabs { css, wait }
-import ./helpers { name_at, open_page, play_a_day, text_of, use_tool }
+import test_tabs { wait }
+import ./helpers { choose_puzzle, name_at, open_page, play_a_day, text_of, use_tool }
 
 with test_tabs
 
@@ -37,8 +37,7 @@ test "Undo can't erase what another tab built while a puzzle was open here" {
   set_time_limit(120s)
   (first, second) = (open_page(), open_page())
   use_tool(first, "Tree", [(5, 8)])
-  first.click(css("#puzzles"))
-  first.click("1. Wet paws")
+  choose_puzzle(first, "1. Wet paws")
   wait(1s)
   use_tool(second, "Stream", [(6, 8)])
   wait(1s)

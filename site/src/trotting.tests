@@ -1,20 +1,12 @@
 import test_tabs { BrowserTab, css, wait }
 import ./helpers {
-  choose_village, color_of, open_clearing, open_page, open_puzzle, pause_after, plan_for,
-  play_a_day, set_hour, shows_color, text_of, use_tool, wait_for_paint,
+  choose_village, color_of, has_color, open_clearing, open_page, open_puzzle, outcome, pause_after,
+  plan_for, play_a_day, saddle, set_hour, shows_color, text_of, use_tool, wait_for_paint,
 }
 
 with test_tabs
 
-fn outcome(tab: BrowserTab) -> Text { text_of(tab, ".time, .score, p.progress, .trot") }
-
 const amber = "#ffd27a"
-const saddle = "#37302f"
-
-fn has_color(tab: BrowserTab, x: F64, y: F64, color: Str) -> Bool {
-  found = color_of(tab, x, y)
-  "#{found.r.hex(2)}{found.g.hex(2)}{found.b.hex(2)}" == color
-}
 
 // The cells that have a "?", which is found by the amber to the left of its stroke.
 fn marked_cells(tab: BrowserTab) -> List<(Int, Int)> {

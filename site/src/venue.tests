@@ -1,7 +1,7 @@
 import test_tabs { BrowserTab, becomes_true, css, wait }
 import ./helpers {
-  name_at, open_clearing, open_page, open_puzzle, play_a_day, press_along, shown_in, text_of,
-  use_tool,
+  choose_puzzle, choose_village, link_in, name_at, open_clearing, open_page, open_puzzle,
+  play_a_day, press_along, shown_in, text_of, use_tool,
 }
 import ./rules/first_village { first_village }
 
@@ -151,8 +151,7 @@ test "a puzzle leaves the player's village and best score alone" {
 
 test "an empty field has a morning too, and Undo brings the village back" {
   tab = open_page()
-  tab.click("My village")
-  tab.click("Start from an empty field")
+  choose_village(tab, "Start from an empty field")
   play_a_day(tab)
   expect text_of(tab, ".verdict") == "Nothing to wag about"
   tab.click("Errands")
@@ -164,10 +163,8 @@ test "an empty field has a morning too, and Undo brings the village back" {
 test "Undo still brings the village back after a look at a puzzle" {
   tab = open_page()
   use_tool(tab, "Dairy", [(5, 8)])
-  tab.click("My village")
-  tab.click("Start from an empty field")
-  tab.click(css("#puzzles"))
-  tab.click("1. Wet paws")
+  choose_village(tab, "Start from an empty field")
+  choose_puzzle(tab, "1. Wet paws")
   tab.click("Back to my village")
   tab.press("ctrl+z")
   expect name_at(tab, 5, 8) == "At the dairy"
@@ -193,8 +190,7 @@ test "whatever is done in other villages, Undo and Redo have the player's own st
   tab.click("Undo")
 
   for title in ["1. Wet paws", "3. Just out of reach"][..each(1, 2)] {
-    tab.click(css("#puzzles"))
-    tab.click(title)
+    choose_puzzle(tab, title)
     expect tab.is_disabled("Undo") and tab.is_disabled("Redo")
     use_tool(tab, "Cobbles", [(9, 5)])
   }
@@ -212,8 +208,7 @@ test "a shared link opens that village, and replaces one's own only when asked" 
   set_time_limit(120s)
   tab = open_page()
   use_tool(tab, "Dairy", [(5, 8)])
-  tab.click("Share")
-  link = "/?{tab.copied()?.cut('?').1 else ""}"
+  link = link_in(tab)
   tab.click("Undo")
 
   tab.visit(link)

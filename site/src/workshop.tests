@@ -86,8 +86,7 @@ test "the keys' cursor stops at the edge, and the space bar builds there" {
   for _ in 0..5 { tab.press_in(css("#map"), "left") }
   tab.press_in(css("#map"), "space")
   expect text_of(tab, ".time, .score") == "Breakfast | Score: 201"
-  expect shown_in(tab)?.differences(first_village) == [villages.at(0, 8)]
-  expect name_at(tab, 0, 8) == "Under this tree"
+  expect shown_in(tab) == villages.first_village_with([(villages.at(0, 8), :tree)])
 }
 
 fn expect_nothing_built(tab: BrowserTab) {

@@ -1,6 +1,6 @@
 import random
 import test_tabs { BrowserTab, css, wait }
-import ../helpers { open_clearing, wait_for_paint }
+import ../helpers { hex_of, open_clearing, wait_for_paint }
 
 type Span = Int where 1 <= it <= grid.columns
 
@@ -33,8 +33,7 @@ test "on a phone, every tag is inside the map and clear of the others" (seed: u3
 }
 
 fn is_tag_at(tab: BrowserTab, x: F64, y: F64) -> Bool {
-  color = tab.color_at(css("#map"), x, y)
-  (color.r, color.g, color.b) == (255, 250, 240)
+  hex_of(tab.color_at(css("#map"), x, y)) == "#fffaf0"
 }
 
 // The size in pixels of the type on the one tag that's above this column, in the top three rows. A

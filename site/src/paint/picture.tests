@@ -1,12 +1,10 @@
 import test_tabs { BrowserTab }
 import ../helpers {
-  color_of, open_page, pause_after, plan_for, point, shows_color, use_tool, wait_for_paint,
+  has_color, open_page, pause_after, plan_for, point, saddle, shows_color, use_tool, wait_for_paint,
 }
 import ../rules/source { Source }
 
 with test_tabs
-
-const saddle = "#37302f"
 
 test "the beagle is drawn where he lost the herring, and goes home once the village changes" {
   set_time_limit(120s)
@@ -34,8 +32,8 @@ test "a new neighbor's route is dotted on the map before the day is played" {
 fn has_dots_of_dev(tab: BrowserTab) -> Bool {
   wait_for_paint()
   List
-    .filled_by(20, step => color_of(tab, 11.0 + F64(step) / 40.0, 8.195))
-    .any(found => "#{found.r.hex(2)}{found.g.hex(2)}{found.b.hex(2)}" == Source.dev.color)
+    .filled_by(20, step => 11.0 + F64(step) / 40.0)
+    .any(x => has_color(tab, x, 8.195, Source.dev.color))
 }
 
 test "the dotted routes follow a change of errands at once" {

@@ -1,10 +1,12 @@
 import random
 import ./day { Day }
+import ./first_village { first_village }
 import ./grid { Cell }
 import ./plan { Plan }
 import ./sketch
 import ./source { Source }
-import ./tile { Tile }
+import ./tile { Ground, Tile }
+import ./trails { Print, Strength }
 import ./village { Village }
 import ./walk { Walk }
 
@@ -14,6 +16,12 @@ pub fn at(x: Int, y: Int) -> Cell { grid.cell_at(x, y) else panic("off the map")
 pub fn clearing(rows: [Str]) -> Village {
   text = rows.map(row => row.pad_end(grid.columns, fill: 't')).join("")
   sketch.drawn(text.pad_end(grid.cell_count, fill: 't'))
+}
+
+pub fn first_village_with(changes: [(Cell, Tile)]) -> Village {
+  var village = copy first_village
+  for (cell, tile) in changes { village.put(cell, tile) }
+  village
 }
 
 // A busy village, with every kind of ground and most of the buildings.
@@ -46,6 +54,16 @@ pub fn replanned(village: Village, seed: u32) -> Village {
 
 // A busy village, once with the usual errands and once with drawn ones.
 pub fn both_ways(seed: u32) -> List<Village> { [scattered(seed), replanned(scattered(seed), seed)] }
+
+pub fn print_of(
+  scent: Source,
+  from: Cell,
+  cell: Cell,
+  strength: Strength,
+  ground: Ground = :grass,
+) -> Print {
+  Print { scent, carrier: :ada, step: 1, from, cell, to: cell, ground, strength }
+}
 
 // The beagle at his kennel, after a whole day of errands.
 pub fn at_dawn(village: Village) -> Walk {

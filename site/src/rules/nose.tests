@@ -1,10 +1,5 @@
-import ./helpers { clearing }
+import ./helpers { clearing, print_of }
 import ./tally { Find }
-import ./trails { Strength }
-
-fn print_of(scent: Source, from: Cell, cell: Cell, strength: Strength) -> Print {
-  Print { scent, carrier: :ada, step: 1, from, cell, to: cell, ground: :grass, strength }
-}
 
 fn nose_over(rows: [Str], prints: [Print]) -> Nose {
   var trails = Trails()

@@ -1,10 +1,9 @@
 import ./first_village { first_village }
 import ./helpers {
-  at, at_dawn, both_ways, clearing, fewest_paces_home, morning_in, scattered, scattered_over,
-  way_out,
+  at, at_dawn, both_ways, clearing, fewest_paces_home, first_village_with, morning_in, scattered,
+  scattered_over, way_out,
 }
 import ./puzzles
-import ./tile { Tile }
 
 fn story_of(rows: [Str]) -> List<(Source, Ending)> {
   morning_in(clearing(rows)).chapters.map(chapter => (chapter.chase.scent, chapter.ending))
@@ -67,12 +66,6 @@ test "a shop that nobody visits scores nothing, even next door" {
   expect story_of(["A..", "kY."]) == []
 }
 
-fn first_village_with(cell: Cell, tile: Tile) -> Village {
-  var village = copy first_village
-  village.put(cell, tile)
-  village
-}
-
 test "he casts up to a door, and coming to it that way doesn't score it" {
   var walk = at_dawn(clearing(["kAK"]))
   walk.advance()
@@ -95,12 +88,12 @@ test "his fourth pace is a cast up to Ada's door, and his fifth follows her lave
 }
 
 test "with only the bakery's door in reach at dawn, he goes all round the village" {
-  walk = morning_in(first_village_with(at(10, 0), :kennel))
+  walk = morning_in(first_village_with([(at(10, 0), :kennel)]))
   expect (walk.turn?.cell, walk.turn?.paces) == (some(at(1, 6)), some(65))
 }
 
 test "he crosses his kennel to a scent beyond it" {
-  walk = morning_in(first_village_with(at(13, 8), :kennel))
+  walk = morning_in(first_village_with([(at(13, 8), :kennel)]))
   expect (walk.turn?.cell, walk.turn?.paces) == (some(at(12, 7)), some(20))
   expect walk.cells_behind[6..10] == [at(13, 10), at(13, 9), at(13, 8), at(13, 7)]
   expect (walk.score(), walk.paces()) == (17, 22)
@@ -117,19 +110,15 @@ test "where he runs out of scents he turns for home, and the trot adds only pace
 }
 
 test "he turns at Bram's door with two paces left, and stops two short of the kennel" {
-  var village = copy first_village
-  village.put(at(12, 3), :door(:elsie))
-  village.put(at(4, 5), :door(:dairy))
+  village = first_village_with([(at(12, 3), :door(:elsie)), (at(4, 5), :door(:dairy))])
   walk = morning_in(village)
   expect (walk.turn?.cell, walk.turn?.paces) == (some(at(1, 6)), some(118))
   expect fewest_paces_home(village, walk.cell) == 2 and walk.trot() == :called_in
 }
 
 test "he turns at the fish stall with just enough paces left" {
-  var village = copy first_village
-  village.put(at(14, 6), :bridge)
-  village.put(at(2, 9), :door(:elsie))
-  village.put(at(12, 0), :door(:finn))
+  village =
+    first_village_with([(at(14, 6), :bridge), (at(2, 9), :door(:elsie)), (at(12, 0), :door(:finn))])
   walk = morning_in(village)
   expect (walk.turn?.cell, walk.turn?.paces) == (village.door_of(:fish_stall), some(101))
   expect walk.cell == village.kennel and walk.trot() == :got_home(19)
@@ -367,7 +356,7 @@ test "each pace, the diary and the score agree with a plain model" (seed: u32) {
 
 test "the model agrees on the first village and on each puzzle" {
   expect_model_morning(first_village)
-  expect_model_morning(first_village_with(at(14, 6), :bridge))
+  expect_model_morning(first_village_with([(at(14, 6), :bridge)]))
   for puzzle in puzzles.all { expect_model_morning(puzzle.start) }
 }
 

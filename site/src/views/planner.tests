@@ -1,10 +1,10 @@
 import test_tabs { BrowserTab, css, wait }
 import ../helpers {
-  choose_village, errands_of, name_at, open_page, plan_for, play_a_day, set_hour, text_of, use_tool,
+  choose_village, errands_of, link_to, name_at, open_page, outcome, plan_for, play_a_day, set_hour,
+  text_of, use_tool,
 }
 import ../rules/helpers as villages
 import ../rules/plan { Plan }
-import ../rules/sketch
 import ../rules/source
 
 with test_tabs
@@ -20,11 +20,6 @@ fn move_up(tab: BrowserTab, place: Str, times: Int) {
   tab.press("enter")
 }
 
-fn score_a_day(tab: BrowserTab) -> Text {
-  play_a_day(tab)
-  text_of(tab, ".score, p.progress")
-}
-
 test "a late start skips what's too far, wherever it is on the list" {
   set_time_limit(120s)
   tab = open_page()
@@ -35,14 +30,17 @@ test "a late start skips what's too far, wherever it is on the list" {
   expect errands_of(tab, :ada)
     == "Ada leaves at 20:00, with lavender | Fish stall (too far) → Bakery | Back at 21:15"
   expect text_of(tab, ".call > span") == "Fish stall (too far) | Bakery"
-  expect score_a_day(tab).starts_with("Score: 194 |")
+  play_a_day(tab)
+  expect outcome(tab).starts_with("Breakfast | Score: 194 |")
 
   set_hour(tab, :ada, 22)
   expect errands_of(tab, :ada)
     == "Ada would leave at 22:00 | Fish stall (too far) → Bakery (too far) | Stays home"
-  expect score_a_day(tab).starts_with("Score: 187 |")
+  play_a_day(tab)
+  expect outcome(tab).starts_with("Breakfast | Score: 187 |")
   tab.click("Usual errands")
-  expect score_a_day(tab).starts_with("Score: 201 |") and tab.is_disabled("Usual errands")
+  play_a_day(tab)
+  expect outcome(tab).starts_with("Breakfast | Score: 201 |") and tab.is_disabled("Usual errands")
 }
 
 test "the page offers the hours from 9 to 22, and no place twice, nor their own home" {
@@ -61,11 +59,13 @@ test "a fourth call goes last, leaves no room for a fifth, and can be moved to t
   add_call(tab, "Dev")
   expect errands_of(tab, :bram).ends_with("| Butcher → Bakery → Ada → Dev | Back at 15:10")
   expect not tab.is_visible("Add a call")
-  expect score_a_day(tab) == "Score: 235 | 6 of 7 traced · 74 of 120 paces"
+  play_a_day(tab)
+  expect outcome(tab) == "Breakfast | Score: 235 | 6 of 7 traced · 74 of 120 paces"
 
   move_up(tab, "Dev", 3)
   expect errands_of(tab, :bram).ends_with("| Dev → Butcher → Bakery → Ada | Back at 14:00")
-  expect score_a_day(tab) == "Score: 219 | 6 of 7 traced · 62 of 120 paces"
+  play_a_day(tab)
+  expect outcome(tab) == "Breakfast | Score: 219 | 6 of 7 traced · 62 of 120 paces"
   tab.click("Undo")
   expect text_of(tab, ".call > span") == "Butcher | Bakery | Ada | Dev"
 }
@@ -80,7 +80,8 @@ test "someone with no calls stays home when their home is moved, but not once it
   tab.click(css(".tool", text: "Fish stall"))
   expect text_of(tab, ".hint") == "Herring, for Ada and Cora."
   expect tab.attribute(css(".tool", text: "Fish stall"), "data-tip") == "Herring, for Ada and Cora."
-  expect score_a_day(tab) == "Score: 105 | 4 of 7 traced · 28 of 120 paces"
+  play_a_day(tab)
+  expect outcome(tab) == "Breakfast | Score: 105 | 4 of 7 traced · 28 of 120 paces"
   tab.click("Biscuit’s diary")
   expect tab.texts(css(".missed li")).has("Missed Dev’s door: nobody carried its scent.")
 
@@ -90,7 +91,8 @@ test "someone with no calls stays home when their home is moved, but not once it
   use_tool(tab, "Home", [(9, 10)])
   expect errands_of(tab, :dev)
     == "Dev leaves at 14:00, with mint tea | Fish stall → Butcher → Cora | Back at 17:55"
-  expect score_a_day(tab).starts_with("Score: 201 |")
+  play_a_day(tab)
+  expect outcome(tab).starts_with("Breakfast | Score: 201 |")
   for _ in 0..2 { tab.click("Undo") }
   expect errands_of(tab, :dev) == at_home and name_at(tab, 8, 10) == "At Dev’s door"
 }
@@ -158,7 +160,7 @@ test "six residents with the longest lists fit a phone" {
     village.set_plan(Plan { resident, hour: 22, calls: [:fish_stall, :butcher, :bakery, :dairy] })
   }
 
-  tab = open_page(address: "/?village={sketch.write_for_link(village)}")
+  tab = open_page(address: link_to(village))
   tab.resize(390, 800)
   plan_for(tab, :finn)
   expect tab.count(css(".summary")) == 6
