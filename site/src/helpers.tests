@@ -1,5 +1,6 @@
 import test_tabs { BrowserTab, TestColor, becomes_true, css, open_blank_tab, wait }
-import ./rules/helpers { clearing }
+import ./rules/first_village { first_village }
+import ./rules/helpers { at, clearing, first_village_with }
 import ./rules/sketch
 import ./rules/source { Source }
 import ./rules/village { Village }
@@ -102,6 +103,27 @@ pub fn link_in(tab: BrowserTab) -> Text {
 // The whole of the village that's open, read from its link.
 pub fn shown_in(tab: BrowserTab) -> Village? {
   sketch.parse_link(try link_in(tab).strip_prefix("/?village="))
+}
+
+pub fn can_bring_back(tab: BrowserTab) -> Bool {
+  tab.click("My village")
+  is_enabled = tab.is_enabled("Bring back my last village")
+  tab.press("escape")
+  is_enabled
+}
+
+pub fn bring_back(tab: BrowserTab) -> Village? {
+  choose_village(tab, "Bring back my last village")
+  shown_in(tab)
+}
+
+// Two villages that are worth keeping when they're replaced.
+pub const dairy_village = first_village_with([(at(5, 8), :door(:dairy))])
+
+pub fn field_with_tree() -> Village {
+  var field = Village(first_village.kennel)
+  field.put(at(0, 5), :tree)
+  field
 }
 
 // What the page calls a cell when it's pointed at.

@@ -1,6 +1,7 @@
+// How style.css fits the page to a window, and leaves room to scroll by touch.
 import random
 import test_tabs { BrowserTab, css, open_blank_tab }
-import ./helpers { name_at, pixel_of }
+import ./helpers { name_at, open_page, pixel_of, use_tool }
 
 with test_tabs
 
@@ -71,4 +72,12 @@ test "on an upright phone and in a wide window, the map takes all the width that
   (width, height, place) = each((390, 800, (8.0, 374.0)), (1360, 860, (168.0, 840.0)))
   map = open_by_touch(width, height).bounding_box(css("#map"))
   expect (map.x, map.width) == place
+}
+
+test "the page fits a phone and a tablet" {
+  tab = open_page()
+  tab.resize(each(360, 800, 1080), 800)
+  expect not tab.overflows_horizontally(css("html"))
+  use_tool(tab, "Stream", [(15, 10)])
+  expect name_at(tab, 15, 10) == "In the stream"
 }

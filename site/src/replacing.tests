@@ -1,8 +1,9 @@
+// Replacing the player's village, and bringing the last one back.
 import random
 import test_tabs { BrowserTab, wait }
 import ./helpers {
-  choose_puzzle, choose_village, link_to, name_at, open_clearing, open_page, set_hour, shown_in,
-  use_tool,
+  bring_back, can_bring_back, choose_puzzle, choose_village, dairy_village, field_with_tree,
+  link_to, name_at, open_clearing, open_page, play_a_day, set_hour, shown_in, text_of, use_tool,
 }
 import ./rules/first_village { first_village }
 import ./rules/helpers as villages
@@ -11,26 +12,6 @@ import ./rules/sketch
 import ./rules/village { Village }
 
 with test_tabs
-
-fn can_bring_back(tab: BrowserTab) -> Bool {
-  tab.click("My village")
-  is_enabled = tab.is_enabled("Bring back my last village")
-  tab.press("escape")
-  is_enabled
-}
-
-const dairy_village = villages.first_village_with([(villages.at(5, 8), :door(:dairy))])
-
-fn field_with_tree() -> Village {
-  var field = Village(first_village.kennel)
-  field.put(villages.at(0, 5), :tree)
-  field
-}
-
-fn bring_back(tab: BrowserTab) -> Village? {
-  choose_village(tab, "Bring back my last village")
-  shown_in(tab)
-}
 
 fn replace_dairy_and_plant_tree() -> BrowserTab {
   tab = open_page()
@@ -47,6 +28,17 @@ test "a village that was replaced can be brought back after a reload" {
   tab.reload()
   choose_village(tab, "Bring back my last village")
   expect name_at(tab, 5, 8) == "At the dairy"
+}
+
+test "an empty field has a morning too, and Undo brings the village back" {
+  tab = open_page()
+  choose_village(tab, "Start from an empty field")
+  play_a_day(tab)
+  expect text_of(tab, ".verdict") == "Nothing to wag about"
+  tab.click("Errands")
+  expect tab.is_visible("Nobody lives here yet. Build a home.")
+  tab.click("Undo")
+  expect name_at(tab, 8, 1) == "At the bakery"
 }
 
 test "an empty field and the first village aren't kept, and leave the kept village in place" {
@@ -120,20 +112,6 @@ test "a replacement that can't be saved doesn't lose the village" {
   expect bring_back(tab) == dairy_village
 }
 
-test "progress opens if it has no kept village, or one that can't be read" {
-  set_time_limit(120s)
-  tab = open_page()
-  (village, kept) = (sketch.write(dairy_village), each("", `, "kept": "kk"`))
-  tab.store(
-    :local,
-    "progress",
-    "\{\"village\": \"{village}\", \"best_score\": 300, \"solved\": [\"Wet paws\"]{kept}}",
-  )
-  tab.reload()
-  expect shown_in(tab) == dairy_village and not can_bring_back(tab)
-  expect tab.is_visible("Your best morning: 300") and tab.is_visible("Puzzles 1/6")
-}
-
 test "a friend's errands are saved with their village, and kept and brought back with it" {
   set_time_limit(120s)
   friends = villages.replanned(first_village, 1)
@@ -145,17 +123,6 @@ test "a friend's errands are saved with their village, and kept and brought back
   tab.reload()
   expect shown_in(tab) == first_village
   expect bring_back(tab) == friends
-}
-
-test "a save with no errands, or ones that can't be read, has its maps and the usual errands" {
-  set_time_limit(120s)
-  tab = open_page()
-  (village, kept) = (sketch.write(dairy_village), sketch.write(field_with_tree()))
-  errands = each("", `, "errands": "B12KxA23x", "kept_errands": "A16x"`)
-  tab.store(:local, "progress", "\{\"village\": \"{village}\", \"kept\": \"{kept}\"{errands}}")
-  tab.reload()
-  expect shown_in(tab) == dairy_village
-  expect bring_back(tab) == field_with_tree()
 }
 
 data Version { mine: Village, kept: Village? }

@@ -1,5 +1,9 @@
+// What's there after a reload or in another tab, and the saves of older pages.
 import test_tabs { wait }
-import ./helpers { choose_puzzle, name_at, open_page, play_a_day, text_of, use_tool }
+import ./helpers {
+  bring_back, can_bring_back, choose_puzzle, dairy_village, field_with_tree, name_at, open_page,
+  play_a_day, shown_in, text_of, use_tool,
+}
 
 with test_tabs
 
@@ -20,6 +24,31 @@ test "a saved village that can't be read gives way to the first one" {
   tab.store(:local, "progress", each(`{"village": "kk"}`, "[1"))
   tab.reload()
   expect name_at(tab, 8, 1) == "At the bakery"
+}
+
+test "progress opens if it has no kept village, or one that can't be read" {
+  set_time_limit(120s)
+  tab = open_page()
+  (village, kept) = (sketch.write(dairy_village), each("", `, "kept": "kk"`))
+  tab.store(
+    :local,
+    "progress",
+    "\{\"village\": \"{village}\", \"best_score\": 300, \"solved\": [\"Wet paws\"]{kept}}",
+  )
+  tab.reload()
+  expect shown_in(tab) == dairy_village and not can_bring_back(tab)
+  expect tab.is_visible("Your best morning: 300") and tab.is_visible("Puzzles 1/6")
+}
+
+test "a save with no errands, or ones that can't be read, has its maps and the usual errands" {
+  set_time_limit(120s)
+  tab = open_page()
+  (village, kept) = (sketch.write(dairy_village), sketch.write(field_with_tree()))
+  errands = each("", `, "errands": "B12KxA23x", "kept_errands": "A16x"`)
+  tab.store(:local, "progress", "\{\"village\": \"{village}\", \"kept\": \"{kept}\"{errands}}")
+  tab.reload()
+  expect shown_in(tab) == dairy_village
+  expect bring_back(tab) == field_with_tree()
 }
 
 test "a change in another tab shows here, and Undo can't erase it" {

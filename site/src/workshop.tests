@@ -1,7 +1,8 @@
-import test_tabs { BrowserTab, css, wait }
+// Building with the pointer and the keys, and what it does to the morning and its trails.
+import test_tabs { BrowserTab, TestColor, css, wait }
 import ./helpers {
-  color_of, name_at, open_page, pixel_of, play_a_day, point, press_along, shown_in, text_of,
-  use_tool, wait_for_paint,
+  color_of, name_at, open_clearing, open_page, pixel_of, play_a_day, point, press_along, shown_in,
+  text_of, use_tool, wait_for_paint,
 }
 import ./rules/first_village { first_village }
 import ./rules/helpers as villages
@@ -56,6 +57,15 @@ test "Escape takes back a stroke that isn't finished" {
   point(tab, 7, 8)
   tab.pointer_up()
   expect name_at(tab, 5, 8) == "On this lawn" and tab.is_disabled("Undo")
+}
+
+test "undoing in the middle of a stroke takes back only that stroke" {
+  tab = open_page()
+  use_tool(tab, "Tree", [(5, 8)])
+  press_along(tab, [(6, 8)])
+  tab.press("ctrl+z")
+  tab.pointer_up()
+  expect name_at(tab, 5, 8) == "Under this tree" and name_at(tab, 6, 8) == "On this lawn"
 }
 
 test "a second finger is ignored, and a canceled touch builds nothing" {
@@ -127,4 +137,66 @@ test "undoing a change doesn't bring back the trail that it dug up" {
   expect tab.is_visible("No trails here.")
   point(tab, 4, 6)
   expect text_of(tab, ".whiffs li") == "✓ woodsmoke 68%"
+}
+
+// Pixels from all over a cell, right up to its edges.
+fn pixels_of(tab: BrowserTab, x: Int, y: Int) -> List<TestColor> {
+  wait_for_paint()
+  offsets = [-0.44, -0.33, -0.22, -0.11, 0.0, 0.11, 0.22, 0.33, 0.44]
+  offsets.flat_map(right => offsets.map(down => color_of(tab, F64(x) + right, F64(y) + down)))
+}
+
+fn escape_from_stroke(tab: BrowserTab) {
+  tab.press("escape")
+  tab.pointer_up()
+}
+
+// No roses lie near this cell, so picking them out shows what it looks like with no ribbon.
+test "a stream has no scent while it's still being dragged, and a canceled one takes none away" {
+  set_time_limit(120s)
+  tab = open_page()
+  tab.set_reduced_motion(true)
+  tab.click("Stream")
+  press_along(tab, [(2, 6)])
+  expect text_of(tab, ".whiffs h2, .whiffs p, .whiffs li") == "In the stream | No trails here."
+  water = pixels_of(tab, 2, 6)
+  escape_from_stroke(tab)
+  expect text_of(tab, ".whiffs h2, .whiffs p, .whiffs li") == "On this lawn | ✓ woodsmoke 74%"
+
+  tab.click("roses")
+  press_along(tab, [(2, 6)])
+  expect pixels_of(tab, 2, 6) == water
+}
+
+// Each stroke changes (3, 0), which Ada's trails cross in lanes that are well off its middle.
+const strokes: List<(Text, List<(Int, Int)>)> = [
+  ("Stream", [(3, 0), (3, 1)]),
+  ("Cobbles", [(3, 1), (3, 0)]),
+  ("Tree", [(3, 0)]),
+  ("Move", [(6, 0), (2, 0), (3, 0)]),
+]
+
+// Nobody can reach the dairy, so picking out its scent hides every ribbon.
+test "whatever the stroke, the cells that it has changed show no scent, and the others keep theirs" {
+  set_time_limit(120s)
+  (tool_title, way) = each(strokes)
+  tab = open_clearing(["A.....KtStUtY", "k......"])
+  tab.set_reduced_motion(true)
+  tab.click("Skip to breakfast")
+  point(tab, 3, 0)
+  scents = text_of(tab, ".whiffs li")
+  expect scents.contains("warm bread") and scents.contains("lavender")
+
+  tab.click(tool_title)
+  press_along(tab, way)
+  (changed, beside) = (pixels_of(tab, 3, 0), pixels_of(tab, 2, 0))
+  point(tab, 3, 0)
+  expect text_of(tab, ".whiffs p, .whiffs li") == "No trails here."
+  escape_from_stroke(tab)
+  expect text_of(tab, ".whiffs li") == scents
+
+  tab.click("ripe cheese")
+  press_along(tab, way)
+  expect pixels_of(tab, 3, 0) == changed
+  expect pixels_of(tab, 2, 0) != beside
 }

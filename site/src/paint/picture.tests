@@ -1,10 +1,18 @@
 import test_tabs { BrowserTab }
 import ../helpers {
-  has_color, open_page, pause_after, plan_for, point, saddle, shows_color, use_tool, wait_for_paint,
+  color_of, has_color, open_page, pause_after, plan_for, point, saddle, shows_color, use_tool,
+  wait_for_paint,
 }
 import ../rules/source { Source }
 
 with test_tabs
+
+test "the stream is blue and the lawn is green" {
+  tab = open_page()
+  wait_for_paint()
+  (stream, lawn) = (color_of(tab, 11.0, 1.0), color_of(tab, 13.0, 0.0))
+  expect stream.b > stream.g and lawn.g > lawn.b
+}
 
 test "the beagle is drawn where he lost the herring, and goes home once the village changes" {
   set_time_limit(120s)

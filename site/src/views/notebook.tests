@@ -1,3 +1,4 @@
+// What the notebook says: the score, the diary, the list of errands and the scents on a cell.
 import test_tabs { becomes_true, css }
 import ../helpers { open_clearing, open_page, pause_after, play_a_day, point, text_of, use_tool }
 
@@ -39,7 +40,7 @@ test "the verdict changes at 250 points, and the best morning outlasts an Undo" 
     == "Score: 249 | A decent walk | {progress} | Your best morning: 250"
 }
 
-test "the diary tells of a trail that led round in a circle, which scores nothing" {
+test "the diary tells of a scent that he gave up on, which scores nothing" {
   tab = open_clearing(["....~A", ".~K..k", "..S..."])
   tab.click("Skip to breakfast")
   expect tab.texts(css(".chapters p")) == [
@@ -67,7 +68,7 @@ test "a trail is said to have faded only where none of it is left" {
   ]
 }
 
-test "one pace into a dead end isn't called a circle" {
+test "after one pace into a dead end, the diary says that he gave up" {
   set_time_limit(120s)
   tab = open_page()
   use_tool(tab, "Kennel", [(15, 8)])
@@ -130,6 +131,13 @@ test "someone who can make none of their calls stays home" {
     == "Ada would leave at 9:00 | Bakery (no way through) → Fish stall (not here) | Stays home"
 }
 
+test "the errands follow the village as it's built" {
+  tab = open_page()
+  tab.click("Errands")
+  use_tool(tab, "Dairy", [(5, 8)])
+  expect tab.is_visible("Dairy → Fish stall → Bram")
+}
+
 // Bram steps out at tick 24. That step wears 30 off his 1000, and the 239 ticks to dawn take 1
 // each.
 test "pointing at a cell shows what's left on it" {
@@ -150,11 +158,4 @@ test "with the pointer off the map, the scents are those where he stands" {
   under_nose = text_of(tab, ".whiffs li")
   point(tab, 14, 5)
   expect under_nose.contains("herring") and under_nose == text_of(tab, ".whiffs li")
-}
-
-test "the errands follow the village as it's built" {
-  tab = open_page()
-  tab.click("Errands")
-  use_tool(tab, "Dairy", [(5, 8)])
-  expect tab.is_visible("Dairy → Fish stall → Bram")
 }
