@@ -1,4 +1,4 @@
-import ./helpers { clearing, print_of }
+import ./helpers { at, at_dawn, clearing, first_village_with, morning_in, print_of }
 import ./tally { Find }
 
 fn nose_over(rows: [Str], prints: [Print]) -> Nose {
@@ -51,4 +51,37 @@ test "he casts three paces, and not across water" {
   expect nose_over(["k....."], [print_of(:ada, 4, 3, 500)]).cast_about(0) == 1
   expect nose_over(["k....."], [print_of(:ada, 5, 4, 500)]).cast_about(0) is none
   expect nose_over(["k.~..."], [print_of(:ada, 4, 3, 500)]).cast_about(0) is none
+}
+
+test "he casts up to a door, and coming to it that way doesn't score it" {
+  var walk = at_dawn(clearing(["kAK"]))
+  walk.advance()
+  expect walk.cell == 1 and walk.score() == 0
+  walk.finish()
+  expect walk.chapters.map(chapter => chapter.ending) == [:found(12), :found(11)]
+}
+
+test "his fourth pace is a cast up to Ada's door, and his fifth follows her lavender out" {
+  var village = Village(at(3, 8))
+  village.put(at(4, 7), :door(:ada))
+  village.put(at(2, 7), :door(:bakery))
+  village.put(at(3, 7), :cobbles)
+  var walk = at_dawn(village)
+  for _ in 0..4 { walk.advance() }
+  expect walk.cell == at(4, 7) and walk.score() == 11
+  expect walk.nose.strongest_lead(walk.cell)?.scent == :ada
+  walk.advance()
+  expect walk.cell == at(3, 7) and walk.score() == 11
+}
+
+test "with only the bakery's door in reach at dawn, he goes all round the village" {
+  walk = morning_in(first_village_with([(at(10, 0), :kennel)]))
+  expect (walk.turn?.cell, walk.turn?.paces) == (some(at(1, 6)), some(65))
+}
+
+test "he crosses his kennel to a scent beyond it" {
+  walk = morning_in(first_village_with([(at(13, 8), :kennel)]))
+  expect (walk.turn?.cell, walk.turn?.paces) == (some(at(12, 7)), some(20))
+  expect walk.cells_behind[6..10] == [at(13, 10), at(13, 9), at(13, 8), at(13, 7)]
+  expect (walk.score(), walk.paces()) == (17, 22)
 }

@@ -70,29 +70,18 @@ fn single_answers(puzzle: Puzzle) -> List<(Int, Int)> {
   spots
 }
 
-// These were recorded before he could trot home. Bath day is the one puzzle that another find could
-// spoil, and it allows only one change, so these are all of its answers.
-const old_answers: List<List<(Int, Int)>> = [
+// These guard the puzzles against a change to the rules that would take an answer away, or give an
+// easy one. Bath day allows only one change, so these are all of its answers.
+const recorded_answers: List<List<(Int, Int)>> = [
   [(8, 1), (9, 5), (9, 6)],
-  [(6, 4)],
+  [(5, 3), (6, 4)],
   [],
-  [(12, 0), (11, 1), (12, 1), (13, 1), (13, 2), (14, 2), (12, 3), (12, 4)],
+  [(12, 0), (11, 1), (12, 1), (13, 1), (10, 2), (11, 2), (13, 2), (14, 2), (12, 3), (12, 4)],
   [(4, 8), (5, 8), (6, 8), (7, 8), (8, 8), (9, 8), (10, 8)],
   [],
 ]
 
-const answers_by_second_cast: List<List<(Int, Int)>> = [
-  [],
-  [(5, 3)],
-  [],
-  [(10, 2), (11, 2)],
-  [],
-  [],
-]
-
-test "the puzzles that one change solves keep the answers that they always had" {
+test "one use of a puzzle's first tool solves it on just the recorded cells" {
   set_time_limit(120s)
-  for i, puzzle in all {
-    expect single_answers(puzzle).sorted() == (old_answers[i] + answers_by_second_cast[i]).sorted()
-  }
+  for i, puzzle in all { expect single_answers(puzzle) == recorded_answers[i] }
 }

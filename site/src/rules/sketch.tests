@@ -12,7 +12,8 @@ test "text that isn't a whole village is refused" {
   expect parse(each("..K", "kkK", "kKK", "k?K", "ké") + ".".repeat(173)) is none
 }
 
-test "a village with the usual errands has the link that it always had" {
+// This guards the links that people have already shared.
+test "a village with the usual errands has a link that's just its map" {
   link = "ttggggtggggwggtttgAgggggKggwgggtgggggggggggwgCgggggggoogggwwgggggtggooooooHooggtggggg"
     + "oogggwggggggBggggggggwwwwwwggggggggggwwgggggggkgggUgggwggSgtggggggggggwwggtttggtggggDggwgtt"
   expect write_for_link(first_village) == link and parse_link(link) == first_village

@@ -1,4 +1,8 @@
-import ./helpers { at, clearing, fewest_paces_home, scattered, scattered_over }
+import ./first_village { first_village }
+import ./helpers {
+  at, at_dawn, clearing, fewest_paces_home, first_village_with, morning_in, scattered,
+  scattered_over,
+}
 
 test "he goes over lawns, cobbles and bridges" {
   expect shortest_way(clearing(["k.oH."]), [], 4) == [3, 2, 1, 0]
@@ -51,5 +55,45 @@ test "a way home can be walked, and is as short as a plain model's" (
   for i in 1..path.size {
     expect grid.distance(path[i - 1], path[i]) == 1
     expect village.at(path[i]) is not :stream | :tree | :door(_) and not avoided.has(path[i])
+  }
+}
+
+test "where he runs out of scents he turns for home, and the trot adds only paces" {
+  var walk = at_dawn(clearing(["A...K", "tk"]))
+  while not walk.has_traced(:bakery) { walk.advance() }
+  at_bakery = copy walk
+  walk.finish()
+  expect at_bakery.turn is none and (walk.turn?.cell, walk.turn?.paces) == (some(4), some(6))
+  expect (walk.cell, walk.paces(), walk.paces_homeward()) == (at(1, 1), 10, 4)
+  expect (walk.score(), walk.chapters) == (at_bakery.score(), at_bakery.chapters)
+}
+
+test "he turns at Bram's door with two paces left, and stops two short of the kennel" {
+  village = first_village_with([(at(12, 3), :door(:elsie)), (at(4, 5), :door(:dairy))])
+  walk = morning_in(village)
+  expect (walk.turn?.cell, walk.turn?.paces) == (some(at(1, 6)), some(118))
+  expect fewest_paces_home(village, walk.cell) == 2 and walk.trot() == :called_in
+}
+
+test "he turns at the fish stall with just enough paces left" {
+  village =
+    first_village_with([(at(14, 6), :bridge), (at(2, 9), :door(:elsie)), (at(12, 0), :door(:finn))])
+  walk = morning_in(village)
+  expect (walk.turn?.cell, walk.turn?.paces) == (village.door_of(:fish_stall), some(101))
+  expect walk.cell == village.kennel and walk.trot() == :got_home(19)
+}
+
+test "a cell where he's stuck isn't marked, even with a source missed" {
+  walk = morning_in(clearing(["SK..A.Y", "t...k"]))
+  expect walk.trot() == :no_way and walk.cell == 0
+  expect walk.missed() == [:dairy] and walk.clue() is none
+}
+
+test "in the first village he comes home round the herring, in as few paces as over it" {
+  walk = morning_in(first_village)
+  expect (walk.turn?.cell, walk.turn?.paces) == (some(at(14, 5)), some(46))
+  expect walk.score() == 201 and walk.trot() == :got_home(16)
+  for (x, y) in [(9, 5), (9, 6), (9, 7), (7, 5), (7, 6), (7, 7)] {
+    expect not walk.cells_behind[46..].has(at(x, y))
   }
 }
