@@ -45,7 +45,7 @@ test "a scent that he left for another isn't said to be one that he never met" {
 fn expect_true_reasons(village: Village) {
   var walk = at_dawn(village), taken = Set<Source>()
   while not walk.is_over {
-    lead = walk.nose.strongest_lead(walk.cell)
+    lead = walk.nose.strongest_lead(walk.cell())
     walk.advance()
     if not walk.is_over and lead is some(print) { taken.add(print.scent) }
   }
@@ -90,7 +90,7 @@ test "each reason for a loss is true of the cell where he stopped" (seed: u32) {
     told = walk.chapters.size
     walk.advance()
     chapter = walk.chapters.get(told) else continue
-    (scent, cell) = (chapter.chase.scent, walk.cell)
+    (scent, cell) = (chapter.chase.scent, walk.cell())
     if walk.has_traced(scent) { continue }
 
     ways_on = walk.nose.trails.prints
@@ -103,7 +103,7 @@ test "each reason for a loss is true of the cell where he stopped" (seed: u32) {
       expect reason == "Lost the {scent.smell} where the trail had faded."
     } else {
       expect reason == "Gave up on the {scent.smell}, with no way on that he hadn’t tried."
-      expect ways_on.all(way => walk.cells_behind.has(way))
+      expect ways_on.all(way => walk.path.has(way))
     }
   }
 }

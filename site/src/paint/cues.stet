@@ -12,8 +12,8 @@ pub fn paw_prints(brush: Brush, scene: Scene) {
   walk = scene.walk() else return
 
   // A pace gets its prints when he takes the next, and the last one of the trot home at breakfast.
-  var path = copy walk.cells_behind
-  if walk.is_over and walk.paces_homeward() > 0 { path.push(walk.cell) }
+  has_trotted = walk.is_over and walk.paces_homeward() > 0
+  path = walk.path[..if has_trotted { walk.path.size } else { walk.path.size - 1 }]
 
   brush.faintly(
     0.55,

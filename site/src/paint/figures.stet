@@ -51,7 +51,7 @@ pub fn draw_beagle(brush: Brush, scene: Scene, row: Int) {
 
   // Once he's home he faces away from his kennel, or he'd hide it.
   side = if scene.walk() is some(walk) and walk.trot() is not some(:got_home(_)) {
-    facing(walk.cells_behind + [walk.cell])
+    facing(walk.path)
   } else {
     1.0
   }

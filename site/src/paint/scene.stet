@@ -41,8 +41,8 @@ pub fn Scene.walk(self) -> read Walk? {
 
 pub fn Scene.beagle(self) -> Point {
   walk = @walk() else return @spot_on(@village.kennel)
-  previous = walk.cells_behind.last() else walk.cell
-  @spot_on(previous).toward(@spot_on(walk.cell), @round.stride)
+  previous = walk.path[max(walk.paces() - 1, 0)]
+  @spot_on(previous).toward(@spot_on(walk.cell()), @round.stride)
 }
 
 // He stands beside his kennel, and not on it.

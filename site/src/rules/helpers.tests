@@ -73,9 +73,7 @@ pub fn at_dawn(village: Village) -> Walk {
 }
 
 // His cells from the kennel to where he turned for home, or to where he is if he hasn't.
-pub fn way_out(walk: Walk) -> List<Cell> {
-  (walk.cells_behind + [walk.cell])[..walk.paces() - walk.paces_homeward() + 1]
-}
+pub fn way_out(walk: Walk) -> List<Cell> { walk.path[..walk.paces() - walk.paces_homeward() + 1] }
 
 pub fn morning_in(village: Village) -> Walk {
   var walk = at_dawn(village)

@@ -56,7 +56,7 @@ test "he casts three paces, and not across water" {
 test "he casts up to a door, and coming to it that way doesn't score it" {
   var walk = at_dawn(clearing(["kAK"]))
   walk.advance()
-  expect walk.cell == 1 and walk.score() == 0
+  expect walk.cell() == 1 and walk.score() == 0
   walk.finish()
   expect walk.chapters.map(chapter => chapter.ending) == [:found(12), :found(11)]
 }
@@ -68,10 +68,10 @@ test "his fourth pace is a cast up to Ada's door, and his fifth follows her lave
   village.put(at(3, 7), :cobbles)
   var walk = at_dawn(village)
   for _ in 0..4 { walk.advance() }
-  expect walk.cell == at(4, 7) and walk.score() == 11
-  expect walk.nose.strongest_lead(walk.cell)?.scent == :ada
+  expect walk.cell() == at(4, 7) and walk.score() == 11
+  expect walk.nose.strongest_lead(walk.cell())?.scent == :ada
   walk.advance()
-  expect walk.cell == at(3, 7) and walk.score() == 11
+  expect walk.cell() == at(3, 7) and walk.score() == 11
 }
 
 test "with only the bakery's door in reach at dawn, he goes all round the village" {
@@ -82,6 +82,6 @@ test "with only the bakery's door in reach at dawn, he goes all round the villag
 test "he crosses his kennel to a scent beyond it" {
   walk = morning_in(first_village_with([(at(13, 8), :kennel)]))
   expect (walk.turn?.cell, walk.turn?.paces) == (some(at(12, 7)), some(20))
-  expect walk.cells_behind[6..10] == [at(13, 10), at(13, 9), at(13, 8), at(13, 7)]
+  expect walk.path[6..10] == [at(13, 10), at(13, 9), at(13, 8), at(13, 7)]
   expect (walk.score(), walk.paces()) == (17, 22)
 }

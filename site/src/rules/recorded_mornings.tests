@@ -12,7 +12,7 @@ import ./village { Village }
 import ./walk { Walk }
 
 fn has_scent_over_open_ground(walk: Walk) -> Bool {
-  var cells = [walk.cell].list()
+  var cells = [walk.cell()].list()
   for _ in 0..3 {
     around = cells.flat_map(grid.neighbors)
     cells += around.filter(cell => walk.nose.village.at(cell) is :lawn | :cobbles | :bridge)

@@ -64,7 +64,7 @@ test "where he runs out of scents he turns for home, and the trot adds only pace
   at_bakery = copy walk
   walk.finish()
   expect at_bakery.turn is none and (walk.turn?.cell, walk.turn?.paces) == (some(4), some(6))
-  expect (walk.cell, walk.paces(), walk.paces_homeward()) == (at(1, 1), 10, 4)
+  expect (walk.cell(), walk.paces(), walk.paces_homeward()) == (at(1, 1), 10, 4)
   expect (walk.score(), walk.chapters) == (at_bakery.score(), at_bakery.chapters)
 }
 
@@ -72,7 +72,7 @@ test "he turns at Bram's door with two paces left, and stops two short of the ke
   village = first_village_with([(at(12, 3), :door(:elsie)), (at(4, 5), :door(:dairy))])
   walk = morning_in(village)
   expect (walk.turn?.cell, walk.turn?.paces) == (some(at(1, 6)), some(118))
-  expect fewest_paces_home(village, walk.cell) == 2 and walk.trot() == :called_in
+  expect fewest_paces_home(village, walk.cell()) == 2 and walk.trot() == :called_in
 }
 
 test "he turns at the fish stall with just enough paces left" {
@@ -80,12 +80,12 @@ test "he turns at the fish stall with just enough paces left" {
     first_village_with([(at(14, 6), :bridge), (at(2, 9), :door(:elsie)), (at(12, 0), :door(:finn))])
   walk = morning_in(village)
   expect (walk.turn?.cell, walk.turn?.paces) == (village.door_of(:fish_stall), some(101))
-  expect walk.cell == village.kennel and walk.trot() == :got_home(19)
+  expect walk.cell() == village.kennel and walk.trot() == :got_home(19)
 }
 
 test "a cell where he's stuck isn't marked, even with a source missed" {
   walk = morning_in(clearing(["SK..A.Y", "t...k"]))
-  expect walk.trot() == :no_way and walk.cell == 0
+  expect walk.trot() == :no_way and walk.cell() == 0
   expect walk.missed() == [:dairy] and walk.clue() is none
 }
 
@@ -94,6 +94,6 @@ test "in the first village he comes home round the herring, in as few paces as o
   expect (walk.turn?.cell, walk.turn?.paces) == (some(at(14, 5)), some(46))
   expect walk.score() == 201 and walk.trot() == :got_home(16)
   for (x, y) in [(9, 5), (9, 6), (9, 7), (7, 5), (7, 6), (7, 7)] {
-    expect not walk.cells_behind[46..].has(at(x, y))
+    expect not walk.path[46..].has(at(x, y))
   }
 }

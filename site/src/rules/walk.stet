@@ -27,24 +27,24 @@ pub data Turn { cell: Cell, paces: Int, way: List<Cell>?, is_cut_off: Bool }
 
 pub type Trot = got_home(paces: Int) | called_in | waited | no_way
 
+// `path` runs from the kennel to the cell where he stands, so a pace is one more cell on it.
 pub type Walk {
   pub readonly nose: Nose,
-  pub readonly cell: Cell,
-  pub readonly cells_behind: List<Cell> = [],
+  pub readonly path: List<Cell>,
   pub readonly chase: Chase? = none,
   pub readonly scents_taken_up: Set<Source> = Set(),
   pub readonly chapters: List<Chapter> = [],
   pub readonly turn: Turn? = none,
   pub readonly is_over: Bool = false,
 }
-  // He never gets his paws wet, and he's never late for breakfast.
-  claim @nose.village.at(@cell) != :stream
-  claim @cells_behind.size <= 120
+  // He's never late for breakfast, and he never gets his paws wet.
+  claim 0 <= @paces() <= 120
+  claim @nose.village.at(@cell()) != :stream
   // No way is closed to him as already followed unless he has walked it.
-  claim every stretch in @nose.followed { goes_along(@cells_behind + [@cell], stretch) }
+  claim every stretch in @nose.followed { goes_along(@path, stretch) }
   // No source scores unless he has been at its door.
   claim every find in @nose.tally.finds {
-    any cell in @cells_behind + [@cell] { @nose.village.at(cell) == :door(find.source) }
+    any cell in @path { @nose.village.at(cell) == :door(find.source) }
   }
   // Once he has turned, he keeps to a shortest clear way home, and only breakfast stops him short.
   claim if @turn is some(turn) {
@@ -55,7 +55,7 @@ pub type Walk {
     every print in @nose.trails.prints { not @could_follow(print) }
   }
   claim if @turn is some(turn) { @has_kept_to(turn) }
-  claim if @is_over { @turn is not none or @cells_behind.size == 120 }
+  claim if @is_over { @turn is not none or @paces() == 120 }
   claim every pub method { @carries_on_from(old self) }
   claim every pub method {
     if (old self).diary_adds_up() { @diary_adds_up() }
@@ -77,11 +77,11 @@ pub spec fn Walk.carries_on_from(self, earlier: Walk) -> Bool {
 
 spec fn Walk.has_kept_to(self, turn: Turn) -> Bool {
   way = turn.way else []
-  paces = @cells_behind.size - turn.paces
+  paces = @paces() - turn.paces
   0 <= turn.paces < 120
     and 0 <= paces <= way.size
-    and @cell == (if paces == 0 { turn.cell } else { way[paces - 1] })
-    and (if @is_over { paces == way.size or @cells_behind.size == 120 })
+    and @cell() == (if paces == 0 { turn.cell } else { way[paces - 1] })
+    and (if @is_over { paces == way.size or @paces() == 120 })
 }
 
 spec fn has_way_home(village: Village, avoided: [Cell], start: Cell) -> Bool {
@@ -98,12 +98,14 @@ pub fn Walk.new(village: Village, trails: Trails) -> Walk {
   claim result.nose.village == village and result.nose.trails == trails
   claim result.score() == 0 and result.chapters.is_empty()
   claim result.nose.tally.finds.is_empty() and result.nose.followed.is_empty()
-  claim result.cell == village.kennel and result.paces() == 0 and not result.is_over
+  claim result.cell() == village.kennel and result.paces() == 0 and not result.is_over
 
-  Walk { nose: Nose(village, trails), cell: village.kennel }
+  Walk { nose: Nose(village, trails), path: [village.kennel] }
 }
 
-pub fn Walk.paces(self) -> Int { @cells_behind.size }
+pub fn Walk.paces(self) -> Int { @path.size - 1 }
+
+pub fn Walk.cell(self) -> Cell { @path[@paces()] }
 
 pub fn Walk.paces_homeward(self) -> Int { @paces() - (@turn?.paces else @paces()) }
 
@@ -123,15 +125,15 @@ pub fn Walk.missed(self) -> List<Source> {
 pub fn Walk.trot(self) -> Trot? {
   claim (result is none) == (not @is_over or @turn is none or @paces() == 0)
   claim if result is some(:got_home(paces)) {
-    @cell == @nose.village.kennel and @turn?.paces == @paces() - paces
+    @cell() == @nose.village.kennel and @turn?.paces == @paces() - paces
   }
 
-  claim if result == :called_in { @paces() == 120 and @cell != @nose.village.kennel }
-  claim if result == :no_way { not has_way_home(@nose.village, [], @cell) }
+  claim if result == :called_in { @paces() == 120 and @cell() != @nose.village.kennel }
+  claim if result == :no_way { not has_way_home(@nose.village, [], @cell()) }
   claim if result == :waited {
     @turn?.paces == @paces()
-      and has_way_home(@nose.village, [], @cell)
-      and not has_way_home(@nose.village, @nose.scented_cells(), @cell)
+      and has_way_home(@nose.village, [], @cell())
+      and not has_way_home(@nose.village, @nose.scented_cells(), @cell())
   }
 
   turn = try @turn
@@ -140,7 +142,7 @@ pub fn Walk.trot(self) -> Trot? {
     return if turn.is_cut_off { :no_way } else { :waited }
   }
 
-  if @cell == @nose.village.kennel { :got_home(@paces_homeward()) } else { :called_in }
+  if @cell() == @nose.village.kennel { :got_home(@paces_homeward()) } else { :called_in }
 }
 
 // The cell where he gave up with a source still to find, once he has left it.
@@ -150,7 +152,7 @@ pub fn Walk.clue(self) -> Cell? {
 }
 
 spec fn Walk.could_follow(self, print: Print) -> Bool {
-  print.cell == @cell
+  print.cell == @cell()
     and print.strength > 0
     and (every find in @nose.tally.finds { find.source != print.scent })
     and @nose.village.at(print.from) != :stream
@@ -160,24 +162,21 @@ spec fn Walk.could_follow(self, print: Print) -> Bool {
 // Whether he has gone one pace back along this print, and has closed its stretch and no other. If
 // that brought him to its source, no way is closed to him any more.
 spec fn Walk.has_just_followed(self, print: Print, before: Walk) -> Bool {
-  is_found = @nose.village.at(@cell) == :door(print.scent)
-  @cell == print.from
-    and @cells_behind == before.cells_behind + [before.cell]
-    and @is_over == before.is_over
-    and every stretch: Stretch {
-      is_walked = before.nose.followed.has(stretch) or stretch == nose.stretch_of(print)
-      @nose.followed.has(stretch) == (is_walked and not is_found)
-    }
+  is_found = @nose.village.at(@cell()) == :door(print.scent)
+  @path == before.path + [print.from] and @is_over == before.is_over and every stretch: Stretch {
+    is_walked = before.nose.followed.has(stretch) or stretch == nose.stretch_of(print)
+    @nose.followed.has(stretch) == (is_walked and not is_found)
+  }
 }
 
 spec fn Walk.can_smell(self, print: Print, scent: Source) -> Bool {
-  print.cell == @cell and print.scent == scent and print.strength > 0
+  print.cell == @cell() and print.scent == scent and print.strength > 0
 }
 
 // Whether this is a true account of why he stops following a scent, where he stands.
 spec fn Walk.bears_out(self, scent: Source, ending: Ending) -> Bool {
   prints = @nose.trails.prints
-  is_found = @nose.village.at(@cell) == :door(scent)
+  is_found = @nose.village.at(@cell()) == :door(scent)
   is_left = any print in prints { @can_smell(print, scent) }
   is_from_water = any print in prints {
     @can_smell(print, scent) and @nose.village.at(print.from) == :stream
@@ -196,7 +195,7 @@ spec fn Walk.bears_out(self, scent: Source, ending: Ending) -> Bool {
 // After a pace along this scent, the diary gains a true chapter if he has found its source or lost
 // its trail. It leaves out only giving up on a scent that it has already told of.
 spec fn Walk.has_kept_diary(self, scent: Source, before: Walk) -> Bool {
-  is_found = @nose.village.at(@cell) == :door(scent)
+  is_found = @nose.village.at(@cell()) == :door(scent)
   goes_on = any print in @nose.trails.prints { print.scent == scent and @could_follow(print) }
   is_told = any chapter in before.chapters { chapter.chase.scent == scent }
   if not is_found and (goes_on or (is_told and @bears_out(scent, :gave_up))) {
@@ -205,15 +204,14 @@ spec fn Walk.has_kept_diary(self, scent: Source, before: Walk) -> Bool {
 
   @chapters.last() is some(latest)
     and @chapters == before.chapters + [latest]
-    and (latest.chase.scent, latest.cell) == (scent, @cell)
+    and (latest.chase.scent, latest.cell) == (scent, @cell())
     and @bears_out(scent, latest.ending)
 }
 
 pub fn Walk.advance(edit self) {
   spec before = old self
   spec prints = before.nose.trails.prints
-  spec has_lead = before.cells_behind.size < 120
-    and any print in prints { before.could_follow(print) }
+  spec has_lead = before.paces() < 120 and any print in prints { before.could_follow(print) }
 
   // From dawn to breakfast, at a fork he follows the strongest scent that he hasn't yet traced to
   // its source, and the diary tells what came of it.
@@ -230,9 +228,9 @@ pub fn Walk.advance(edit self) {
 
   // He turns for home just when he has paces left, and nothing to follow or to cast about for.
   claim if before.turn is none {
-    is_at_a_loss = not has_lead and before.nose.cast_about(before.cell) is none
+    is_at_a_loss = not has_lead and before.nose.cast_about(before.cell()) is none
     if before.paces() < 120 and is_at_a_loss {
-      @turn is some(turn) and (turn.cell, turn.paces) == (before.cell, before.paces())
+      @turn is some(turn) and (turn.cell, turn.paces) == (before.cell(), before.paces())
     } else {
       @turn is none
     }
@@ -252,18 +250,17 @@ pub fn Walk.advance(edit self) {
   // The tally changes only at the door of a source that's new to him, and then gains just that one.
   claim @nose.tally == before.nose.tally or any find in @nose.tally.finds {
     @nose.tally.finds == before.nose.tally.finds + [find]
-      and @nose.village.at(@cell) == :door(find.source)
+      and @nose.village.at(@cell()) == :door(find.source)
       and not before.has_traced(find.source)
   }
 
   // A source that he follows to its door does score.
-  claim if @paces() > before.paces() and before.nose.strongest_lead(before.cell) is some(lead) {
-    @nose.village.at(@cell) != :door(lead.scent) or @has_traced(lead.scent)
+  claim if @paces() > before.paces() and before.nose.strongest_lead(before.cell()) is some(lead) {
+    @nose.village.at(@cell()) != :door(lead.scent) or @has_traced(lead.scent)
   }
 
   // Every move counts as a pace, and if he takes none, the morning is over.
-  claim @cells_behind == before.cells_behind + [before.cell]
-    or (@is_over and @cell == before.cell and @cells_behind == before.cells_behind)
+  claim @path == before.path + [@cell()] or (@is_over and @path == before.path)
 
   // His own paws leave the trails as they were.
   claim @nose.trails == before.nose.trails
@@ -272,11 +269,10 @@ pub fn Walk.advance(edit self) {
     @is_over = true
   } else if @turn is not none {
     @trot_home()
-  } else if @nose.strongest_lead(@cell) is some(lead) {
+  } else if @nose.strongest_lead(@cell()) is some(lead) {
     @follow(lead)
-  } else if @nose.cast_about(@cell) is some(cell) {
-    @cells_behind.push(@cell)
-    @cell = cell
+  } else if @nose.cast_about(@cell()) is some(cell) {
+    @path.push(cell)
   } else {
     @turn = @turn_for_home()
     @trot_home()
@@ -284,20 +280,15 @@ pub fn Walk.advance(edit self) {
 }
 
 fn Walk.turn_for_home(self) -> Turn {
-  way = trot.shortest_way(@nose.village, @nose.scented_cells(), @cell)
-  is_cut_off = trot.shortest_way(@nose.village, [], @cell) is none
-  Turn { cell: @cell, paces: @paces(), way, is_cut_off }
+  way = trot.shortest_way(@nose.village, @nose.scented_cells(), @cell())
+  is_cut_off = trot.shortest_way(@nose.village, [], @cell()) is none
+  Turn { cell: @cell(), paces: @paces(), way, is_cut_off }
 }
 
 fn Walk.trot_home(edit self) {
   proved require @turn is not none and @paces() < paces_before_breakfast
 
-  if @turn?.way?.get(@paces_homeward()) is some(cell) {
-    @cells_behind.push(@cell)
-    @cell = cell
-  } else {
-    @is_over = true
-  }
+  if @turn?.way?.get(@paces_homeward()) is some(cell) { @path.push(cell) } else { @is_over = true }
 }
 
 pub fn Walk.finish(edit self) {
@@ -305,9 +296,9 @@ pub fn Walk.finish(edit self) {
   claim @is_over
 
   // He's never left standing in a field while he has paces to spare and a clear way home.
-  claim @cell == @nose.village.kennel
+  claim @cell() == @nose.village.kennel
     or @paces() == 120
-    or not has_way_home(@nose.village, @nose.scented_cells(), @cell)
+    or not has_way_home(@nose.village, @nose.scented_cells(), @cell())
 
   while not @is_over {
     decreases (120 - @paces(), if @is_over { 0 } else { 1 })
@@ -317,13 +308,13 @@ pub fn Walk.finish(edit self) {
 }
 
 fn Walk.follow(edit self, lead: Print) {
-  proved require lead.cell == @cell and @nose.is_lead(lead) and @paces() < paces_before_breakfast
+  proved require lead.cell == @cell() and @nose.is_lead(lead) and @paces() < paces_before_breakfast
   proved require @turn is none
   claim @turn is none
   claim @has_just_followed(lead, old self)
   claim @has_kept_diary(lead.scent, old self)
   claim if (old self).diary_adds_up() { @diary_adds_up() }
-  claim if @nose.village.at(@cell) == :door(lead.scent) {
+  claim if @nose.village.at(@cell()) == :door(lead.scent) {
     @nose.tally.finds.last() is some(find)
       and find.source == lead.scent
       and @nose.tally.finds == old @nose.tally.finds + [find]
@@ -334,35 +325,34 @@ fn Walk.follow(edit self, lead: Print) {
   chase = @chase_along(lead)
   @nose.followed.add(nose.stretch_of(lead))
   @scents_taken_up.add(lead.scent)
-  @cells_behind.push(@cell)
-  @cell = lead.from
+  @path.push(lead.from)
   @chase = chase
 
-  if @nose.village.at(@cell) == :door(lead.scent) {
+  if @nose.village.at(@cell()) == :door(lead.scent) {
     find = Find { source: lead.scent, story: chase.story }
     @nose.tally.add(find)
     @nose.followed.clear()
     @end_chapter(chase, :found(find.points()))
-  } else if @nose.leads_at(@cell).all(next => next.scent != lead.scent) {
+  } else if @nose.leads_at(@cell()).all(next => next.scent != lead.scent) {
     @end_chapter(chase, @why_lost(lead.scent))
   }
 }
 
 fn Walk.chase_along(self, lead: Print) -> Chase {
   rivals =
-    @nose.leads_at(@cell).filter(other => other.scent != lead.scent and other.from != lead.from)
+    @nose.leads_at(@cell()).filter(other => other.scent != lead.scent and other.from != lead.from)
   var passed_over = rivals.max_by(rival => rival.strength)?.scent
   if passed_over is none and @chase is some(chase) and chase.scent == lead.scent {
     passed_over = chase.passed_over
   }
 
   paces = (@chase?.paces else 0) + 1
-  story = (@chase?.story else 0) + @nose.trails.sniff(@cell).size
+  story = (@chase?.story else 0) + @nose.trails.sniff(@cell()).size
   Chase { scent: lead.scent, carrier: lead.carrier, passed_over, paces, story }
 }
 
 fn Walk.why_lost(self, scent: Source) -> Ending {
-  proved require @nose.village.at(@cell) != :door(scent)
+  proved require @nose.village.at(@cell()) != :door(scent)
   proved require every print in @nose.trails.prints {
     not @can_smell(print, scent)
       or @nose.village.at(print.from) == :stream
@@ -372,7 +362,7 @@ fn Walk.why_lost(self, scent: Source) -> Ending {
   claim @bears_out(scent, result)
 
   left = @nose.trails.prints.filter(
-    print => print.cell == @cell and print.scent == scent and print.strength > 0
+    print => print.cell == @cell() and print.scent == scent and print.strength > 0
   )
   if left.any(print => @nose.village.at(print.from) == :stream) { return :water }
   if left.is_empty() { :faded } else { :gave_up }
@@ -381,6 +371,6 @@ fn Walk.why_lost(self, scent: Source) -> Ending {
 // After losing a scent he often goes back over what's left of it, which isn't worth a chapter.
 fn Walk.end_chapter(edit self, chase: Chase, ending: Ending) {
   is_old_news = ending == :gave_up and @chapters.any(chapter => chapter.chase.scent == chase.scent)
-  if not is_old_news { @chapters.push(Chapter { chase, cell: @cell, ending }) }
+  if not is_old_news { @chapters.push(Chapter { chase, cell: @cell(), ending }) }
   @chase = none
 }

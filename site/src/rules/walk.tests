@@ -13,7 +13,7 @@ test "a source is worth ten, and a point for each scent under each pace to it" {
 
 test "which way he turns depends on where he meets the trail" {
   walk = morning_in(clearing(["A...K", "tk"]))
-  expect walk.cells_behind + [walk.cell] == [at(1, 1), 1, 0, 1, 2, 3, 4, 3, 2, 1, at(1, 1)]
+  expect walk.path == [at(1, 1), 1, 0, 1, 2, 3, 4, 3, 2, 1, at(1, 1)]
   expect walk.chapters.map(chapter => chapter.chase.passed_over) == [some(:bakery), none]
 }
 
@@ -64,10 +64,10 @@ test "a shop that nobody visits scores nothing, even next door" {
 test "from dawn to breakfast, he leaves a cell with a scent only along the strongest" (seed: u32) {
   var walk = at_dawn(each(both_ways(seed)))
   while not walk.is_over and walk.paces() < 120 {
-    leads = walk.nose.leads_at(walk.cell)
+    leads = walk.nose.leads_at(walk.cell())
     walk.advance()
     strongest = leads.map(lead => lead.strength).max() else continue
-    expect leads.any(lead => lead.strength == strongest and lead.from == walk.cell)
+    expect leads.any(lead => lead.strength == strongest and lead.from == walk.cell())
   }
 }
 
@@ -78,14 +78,15 @@ test "each pace is to a neighboring cell, and each door that a scent leads to sc
   var walk = at_dawn(village)
   var doors = List<Cell>()
   while not walk.is_over {
-    (cell, score) = (walk.cell, walk.score())
+    (cell, score) = (walk.cell(), walk.score())
     is_following = walk.nose.strongest_lead(cell) is not none
     walk.advance()
-    expect grid.distance(cell, walk.cell) == (if walk.is_over { 0 } else { 1 })
-    expect village.at(walk.cell) != :tree
-    is_new_door = is_following and village.at(walk.cell) is :door(_) and not doors.has(walk.cell)
+    expect grid.distance(cell, walk.cell()) == (if walk.is_over { 0 } else { 1 })
+    expect village.at(walk.cell()) != :tree
+    is_new_door =
+      is_following and village.at(walk.cell()) is :door(_) and not doors.has(walk.cell())
     expect (walk.score() > score) == is_new_door
-    if is_new_door { doors.push(walk.cell) }
+    if is_new_door { doors.push(walk.cell()) }
   }
 }
 
@@ -93,7 +94,7 @@ test "each pace is to a neighboring cell, and each door that a scent leads to sc
 // nothing of where he has been.
 fn way_to_a_source(walk: Walk, prints_at: [List<Print>]) -> List<Cell>? {
   village = walk.nose.village
-  var way = [walk.cell].list()
+  var way = [walk.cell()].list()
   loop {
     untraced = prints_at[way[way.size - 1]].filter(print => not walk.has_traced(print.scent))
     strongest = try untraced
@@ -114,14 +115,14 @@ test "wherever the strongest scents lead on to a source, he follows them there" 
   var ways_back_in = List<List<Cell>>()
   while not walk.is_over and walk.paces() < 120 {
     way = way_to_a_source(walk, prints_at)
-    (start, score, lead) = (walk.cell, walk.score(), walk.nose.strongest_lead(walk.cell))
+    (start, score, lead) = (walk.cell(), walk.score(), walk.nose.strongest_lead(walk.cell()))
     walk.advance()
     if way is some(cells) and not ways_back_in.has(([start] + cells)[cells.size - 1..]) {
-      expect walk.cell == cells[0] and (walk.score() > score) == (cells.size == 1)
+      expect walk.cell() == cells[0] and (walk.score() > score) == (cells.size == 1)
     }
 
     if lead is some(print) and walk.nose.village.at(start) == :door(print.scent) {
-      ways_back_in.push([walk.cell, start])
+      ways_back_in.push([walk.cell(), start])
     }
 
     if walk.score() > score { ways_back_in.clear() }
@@ -133,6 +134,6 @@ test "wherever the strongest scents lead on to a source, he follows them there" 
 test "a stretch that he follows out of its scent's own door is closed like any other" {
   village = scattered(1207621464)
   walk = morning_in(village)
-  expect village.door_of(:ada) == 6 and walk.cells_behind[48..52] == [5, 6, 7, 23]
+  expect village.door_of(:ada) == 6 and walk.path[48..52] == [5, 6, 7, 23]
   expect walk.missed().has(:ada)
 }

@@ -98,7 +98,7 @@ fn Model.best_casts(self, is_second_try: Bool) -> List<Cell> {
 // scents, until he's there or they run out.
 fn expect_model_trot(morning: Walk, model: Model) {
   (village, turned_after) = (morning.nose.village, way_out(morning).size - 1)
-  path = (morning.cells_behind + [morning.cell])[turned_after..]
+  path = morning.path[turned_after..]
   scented = List
     .filled_by(grid.cell_count, cell => Cell(cell))
     .filter(cell => not model.leads(cell).is_empty())
@@ -109,7 +109,7 @@ fn expect_model_trot(morning: Walk, model: Model) {
     expect village.at(path[i]) is :lawn | :cobbles | :bridge | :kennel and not scented.has(path[i])
   }
 
-  expect fewest_paces_home(village, morning.cell, avoided: scented)
+  expect fewest_paces_home(village, morning.cell(), avoided: scented)
     == needed.map(paces => paces - (path.size - 1))
   expect (morning.trot() == :waited)
     == (turned_after < 120 and needed is none and fewest_paces_home(village, path[0]) is not none)
@@ -130,11 +130,13 @@ fn expect_model_morning(village: Village) {
       break
     } else {
       first_try = model.best_casts(false)
-      expect (if first_try.is_empty() { model.best_casts(true) } else { first_try }).has(walk.cell)
-      model.cell = walk.cell
+      expect (if first_try.is_empty() { model.best_casts(true) } else { first_try }).has(
+        walk.cell()
+      )
+      model.cell = walk.cell()
     }
 
-    expect walk.cell == model.cell
+    expect walk.cell() == model.cell
   }
 
   morning = morning_in(village)

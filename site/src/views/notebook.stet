@@ -17,7 +17,7 @@ table Leaf | title: Str {
 }
 
 live beagle_cell = if show.round.walk is some(walk) and not workshop.is_changed_since_round {
-  walk.cell
+  walk.cell()
 } else {
   workshop.village.kennel
 }
