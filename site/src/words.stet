@@ -6,8 +6,9 @@ import ./rules/source { Source }
 import ./rules/tile { Tile }
 import ./rules/tools { Tool }
 import ./rules/trails { Strength }
+import ./rules/trot { Trot }
 import ./rules/village { Village }
-import ./rules/walk { Chapter, Trot, Walk, paces_before_breakfast }
+import ./rules/walk { Chapter, Walk, paces_before_breakfast }
 
 pub table verdict(score: Int) -> Str {
   0         => "Nothing to wag about"

@@ -4,7 +4,7 @@ import ./nose { Nose, Stretch }
 import ./source { Source }
 import ./tally { Find }
 import ./trails { Print, Trails }
-import ./trot
+import ./trot { Trot, Turn }
 import ./village { Village }
 
 pub const paces_before_breakfast = 120
@@ -20,12 +20,6 @@ pub data Chapter { chase: Chase, cell: Cell, ending: Ending }
 pub spec fn Chapter.points(self) -> Int {
   if @ending is :found(points) { points } else { 0 }
 }
-
-// Where he gave up and turned for home, and after how many paces. `way` is none if no way is clear
-// of scents, and `is_cut_off` says that he'd have none even without them.
-pub data Turn { cell: Cell, paces: Int, way: List<Cell>?, is_cut_off: Bool }
-
-pub type Trot = got_home(paces: Int) | called_in | waited | no_way
 
 // `path` runs from the kennel to the cell where he stands, so a pace is one more cell on it.
 pub type Walk {
@@ -47,14 +41,11 @@ pub type Walk {
     any cell in @path { @nose.village.at(cell) == :door(find.source) }
   }
   // Once he has turned, he keeps to a shortest clear way home, and only breakfast stops him short.
-  claim if @turn is some(turn) {
-    trot.is_shortest(@nose.village, @nose.scented_cells(), turn.cell, turn.way)
-      and turn.is_cut_off == not has_way_home(@nose.village, [], turn.cell)
-  }
+  claim if @turn is some(turn) { turn.has_best_way(@nose) }
+  claim if @turn is some(turn) { turn.is_kept_to(@cell(), @paces(), @is_over) }
   claim if @turn is not none {
     every print in @nose.trails.prints { not @could_follow(print) }
   }
-  claim if @turn is some(turn) { @has_kept_to(turn) }
   claim if @is_over { @turn is not none or @paces() == 120 }
   claim every pub method { @carries_on_from(old self) }
   claim every pub method {
@@ -73,19 +64,6 @@ pub spec fn Walk.carries_on_from(self, earlier: Walk) -> Bool {
     and (earlier.turn is none or @turn == earlier.turn)
     and @nose.tally.finds.size >= earlier.nose.tally.finds.size
     and every i, find in earlier.nose.tally.finds { @nose.tally.finds[i] == find }
-}
-
-spec fn Walk.has_kept_to(self, turn: Turn) -> Bool {
-  way = turn.way else []
-  paces = @paces() - turn.paces
-  0 <= turn.paces < 120
-    and 0 <= paces <= way.size
-    and @cell() == (if paces == 0 { turn.cell } else { way[paces - 1] })
-    and (if @is_over { paces == way.size or @paces() == 120 })
-}
-
-spec fn has_way_home(village: Village, avoided: [Cell], start: Cell) -> Bool {
-  any way: List<Cell> { trot.leads_home(village, avoided, start, way) }
 }
 
 spec fn goes_along(path: [Cell], stretch: Stretch) -> Bool {
@@ -124,25 +102,12 @@ pub fn Walk.missed(self) -> List<Source> {
 // What came of his turning for home. There's nothing to tell until breakfast, or if he never left.
 pub fn Walk.trot(self) -> Trot? {
   claim (result is none) == (not @is_over or @turn is none or @paces() == 0)
-  claim if result is some(:got_home(paces)) {
-    @cell() == @nose.village.kennel and @turn?.paces == @paces() - paces
+  claim if result is some(told) and @turn is some(turn) {
+    turn.bears_out(told, @nose, @cell(), @paces())
   }
 
-  claim if result == :called_in { @paces() == 120 and @cell() != @nose.village.kennel }
-  claim if result == :no_way { not has_way_home(@nose.village, [], @cell()) }
-  claim if result == :waited {
-    @turn?.paces == @paces()
-      and has_way_home(@nose.village, [], @cell())
-      and not has_way_home(@nose.village, @nose.scented_cells(), @cell())
-  }
-
-  turn = try @turn
   if not @is_over or @paces() == 0 { return none }
-  if turn.way is none {
-    return if turn.is_cut_off { :no_way } else { :waited }
-  }
-
-  if @cell() == @nose.village.kennel { :got_home(@paces_homeward()) } else { :called_in }
+  @turn?.outcome(@paces(), @cell() == @nose.village.kennel)
 }
 
 // The cell where he gave up with a source still to find, once he has left it.
@@ -274,21 +239,15 @@ pub fn Walk.advance(edit self) {
   } else if @nose.cast_about(@cell()) is some(cell) {
     @path.push(cell)
   } else {
-    @turn = @turn_for_home()
+    @turn = Turn(@nose, @cell(), @paces())
     @trot_home()
   }
-}
-
-fn Walk.turn_for_home(self) -> Turn {
-  way = trot.shortest_way(@nose.village, @nose.scented_cells(), @cell())
-  is_cut_off = trot.shortest_way(@nose.village, [], @cell()) is none
-  Turn { cell: @cell(), paces: @paces(), way, is_cut_off }
 }
 
 fn Walk.trot_home(edit self) {
   proved require @turn is not none and @paces() < paces_before_breakfast
 
-  if @turn?.way?.get(@paces_homeward()) is some(cell) { @path.push(cell) } else { @is_over = true }
+  if @turn?.cell_after(@paces()) is some(cell) { @path.push(cell) } else { @is_over = true }
 }
 
 pub fn Walk.finish(edit self) {
@@ -298,7 +257,7 @@ pub fn Walk.finish(edit self) {
   // He's never left standing in a field while he has paces to spare and a clear way home.
   claim @cell() == @nose.village.kennel
     or @paces() == 120
-    or not has_way_home(@nose.village, @nose.scented_cells(), @cell())
+    or not trot.has_way_home(@nose.village, @nose.scented_cells(), @cell())
 
   while not @is_over {
     decreases (120 - @paces(), if @is_over { 0 } else { 1 })
