@@ -1,5 +1,5 @@
 // The diary as it's shown, where chapters in a row with the same headline make one entry.
-import ./rules/walk { Chapter }
+import ./rules/diary { Chapter }
 import ./words
 
 pub data Entry { chapters: List<Chapter> } where chapters.size > 0

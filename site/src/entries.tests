@@ -1,5 +1,5 @@
+import ./rules/diary { Chase, Ending }
 import ./rules/source { Source }
-import ./rules/walk { Chase, Ending }
 
 fn chapter(scent: Source, ending: Ending, paces: Int, carrier: Source = :ada) -> Chapter {
   Chapter {

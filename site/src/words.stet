@@ -1,5 +1,6 @@
 // The sentences that tell what happened.
 import ./rules/clock
+import ./rules/diary { Chapter }
 import ./rules/errands { Errand, Outcome, Outing }
 import ./rules/puzzles { Refusal }
 import ./rules/source { Source }
@@ -8,7 +9,7 @@ import ./rules/tools { Tool }
 import ./rules/trails { Strength }
 import ./rules/trot { Trot }
 import ./rules/village { Village }
-import ./rules/walk { Chapter, Walk, paces_before_breakfast }
+import ./rules/walk { Walk, paces_before_breakfast }
 
 pub table verdict(score: Int) -> Str {
   0         => "Nothing to wag about"
@@ -69,9 +70,12 @@ pub fn why_missed(walk: Walk, source: Source) -> Str {
   }
 
   if prints.all(print => print.strength == 0) { return "its trail had gone by dawn" }
-  if walk.chapters.any(chapter => chapter.chase.scent == source) { return "he lost its trail" }
+  if walk.diary.chapters.any(chapter => chapter.chase.scent == source) {
+    return "he lost its trail"
+  }
+
   if walk.turn is none and walk.paces() == paces_before_breakfast { return "breakfast came first" }
-  if walk.scents_taken_up.has(source) { return "a stronger scent led him away" }
+  if walk.diary.scents_taken_up.has(source) { return "a stronger scent led him away" }
 
   "he never got on to its trail"
 }

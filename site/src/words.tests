@@ -55,7 +55,7 @@ fn expect_true_reasons(village: Village) {
     was_carried = stepped_off.any(cell => village.at(cell) == :door(scent))
     prints = walk.nose.trails.prints.filter(print => print.scent == scent)
     has_trail = prints.any(print => print.strength > 0)
-    was_lost = walk.chapters.any(chapter => chapter.chase.scent == scent)
+    was_lost = walk.diary.chapters.any(chapter => chapter.chase.scent == scent)
     expect match why_missed(walk, scent) {
       "nobody carried its scent" => not was_carried
       "the water washed its scent away" => was_carried and prints.is_empty()
@@ -87,9 +87,9 @@ test "each reason for a loss is true of the cell where he stopped" (seed: u32) {
   village = each(both_ways(seed))
   var walk = at_dawn(village)
   while not walk.is_over {
-    told = walk.chapters.size
+    told = walk.diary.chapters.size
     walk.advance()
-    chapter = walk.chapters.get(told) else continue
+    chapter = walk.diary.chapters.get(told) else continue
     (scent, cell) = (chapter.chase.scent, walk.cell())
     if walk.has_traced(scent) { continue }
 
@@ -109,7 +109,7 @@ test "each reason for a loss is true of the cell where he stopped" (seed: u32) {
 }
 
 test "a chapter says how far he went, on whose trail, and what he passed over" {
-  expect morning_in(clearing(["A...K", "tk"])).chapters.map(detail) == [
+  expect morning_in(clearing(["A...K", "tk"])).diary.chapters.map(detail) == [
     "1 pace. Ada had carried it. At a fork, it beat the warm bread.",
     "4 paces. Ada had carried it.",
   ]

@@ -1,6 +1,6 @@
 // What shows where the beagle has been, and what's on his mind.
 import math { tau }
-import ../rules/walk { Chapter }
+import ../rules/diary { Chapter }
 import ./brush { Brush, midnight }
 import ./scene { Scene }
 import ./space { center }
@@ -45,9 +45,9 @@ pub fn clue(brush: Brush, scene: Scene) {
 pub fn thoughts(brush: Brush, scene: Scene) {
   walk = scene.walk() else return
   overhead = scene.beagle().moved(0.0, -0.6)
-  if scene.round.pause is some(progress) and walk.chapters.last() is some(chapter) {
+  if scene.round.pause is some(progress) and walk.diary.chapters.last() is some(chapter) {
     if progress > 0.0 { ending(brush, chapter, progress) }
-  } else if walk.chase is some(chase) and not walk.is_over {
+  } else if walk.diary.chase is some(chase) and not walk.is_over {
     brush.tag(overhead, "{chase.scent.smell}…", 0.24, chase.scent.color)
   }
 }

@@ -37,11 +37,11 @@ fn pose_in(scene: Scene) -> Pose {
   walk = scene.walk() else return :sleeping
   if walk.is_over or walk.paces() == 0 { return :waiting }
   if scene.round.pause is none {
-    return if walk.chase is none { :trotting } else { :sniffing }
+    return if walk.diary.chase is none { :trotting } else { :sniffing }
   }
 
   if scene.round.stride < 1.0 { return :sniffing }
-  if walk.chapters.last()?.ending is some(:found(_)) { :baying } else { :puzzled }
+  if walk.diary.chapters.last()?.ending is some(:found(_)) { :baying } else { :puzzled }
 }
 
 // He counts as being in a row only once he's near its middle, so that he comes round a house from

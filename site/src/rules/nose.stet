@@ -45,6 +45,16 @@ pub fn Nose.is_lead(self, print: Print) -> Bool {
     and not @followed.has(stretch_of(print))
 }
 
+// What the claims mean by a lead on this cell. It doesn't call `is_lead`, so that a slip there
+// can't change the claims too.
+pub spec fn Nose.could_follow(self, cell: Cell, print: Print) -> Bool {
+  print.cell == cell
+    and print.strength > 0
+    and (every find in @tally.finds { find.source != print.scent })
+    and @village.at(print.from) != :stream
+    and not @followed.has(stretch_of(print))
+}
+
 pub fn Nose.leads_at(self, cell: Cell) -> List<Print> {
   @trails.prints.filter(print => print.cell == cell and @is_lead(print))
 }

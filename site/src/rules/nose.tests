@@ -58,7 +58,7 @@ test "he casts up to a door, and coming to it that way doesn't score it" {
   walk.advance()
   expect walk.cell() == 1 and walk.score() == 0
   walk.finish()
-  expect walk.chapters.map(chapter => chapter.ending) == [:found(12), :found(11)]
+  expect walk.diary.chapters.map(chapter => chapter.ending) == [:found(12), :found(11)]
 }
 
 test "his fourth pace is a cast up to Ada's door, and his fifth follows her lavender out" {

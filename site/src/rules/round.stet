@@ -85,10 +85,10 @@ fn Round.play_morning(edit self, seconds: F64) {
     @stride = 1.0
     @pause = if pause < 1.0 { min(1.0, pause + seconds / seconds_after_chapter) } else { none }
   } else if edit @walk is some(walk) {
-    chapters = walk.chapters.size
+    chapters = walk.diary.chapters.size
     walk.advance()
     @stride = if walk.is_over { 1.0 } else { min(1.0, @stride - 1.0) }
-    if walk.chapters.size > chapters { @pause = 0.0 }
+    if walk.diary.chapters.size > chapters { @pause = 0.0 }
   }
 }
 

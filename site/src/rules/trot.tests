@@ -65,7 +65,7 @@ test "where he runs out of scents he turns for home, and the trot adds only pace
   walk.finish()
   expect at_bakery.turn is none and (walk.turn?.cell, walk.turn?.paces) == (some(4), some(6))
   expect (walk.cell(), walk.paces(), walk.paces_homeward()) == (at(1, 1), 10, 4)
-  expect (walk.score(), walk.chapters) == (at_bakery.score(), at_bakery.chapters)
+  expect (walk.score(), walk.diary.chapters) == (at_bakery.score(), at_bakery.diary.chapters)
 }
 
 test "he turns at Bram's door with two paces left, and stops two short of the kennel" {

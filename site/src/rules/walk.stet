@@ -1,4 +1,5 @@
 // The beagle's morning, a pace at a time.
+import ./diary { Diary }
 import ./grid { Cell }
 import ./nose { Nose, Stretch }
 import ./source { Source }
@@ -9,25 +10,11 @@ import ./village { Village }
 
 pub const paces_before_breakfast = 120
 
-// The story that he's in the middle of. It goes on even if he turns off after a stronger scent.
-// `passed_over` is the last scent that led another way at a fork, and was the weaker.
-pub data Chase { scent: Source, carrier: Source, passed_over: Source?, paces: Int, story: Int }
-
-pub type Ending = found(points: Int) | water | faded | gave_up
-
-pub data Chapter { chase: Chase, cell: Cell, ending: Ending }
-
-pub spec fn Chapter.points(self) -> Int {
-  if @ending is :found(points) { points } else { 0 }
-}
-
 // `path` runs from the kennel to the cell where he stands, so a pace is one more cell on it.
 pub type Walk {
   pub readonly nose: Nose,
   pub readonly path: List<Cell>,
-  pub readonly chase: Chase? = none,
-  pub readonly scents_taken_up: Set<Source> = Set(),
-  pub readonly chapters: List<Chapter> = [],
+  pub readonly diary: Diary = Diary(),
   pub readonly turn: Turn? = none,
   pub readonly is_over: Bool = false,
 }
@@ -44,7 +31,7 @@ pub type Walk {
   claim if @turn is some(turn) { turn.has_best_way(@nose) }
   claim if @turn is some(turn) { turn.is_kept_to(@cell(), @paces(), @is_over) }
   claim if @turn is not none {
-    every print in @nose.trails.prints { not @could_follow(print) }
+    every print in @nose.trails.prints { not @nose.could_follow(@cell(), print) }
   }
   claim if @is_over { @turn is not none or @paces() == 120 }
   claim every pub method { @carries_on_from(old self) }
@@ -53,7 +40,7 @@ pub type Walk {
   }
 
 pub spec fn Walk.diary_adds_up(self) -> Bool {
-  @chapters.sum(chapter => chapter.points()) == @nose.tally.finds.sum(find => 10 + find.story)
+  @diary.chapters.sum(chapter => chapter.points()) == @nose.tally.finds.sum(find => 10 + find.story)
 }
 
 // It's the same morning: the trails are as they were, and he has forgotten none of his finds.
@@ -74,7 +61,7 @@ spec fn goes_along(path: [Cell], stretch: Stretch) -> Bool {
 
 pub fn Walk.new(village: Village, trails: Trails) -> Walk {
   claim result.nose.village == village and result.nose.trails == trails
-  claim result.score() == 0 and result.chapters.is_empty()
+  claim result.score() == 0 and result.diary.chapters.is_empty()
   claim result.nose.tally.finds.is_empty() and result.nose.followed.is_empty()
   claim result.cell() == village.kennel and result.paces() == 0 and not result.is_over
 
@@ -116,14 +103,6 @@ pub fn Walk.clue(self) -> Cell? {
   @turn?.cell
 }
 
-spec fn Walk.could_follow(self, print: Print) -> Bool {
-  print.cell == @cell()
-    and print.strength > 0
-    and (every find in @nose.tally.finds { find.source != print.scent })
-    and @nose.village.at(print.from) != :stream
-    and not @nose.followed.has(nose.stretch_of(print))
-}
-
 // Whether he has gone one pace back along this print, and has closed its stretch and no other. If
 // that brought him to its source, no way is closed to him any more.
 spec fn Walk.has_just_followed(self, print: Print, before: Walk) -> Bool {
@@ -134,59 +113,21 @@ spec fn Walk.has_just_followed(self, print: Print, before: Walk) -> Bool {
   }
 }
 
-spec fn Walk.can_smell(self, print: Print, scent: Source) -> Bool {
-  print.cell == @cell() and print.scent == scent and print.strength > 0
-}
-
-// Whether this is a true account of why he stops following a scent, where he stands.
-spec fn Walk.bears_out(self, scent: Source, ending: Ending) -> Bool {
-  prints = @nose.trails.prints
-  is_found = @nose.village.at(@cell()) == :door(scent)
-  is_left = any print in prints { @can_smell(print, scent) }
-  is_from_water = any print in prints {
-    @can_smell(print, scent) and @nose.village.at(print.from) == :stream
-  }
-
-  match ending {
-    :found(_) => is_found
-    :water => not is_found and is_from_water
-    :faded => not is_found and not is_left
-    :gave_up => not is_found and is_left and not is_from_water and every print in prints {
-      not @can_smell(print, scent) or @nose.followed.has(nose.stretch_of(print))
-    }
-  }
-}
-
-// After a pace along this scent, the diary gains a true chapter if he has found its source or lost
-// its trail. It leaves out only giving up on a scent that it has already told of.
-spec fn Walk.has_kept_diary(self, scent: Source, before: Walk) -> Bool {
-  is_found = @nose.village.at(@cell()) == :door(scent)
-  goes_on = any print in @nose.trails.prints { print.scent == scent and @could_follow(print) }
-  is_told = any chapter in before.chapters { chapter.chase.scent == scent }
-  if not is_found and (goes_on or (is_told and @bears_out(scent, :gave_up))) {
-    return @chapters == before.chapters
-  }
-
-  @chapters.last() is some(latest)
-    and @chapters == before.chapters + [latest]
-    and (latest.chase.scent, latest.cell) == (scent, @cell())
-    and @bears_out(scent, latest.ending)
-}
-
 pub fn Walk.advance(edit self) {
   spec before = old self
   spec prints = before.nose.trails.prints
-  spec has_lead = before.paces() < 120 and any print in prints { before.could_follow(print) }
+  spec has_lead = before.paces() < 120
+    and any print in prints { before.nose.could_follow(before.cell(), print) }
 
   // From dawn to breakfast, at a fork he follows the strongest scent that he hasn't yet traced to
   // its source, and the diary tells what came of it.
   claim if has_lead {
     any taken in prints {
-      before.could_follow(taken)
+      before.nose.could_follow(before.cell(), taken)
         and @has_just_followed(taken, before)
-        and @has_kept_diary(taken.scent, before)
+        and @diary.is_kept_up(before.diary, @nose, @cell(), taken.scent)
         and every other in prints {
-          not before.could_follow(other) or other.strength <= taken.strength
+          not before.nose.could_follow(before.cell(), other) or other.strength <= taken.strength
         }
     }
   }
@@ -203,14 +144,12 @@ pub fn Walk.advance(edit self) {
 
   // The trot home changes nothing that the score, a puzzle or the diary's entries depend on.
   claim if @turn is not none {
-    identical(@nose, before.nose)
-      and @chapters == before.chapters
-      and identical(@scents_taken_up, before.scents_taken_up)
+    identical(@nose, before.nose) and identical(@diary, before.diary)
   }
 
   // Casting about scores no door, marks no stretch as followed, and writes nothing in the diary.
   claim has_lead or identical(@nose, before.nose)
-  claim has_lead or @chapters == before.chapters
+  claim has_lead or @diary.chapters == before.diary.chapters
 
   // The tally changes only at the door of a source that's new to him, and then gains just that one.
   claim @nose.tally == before.nose.tally or any find in @nose.tally.finds {
@@ -271,7 +210,7 @@ fn Walk.follow(edit self, lead: Print) {
   proved require @turn is none
   claim @turn is none
   claim @has_just_followed(lead, old self)
-  claim @has_kept_diary(lead.scent, old self)
+  claim @diary.is_kept_up(old @diary, @nose, @cell(), lead.scent)
   claim if (old self).diary_adds_up() { @diary_adds_up() }
   claim if @nose.village.at(@cell()) == :door(lead.scent) {
     @nose.tally.finds.last() is some(find)
@@ -281,55 +220,17 @@ fn Walk.follow(edit self, lead: Print) {
     @nose.tally == old @nose.tally
   }
 
-  chase = @chase_along(lead)
+  chase = @diary.add_pace(@nose, lead)
   @nose.followed.add(nose.stretch_of(lead))
-  @scents_taken_up.add(lead.scent)
-  @path.push(lead.from)
-  @chase = chase
+  cell = lead.from
+  @path.push(cell)
 
-  if @nose.village.at(@cell()) == :door(lead.scent) {
+  if @nose.village.at(cell) == :door(lead.scent) {
     find = Find { source: lead.scent, story: chase.story }
     @nose.tally.add(find)
     @nose.followed.clear()
-    @end_chapter(chase, :found(find.points()))
-  } else if @nose.leads_at(@cell()).all(next => next.scent != lead.scent) {
-    @end_chapter(chase, @why_lost(lead.scent))
+    @diary.end_chase(chase, cell, :found(find.points()))
+  } else if @nose.leads_at(cell).all(next => next.scent != lead.scent) {
+    @diary.end_chase(chase, cell, diary.why_lost(@nose, cell, lead.scent))
   }
-}
-
-fn Walk.chase_along(self, lead: Print) -> Chase {
-  rivals =
-    @nose.leads_at(@cell()).filter(other => other.scent != lead.scent and other.from != lead.from)
-  var passed_over = rivals.max_by(rival => rival.strength)?.scent
-  if passed_over is none and @chase is some(chase) and chase.scent == lead.scent {
-    passed_over = chase.passed_over
-  }
-
-  paces = (@chase?.paces else 0) + 1
-  story = (@chase?.story else 0) + @nose.trails.sniff(@cell()).size
-  Chase { scent: lead.scent, carrier: lead.carrier, passed_over, paces, story }
-}
-
-fn Walk.why_lost(self, scent: Source) -> Ending {
-  proved require @nose.village.at(@cell()) != :door(scent)
-  proved require every print in @nose.trails.prints {
-    not @can_smell(print, scent)
-      or @nose.village.at(print.from) == :stream
-      or @nose.followed.has(nose.stretch_of(print))
-  }
-
-  claim @bears_out(scent, result)
-
-  left = @nose.trails.prints.filter(
-    print => print.cell == @cell() and print.scent == scent and print.strength > 0
-  )
-  if left.any(print => @nose.village.at(print.from) == :stream) { return :water }
-  if left.is_empty() { :faded } else { :gave_up }
-}
-
-// After losing a scent he often goes back over what's left of it, which isn't worth a chapter.
-fn Walk.end_chapter(edit self, chase: Chase, ending: Ending) {
-  is_old_news = ending == :gave_up and @chapters.any(chapter => chapter.chase.scent == chase.scent)
-  if not is_old_news { @chapters.push(Chapter { chase, cell: @cell(), ending }) }
-  @chase = none
 }

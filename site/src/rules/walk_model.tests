@@ -1,5 +1,6 @@
 // A plain model of a morning, from README.md, that each pace and chapter is compared with. It
 // shares no code with the rules that it checks, however alike they look.
+import ./diary { Chapter, Chase, Ending }
 import ./first_village { first_village }
 import ./grid { Cell }
 import ./helpers {
@@ -9,7 +10,7 @@ import ./puzzles
 import ./source { Source }
 import ./trails { Print }
 import ./village { Village }
-import ./walk { Chapter, Chase, Ending, Walk }
+import ./walk { Walk }
 
 data Model {
   village: Village,
@@ -142,7 +143,7 @@ fn expect_model_morning(village: Village) {
   morning = morning_in(village)
   expect way_out(morning) == way_out(walk) and way_out(morning).last() == model.cell
   expect_model_trot(morning, model)
-  expect morning.chapters == model.diary
+  expect morning.diary.chapters == model.diary
   expect morning.score()
     == model.diary.sum(entry => if entry.ending is :found(points) { points } else { 0 })
 }

@@ -2,13 +2,14 @@
 import browser
 import ../entries { Entry }
 import ../paint/thumbnail
-import ../rules/walk { Chapter, Walk }
+import ../rules/diary { Chapter }
+import ../rules/walk { Walk }
 import ../show
 import ../venue
 import ../words
 import ../workshop
 
-live chapters: List<Chapter> = show.round.walk?.chapters else []
+live chapters: List<Chapter> = show.round.walk?.diary.chapters else []
 
 pub view Diary() {
   task show_latest {
