@@ -8,6 +8,8 @@ import ./trails { Print, Trails }
 import ./trot { Trot, Turn }
 import ./village { Village }
 
+// The claims write 120 here and in trot.stet, and 10 for a source's points. With the constants in
+// their place, a wrong number would change the claims along with the code, and they'd still hold.
 pub const paces_before_breakfast = 120
 
 // `path` runs from the kennel to the cell where he stands, so a pace is one more cell on it.
@@ -113,24 +115,35 @@ spec fn Walk.has_just_followed(self, print: Print, before: Walk) -> Bool {
   }
 }
 
+// After a pace along this scent, the tally gains its source if he's at the door, and nothing else.
+spec fn Walk.has_kept_tally(self, scent: Source, before: Walk) -> Bool {
+  if @nose.village.at(@cell()) != :door(scent) { return @nose.tally == before.nose.tally }
+
+  @nose.tally.finds.last() is some(find)
+    and find.source == scent
+    and @nose.tally.finds == before.nose.tally.finds + [find]
+}
+
 pub fn Walk.advance(edit self) {
   spec before = old self
-  spec prints = before.nose.trails.prints
-  spec has_lead = before.paces() < 120
-    and any print in prints { before.nose.could_follow(before.cell(), print) }
+  spec leads =
+    before.nose.trails.prints.filter(print => before.nose.could_follow(before.cell(), print))
+  spec has_lead = before.paces() < 120 and not leads.is_empty()
 
   // From dawn to breakfast, at a fork he follows the strongest scent that he hasn't yet traced to
-  // its source, and the diary tells what came of it.
+  // its source. That source scores if he gets there, and the diary tells what came of it.
   claim if has_lead {
-    any taken in prints {
-      before.nose.could_follow(before.cell(), taken)
-        and @has_just_followed(taken, before)
-        and @diary.is_kept_up(before.diary, @nose, @cell(), taken.scent)
-        and every other in prints {
-          not before.nose.could_follow(before.cell(), other) or other.strength <= taken.strength
-        }
-    }
+    before.nose.strongest_lead(before.cell()) is some(taken)
+      and leads.has(taken)
+      and (every other in leads { other.strength <= taken.strength })
+      and @has_just_followed(taken, before)
+      and @has_kept_tally(taken.scent, before)
+      and @diary.is_kept_up(before.diary, @nose, @cell(), taken.scent)
   }
+
+  // Casting about and trotting home score no door, close no stretch, and write nothing in the
+  // diary.
+  claim has_lead or (identical(@nose, before.nose) and identical(@diary, before.diary))
 
   // He turns for home just when he has paces left, and nothing to follow or to cast about for.
   claim if before.turn is none {
@@ -142,32 +155,8 @@ pub fn Walk.advance(edit self) {
     }
   }
 
-  // The trot home changes nothing that the score, a puzzle or the diary's entries depend on.
-  claim if @turn is not none {
-    identical(@nose, before.nose) and identical(@diary, before.diary)
-  }
-
-  // Casting about scores no door, marks no stretch as followed, and writes nothing in the diary.
-  claim has_lead or identical(@nose, before.nose)
-  claim has_lead or @diary.chapters == before.diary.chapters
-
-  // The tally changes only at the door of a source that's new to him, and then gains just that one.
-  claim @nose.tally == before.nose.tally or any find in @nose.tally.finds {
-    @nose.tally.finds == before.nose.tally.finds + [find]
-      and @nose.village.at(@cell()) == :door(find.source)
-      and not before.has_traced(find.source)
-  }
-
-  // A source that he follows to its door does score.
-  claim if @paces() > before.paces() and before.nose.strongest_lead(before.cell()) is some(lead) {
-    @nose.village.at(@cell()) != :door(lead.scent) or @has_traced(lead.scent)
-  }
-
   // Every move counts as a pace, and if he takes none, the morning is over.
   claim @path == before.path + [@cell()] or (@is_over and @path == before.path)
-
-  // His own paws leave the trails as they were.
-  claim @nose.trails == before.nose.trails
 
   if @paces() >= paces_before_breakfast {
     @is_over = true
@@ -180,6 +169,30 @@ pub fn Walk.advance(edit self) {
   } else {
     @turn = Turn(@nose, @cell(), @paces())
     @trot_home()
+  }
+}
+
+fn Walk.follow(edit self, lead: Print) {
+  proved require lead.cell == @cell() and @nose.is_lead(lead) and @paces() < paces_before_breakfast
+  proved require @turn is none
+  claim @turn is none
+  claim @has_just_followed(lead, old self)
+  claim @has_kept_tally(lead.scent, old self)
+  claim @diary.is_kept_up(old @diary, @nose, @cell(), lead.scent)
+  claim if (old self).diary_adds_up() { @diary_adds_up() }
+
+  chase = @diary.add_pace(@nose, lead)
+  @nose.followed.add(nose.stretch_of(lead))
+  cell = lead.from
+  @path.push(cell)
+
+  if @nose.village.at(cell) == :door(lead.scent) {
+    find = Find { source: lead.scent, story: chase.story }
+    @nose.tally.add(find)
+    @nose.followed.clear()
+    @diary.end_chase(chase, cell, :found(find.points()))
+  } else if @nose.leads_at(cell).all(next => next.scent != lead.scent) {
+    @diary.end_chase(chase, cell, diary.why_lost(@nose, cell, lead.scent))
   }
 }
 
@@ -202,35 +215,5 @@ pub fn Walk.finish(edit self) {
     decreases (120 - @paces(), if @is_over { 0 } else { 1 })
 
     @advance()
-  }
-}
-
-fn Walk.follow(edit self, lead: Print) {
-  proved require lead.cell == @cell() and @nose.is_lead(lead) and @paces() < paces_before_breakfast
-  proved require @turn is none
-  claim @turn is none
-  claim @has_just_followed(lead, old self)
-  claim @diary.is_kept_up(old @diary, @nose, @cell(), lead.scent)
-  claim if (old self).diary_adds_up() { @diary_adds_up() }
-  claim if @nose.village.at(@cell()) == :door(lead.scent) {
-    @nose.tally.finds.last() is some(find)
-      and find.source == lead.scent
-      and @nose.tally.finds == old @nose.tally.finds + [find]
-  } else {
-    @nose.tally == old @nose.tally
-  }
-
-  chase = @diary.add_pace(@nose, lead)
-  @nose.followed.add(nose.stretch_of(lead))
-  cell = lead.from
-  @path.push(cell)
-
-  if @nose.village.at(cell) == :door(lead.scent) {
-    find = Find { source: lead.scent, story: chase.story }
-    @nose.tally.add(find)
-    @nose.followed.clear()
-    @diary.end_chase(chase, cell, :found(find.points()))
-  } else if @nose.leads_at(cell).all(next => next.scent != lead.scent) {
-    @diary.end_chase(chase, cell, diary.why_lost(@nose, cell, lead.scent))
   }
 }
