@@ -80,117 +80,136 @@ spec fn can_cross(village: Village, from: Cell, to: Cell) -> Bool {
   can_step(village, from, to) and village.at(to) is not :door(_)
 }
 
-// Whether he could walk to `goal` in one, two or three paces, without going through a door.
-spec fn is_in_reach(village: Village, start: Cell, goal: Cell) -> Bool {
-  can_step(village, start, goal) or any first: Cell {
-    can_cross(village, start, first)
-      and (can_step(village, first, goal) or any second: Cell {
-        can_cross(village, first, second) and can_step(village, second, goal)
-      })
-  }
+// Whether he could walk to `goal` in at most this many paces, from one to three, without going
+// through a door.
+spec fn is_in_reach(village: Village, start: Cell, goal: Cell, most_paces: Int) -> Bool {
+  can_step(village, start, goal)
+    or (most_paces >= 2 and any first: Cell {
+      can_cross(village, start, first)
+        and (can_step(village, first, goal)
+          or (most_paces >= 3 and any second: Cell {
+            can_cross(village, first, second) and can_step(village, second, goal)
+          }))
+    })
 }
 
-data Cast { cell: Cell, first_step: Cell, paces: Int }
+// The two ways that he casts about, in the order that he tries them.
+type Cast = over_open_ground | past_kennel_and_to_doors
 
-type Attempt = first | second
+// He may go through a cell, or only up to it, or not on to it at all.
+type Access = through | up_to | barred
 
-// His next step toward a scent nearby. He tries the open ground first. Only if that has none does
-// he cross his kennel, or go up to a door.
+table access(tile: Tile, cast: Cast) -> Access {
+  :lawn or :cobbles or :bridge | _                         => :through
+  :kennel                      | :past_kennel_and_to_doors => :through
+  :door(_)                     | :past_kennel_and_to_doors => :up_to
+  _                            | _                         => :barred
+}
+
+// His next step toward a scent nearby.
 pub fn Nose.cast_about(self, start: Cell) -> Cell? {
   claim if result is some(cell) { @village.at(cell) != :stream }
 
   // He overlooks no scent that he could walk to and follow.
   claim every print in @trails.prints {
-    if @is_lead(print) and is_in_reach(@village, start, print.cell) { result is not none }
+    if @is_lead(print) and is_in_reach(@village, start, print.cell, 3) { result is not none }
   }
 
-  @cast(start, :first) else @cast(start, :second)
+  @step_to_richest(start, :over_open_ground) else @step_to_richest(start, :past_kennel_and_to_doors)
 }
 
-// The first step toward the richest cell in range, which is the one with most scents to follow.
-// Between equals he picks the nearer.
-fn Nose.cast(self, start: Cell, attempt: Attempt) -> Cell? {
+// The richest cell in range is the one with most scents to follow. Between equals he picks the
+// nearer.
+fn Nose.step_to_richest(self, start: Cell, cast: Cast) -> Cell? {
   claim if result is some(cell) { @village.at(cell) != :stream }
   claim every print in @trails.prints {
-    if attempt == :second and @is_lead(print) and is_in_reach(@village, start, print.cell) {
+    if cast == :past_kennel_and_to_doors
+        and @is_lead(print)
+        and is_in_reach(@village, start, print.cell, 3) {
       result is not none
     }
   }
 
-  casts = casts_from(@village, start, attempt)
-  richest = try casts.max_by(cast => (@richness(cast.cell), -cast.paces))
+  spots = spots_in_range(@village, start, cast)
+  richest = try spots.max_by(spot => (@richness(spot.cell), -spot.paces))
   if @richness(richest.cell) == 0 { return none }
   richest.first_step
 }
 
 fn Nose.richness(self, cell: Cell) -> Int { Set.of(@leads_at(cell).map(lead => lead.scent)).size }
 
-spec fn reaches(casts: [Cast], cell: Cell, paces: Int) -> Bool {
-  any cast in casts { cast.cell == cell and cast.paces <= paces }
-}
+// A cell that a cast can get to, with the first step of the way there.
+data Spot { cell: Cell, first_step: Cell, paces: Int }
 
-fn casts_from(village: Village, start: Cell, attempt: Attempt) -> List<Cast> {
-  claim every cast in result { village.at(cast.first_step) != :stream }
-  claim every goal: Cell {
-    if attempt == :second and is_in_reach(village, start, goal) { reaches(result, goal, 3) }
+fn spots_in_range(village: Village, start: Cell, cast: Cast) -> List<Spot> {
+  claim has_searched(village, start, cast, result, 3)
+
+  var spots =
+    steps_from(village, start, cast).map(cell => Spot { cell, first_step: cell, paces: 1 })
+  for paces in 2..=casting_range {
+    invariant has_searched(village, start, cast, spots, paces - 1)
+
+    spots = one_pace_farther(village, cast, spots, paces)
   }
 
-  var casts =
-    open_neighbors(village, start, attempt).map(cell => Cast { cell, first_step: cell, paces: 1 })
-  var next = 0
-  spec first_casts = casts.size
-  while next < casts.size and casts[next].paces < casting_range {
-    // The search ends, since no cell is added twice.
-    invariant first_casts <= casts.size <= first_casts + grid.cell_count
+  spots
+}
 
-    // Nearer cells come first, so a cell that's found again was no farther the first time.
-    invariant every cast in casts { next == casts.size or cast.paces <= casts[next].paces + 1 }
-    invariant every j in 0..casts.size {
-      every i in 0..j { casts[i].paces <= casts[j].paces }
-    }
+// These spots, and then each new cell that's beside one that he may go through.
+fn one_pace_farther(village: Village, cast: Cast, spots: [Spot], paces: Int) -> List<Spot> {
+  claim every spot in spots { result.has(spot) }
+  claim every spot in result {
+    spots.has(spot)
+      or (spot.paces == paces and any from in spots { from.first_step == spot.first_step })
+  }
 
-    // The second attempt has every cell beside the start, and beside each that it has crossed.
-    invariant every cell: Cell {
-      if attempt == :second and can_step(village, start, cell) { reaches(casts, cell, 1) }
-    }
-
-    invariant every i in 0..next {
-      every cell: Cell {
-        if attempt == :second
-            and village.at(casts[i].cell) is not :door(_)
-            and can_step(village, casts[i].cell, cell) {
-          reaches(casts, cell, casts[i].paces + 1)
-        }
+  claim every spot in spots {
+    every cell: Cell {
+      if cast == :past_kennel_and_to_doors
+          and access(village.at(spot.cell), cast) == :through
+          and can_step(village, spot.cell, cell) {
+        has_spot(result, cell)
       }
     }
-
-    decreases first_casts + grid.cell_count - next
-
-    cast = copy casts[next]
-    next += 1
-    if village.at(cast.cell) is :door(_) { continue }
-    spec earlier = casts
-    around = open_neighbors(village, cast.cell, attempt)
-    for at, cell in around {
-      invariant every i in earlier.size..casts.size { casts[i].paces == cast.paces + 1 }
-      invariant every seen in around[..at] { reaches(casts, seen, cast.paces + 1) }
-
-      if casts.any(other => other.cell == cell) { continue }
-      casts.push(Cast { cell, first_step: cast.first_step, paces: cast.paces + 1 })
-    }
-
-    proof pigeonhole_in_range(casts[first_casts..], added => added.cell, 0, grid.cell_count)
   }
 
-  casts
+  var farther = spots.list()
+  for at, spot in spots {
+    invariant every done in spots[..at] { has_gone_on_from(village, cast, done, farther) }
+
+    if access(village.at(spot.cell), cast) == :through {
+      fresh = steps_from(village, spot.cell, cast)
+        .filter(cell => farther.all(other => other.cell != cell))
+      farther += fresh.map(cell => Spot { cell, first_step: spot.first_step, paces })
+    }
+  }
+
+  farther
 }
 
-fn open_neighbors(village: Village, cell: Cell, attempt: Attempt) -> List<Cell> {
-  grid.neighbors(cell).filter(other => is_open(village.at(other), attempt))
+fn steps_from(village: Village, cell: Cell, cast: Cast) -> List<Cell> {
+  grid.neighbors(cell).filter(other => access(village.at(other), cast) != :barred)
 }
 
-table is_open(tile: Tile, attempt: Attempt) -> Bool {
-  :lawn or :cobbles or :bridge | _       => true
-  :kennel or :door(_)          | :second => true
-  _                            | _       => false
+spec fn has_spot(spots: [Spot], cell: Cell) -> Bool {
+  any spot in spots { spot.cell == cell }
+}
+
+// No spot is over this many paces off or begins with a swim, and the wider cast has every cell
+// that's in reach.
+spec fn has_searched(village: Village, start: Cell, cast: Cast, spots: [Spot], paces: Int) -> Bool {
+  (every spot in spots {
+    spot.paces <= paces and village.at(spot.first_step) != :stream
+  })
+    and every goal: Cell {
+      if cast == :past_kennel_and_to_doors and is_in_reach(village, start, goal, paces) {
+        has_spot(spots, goal)
+      }
+    }
+}
+
+// Whether these spots have every cell that he may step to from this one.
+spec fn has_gone_on_from(village: Village, cast: Cast, spot: Spot, spots: [Spot]) -> Bool {
+  access(village.at(spot.cell), cast) != :through
+    or every cell in steps_from(village, spot.cell, cast) { has_spot(spots, cell) }
 }

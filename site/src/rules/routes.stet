@@ -6,12 +6,13 @@ data Way { cell: Cell, from: Cell, effort: Int }
 
 fn is_easier(a: Way, b: Way) -> Bool { (a.effort, a.cell, a.from) < (b.effort, b.cell, b.from) }
 
-spec fn is_open(village: Village, start: Cell, goal: Cell, cell: Cell) -> Bool {
+spec fn is_end_or_outdoors(village: Village, start: Cell, goal: Cell, cell: Cell) -> Bool {
   cell == start or cell == goal or not village.at(cell).is_building()
 }
 
 spec fn Way.keeps_outside(self, village: Village, start: Cell, goal: Cell) -> Bool {
-  is_open(village, start, goal, @cell) and is_open(village, start, goal, @from)
+  is_end_or_outdoors(village, start, goal, @cell)
+    and is_end_or_outdoors(village, start, goal, @from)
 }
 
 // The cells after `start` on the route that takes least effort, or none if there's no way through.
@@ -29,7 +30,7 @@ pub fn easiest(village: Village, start: Cell, goal: Cell) -> List<Cell>? {
 
   while not came_from.has(goal) {
     invariant every way in frontier.items() { way.keeps_outside(village, start, goal) }
-    invariant every _, from in came_from { is_open(village, start, goal, from) }
+    invariant every _, from in came_from { is_end_or_outdoors(village, start, goal, from) }
     invariant start != goal
       or came_from.has(goal)
       or frontier.items() == [Way { cell: start, from: start, effort: 0 }]
