@@ -9,6 +9,33 @@ pub const midnight = "#17132f"
 // `shade` mixes midnight into every color, from 0 for none to 1 for nothing else.
 pub data Brush { pen: CanvasRenderingContext2D, shade: F64 = 0.0 }
 
+// A brush for this canvas, whose origin is its top left corner. A canvas that the browser has lost
+// and given back is like a new one, blank and not to scale, so `begin` is called now and each time
+// that happens.
+pub fn Brush.on(
+  canvas: HTMLCanvasElement,
+  width: F64,
+  height: F64,
+  pixels_per_unit: F64,
+  begin: later nonblocking fn(Brush),
+) -> Brush? {
+  canvas.width = try (width * pixels_per_unit).to_int()
+  canvas.height = try (height * pixels_per_unit).to_int()
+  brush = Brush { pen: try canvas.get_context("2d") }
+  brush.set_scale(pixels_per_unit)
+  begin(brush)
+  canvas.on_contextrestored(_ => {
+    brush.set_scale(pixels_per_unit)
+    begin(brush)
+  })
+
+  brush
+}
+
+fn Brush.set_scale(self, pixels_per_unit: F64) {
+  @pen.set_transform(pixels_per_unit, 0, 0, pixels_per_unit, 0, 0)
+}
+
 // Both colors are written as "#rrggbb", and so is the result.
 pub fn mix(color: Str, other: Str, share: F64) -> Text {
   var mixed = "#"

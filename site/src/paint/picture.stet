@@ -17,26 +17,17 @@ import ./weather
 // The ground takes thousands of strokes, so it's kept on a second canvas until the village changes.
 pub type Easel { front: Brush, backdrop: Brush }
 
+// This isn't a field of Easel, since it has to be forgotten when the browser gives a canvas back.
+// That's heard by a listener, which can change a var but not the Easel that the frames are using.
 var backdrop_shows: Village? = none
 
 pub fn Easel.on(canvas: HTMLCanvasElement) -> Easel? {
   spare = try document.create_element("canvas").as<HTMLCanvasElement>()
-  Easel { front: try brush_for(canvas), backdrop: try brush_for(spare) }
+  Easel { front: try layer_on(canvas), backdrop: try layer_on(spare) }
 }
 
-fn brush_for(canvas: HTMLCanvasElement) -> Brush? {
-  canvas.width = try (space.width * space.pixels_per_unit).to_int()
-  canvas.height = try (space.height * space.pixels_per_unit).to_int()
-  pen = try canvas.get_context("2d")
-  start_afresh(pen)
-  canvas.on_contextrestored(_ => start_afresh(pen))
-  Brush { pen }
-}
-
-// A canvas that the browser has lost and given back is like a new one: blank, and not to scale.
-fn start_afresh(pen: CanvasRenderingContext2D) {
-  pen.set_transform(space.pixels_per_unit, 0, 0, space.pixels_per_unit, 0, 0)
-  @backdrop_shows = none
+fn layer_on(canvas: HTMLCanvasElement) -> Brush? {
+  Brush.on(canvas, space.width, space.height, space.pixels_per_unit, _ => @backdrop_shows = none)
 }
 
 pub fn Easel.draw(self, scene: Scene) {

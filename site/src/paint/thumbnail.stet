@@ -1,5 +1,6 @@
 // The small pictures beside the map: one for each tool, and the beagle's portrait.
 import browser
+import ../rules/tile { Tile }
 import ../rules/tools { Tool }
 import ../rules/village { Village }
 import ./beagle
@@ -7,37 +8,25 @@ import ./brush { Brush }
 import ./buildings
 import ./ground
 
-// The canvas becomes one unit square, with the origin at its center.
-fn brush_for(canvas: HTMLCanvasElement, pixels: Int) -> Brush? {
-  canvas.width = pixels
-  canvas.height = pixels
-  pen = try canvas.get_context("2d")
-  pen.scale(pixels, pixels)
-  pen.translate(0.5, 0.5)
-  Brush { pen }
-}
-
-// These two draw their pictures again if the browser loses the canvas, since it comes back blank.
+// Each picture is one unit square.
 pub fn show_portrait(canvas: HTMLCanvasElement) {
-  draw_portrait(canvas)
-  canvas.on_contextrestored(_ => draw_portrait(canvas))
+  _ = Brush.on(canvas, 1.0, 1.0, 360.0, draw_portrait)
 }
 
 pub fn show_tool(canvas: HTMLCanvasElement, tool: Tool) {
-  draw_tool(canvas, tool)
-  canvas.on_contextrestored(_ => draw_tool(canvas, tool))
+  tile = tool.tile(Village(0)) else return
+  _ = Brush.on(canvas, 1.0, 1.0, 96.0, brush => draw_tile(brush, tile))
 }
 
-fn draw_portrait(canvas: HTMLCanvasElement) {
-  brush = brush_for(canvas, 360) else return
+fn draw_portrait(brush: Brush) {
+  brush.pen.translate(0.5, 0.5)
   brush.dot(0.0, 0.0, 0.5, "#a3cc74")
   brush.pen.translate(-0.05, 0.25)
   beagle.draw(brush, :waiting, 0.0)
 }
 
-fn draw_tool(canvas: HTMLCanvasElement, tool: Tool) {
-  tile = tool.tile(Village(0)) else return
-  brush = brush_for(canvas, 96) else return
+fn draw_tile(brush: Brush, tile: Tile) {
+  brush.pen.translate(0.5, 0.5)
   match tile {
     :lawn => ground.lawn(brush, 0)
     :cobbles => {
