@@ -8,13 +8,16 @@
   --paper: light-dark(#f7f0e1, #1c1922);
   --sheet: light-dark(#fffcf4, #282430);
   --rule: light-dark(#e4d8bf, #3d3747);
+
+  /* The picture's width over its height, which are in src/paint/space.stet. */
+  --map-ratio: 17 / 12.1;
 }
 
 html, body { background: var(--paper) }
 
 /* The page is as wide as it can be while the whole map still fits in the window. */
 .page {
-  max-width: max(70rem, calc((100dvh - 9.5rem) * 17 / 12.1 + 32.5rem));
+  max-width: max(70rem, calc((100dvh - 9.5rem) * var(--map-ratio) + 32.5rem));
   margin: 0 auto;
   padding: 0.6rem 1rem 0.75rem;
 }
@@ -27,7 +30,7 @@ main { display: grid; min-height: 39rem; grid-template: "tools stage notebook" a
 
 /* The map is as wide as the stage, so this limit keeps all of its height in the window. */
 .stage {
-  --widest: calc((100svh - 1rem) * 17 / 12.1);
+  --widest: calc((100svh - 1rem) * var(--map-ratio));
   grid-area: stage;
   justify-self: center;
   width: 100%;
@@ -41,7 +44,7 @@ main { display: grid; min-height: 39rem; grid-template: "tools stage notebook" a
 #map {
   display: block;
   width: 100%;
-  aspect-ratio: 17 / 12.1;
+  aspect-ratio: var(--map-ratio);
   border-radius: 14px;
   background: #7fae5c;
   cursor: pointer;
@@ -81,7 +84,7 @@ main { display: grid; min-height: 39rem; grid-template: "tools stage notebook" a
   /* A finger on the map builds, so it needs a strip elsewhere to scroll from. That's 44 pixels, and
      a few more since a touch snaps to the map. It's at the sides, unless there's ample room above
      and below. */
-  .stage { max-width: max(min(100% - 2 * 48px, var(--widest)), (100svh - 2 * 96px) * 17 / 12.1) }
+  .stage { max-width: max(min(100% - 2 * 48px, var(--widest)), (100svh - 2 * 96px) * var(--map-ratio)) }
 }
 
 @media (max-width: 44rem) {

@@ -5,6 +5,7 @@ import ../rules/grid { Cell }
 import ./space { Point, center }
 
 pub const midnight = "#17132f"
+pub const cream = "#fffaf0"
 
 // `shade` mixes midnight into every color, from 0 for none to 1 for nothing else.
 pub data Brush { pen: CanvasRenderingContext2D, shade: F64 = 0.0 }

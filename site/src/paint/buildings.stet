@@ -2,7 +2,7 @@
 import browser
 import ../rules/source { Source }
 import ../rules/tile { Tile }
-import ./brush { Brush, mix }
+import ./brush { Brush, cream, mix }
 import ./space { Point, jitter }
 
 const plaster = "#fbf0d9"
@@ -80,7 +80,7 @@ fn shop(brush: Brush, place: Source, lamps: F64) {
   brush.shadow(0.16, 0.56)
   if place == :fish_stall { counter(brush) } else { shopfront(brush, place, lamps) }
   for stripe in 0..7 {
-    (x, color) = (F64(stripe) * 0.146 - 0.51, if stripe % 2 == 0 { place.color } else { "#fffaf0" })
+    (x, color) = (F64(stripe) * 0.146 - 0.51, if stripe % 2 == 0 { place.color } else { cream })
     brush.shape(
       [(x * 0.88, -0.44), ((x + 0.146) * 0.88, -0.44), (x + 0.146, -0.25), (x, -0.25)],
       color,

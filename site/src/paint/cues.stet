@@ -1,11 +1,10 @@
 // What shows where the beagle has been, and what's on his mind.
 import math { tau }
 import ../rules/diary { Chapter }
-import ./brush { Brush, midnight }
+import ./brush { Brush, cream, midnight }
 import ./scene { Scene }
 import ./space { center }
 
-const cream = "#fffaf0"
 const amber = "#ffd27a"
 
 pub fn paw_prints(brush: Brush, scene: Scene) {

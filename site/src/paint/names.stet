@@ -1,7 +1,7 @@
 // The name tags over the homes and the shops.
 import ../rules/grid { Cell }
 import ../rules/source { Source }
-import ./brush { Brush, tag_height }
+import ./brush { Brush, cream, tag_height }
 import ./scene { Scene }
 import ./space { Point, center }
 
@@ -28,7 +28,7 @@ pub fn draw(brush: Brush, scene: Scene) {
     (words, color) = if is_traced {
       ("✓ {source.title}", source.color)
     } else {
-      ("{source.title}", "#fffaf0")
+      ("{source.title}", cream)
     }
 
     var middle = over_roof(cell, source)

@@ -59,7 +59,7 @@ fn draw_ripples(brush: Brush, scene: Scene) {
 
 // Once the village has changed, yesterday's trails matter less than tomorrow's routes.
 fn draw_trails(brush: Brush, scene: Scene) {
-  if scene.village == scene.round.day.village { return ribbons.draw(brush, scene) }
+  if not scene.is_changed_since_round { return ribbons.draw(brush, scene) }
 
   // A ribbon in an outer lane overhangs the cell where it ends, so the changed cells are masked.
   changed = scene.village.differences(scene.round.day.village)

@@ -20,6 +20,7 @@ fn scene_of(round: Round, nose_radius: F64 = 0.0) -> Scene {
   Scene {
     village: round.day.village,
     round,
+    is_changed_since_round: false,
     seconds: F64(round.day.tick),
     nose_radius,
     spotlight: none,

@@ -16,6 +16,7 @@ pub const nose_fringe = 2.5
 pub data Scene {
   village: read Village,
   round: read Round,
+  is_changed_since_round: Bool,
   seconds: F64,
   nose_radius: F64,
   spotlight: Source?,
@@ -35,7 +36,7 @@ pub fn Scene.night(self) -> F64 { (min(@hour() - 18.5, 30.0 - @hour()) / 2.5).cl
 
 // He's at his kennel during the day, and goes back there once the village is being changed.
 pub fn Scene.walk(self) -> read Walk? {
-  if @village == @round.day.village and @round.walk is some(walk) { return walk }
+  if not @is_changed_since_round and @round.walk is some(walk) { return walk }
   none
 }
 

@@ -1,6 +1,7 @@
 // Where things are in the picture. A cell is one unit wide, and there's a margin round the map.
 import ../rules/grid { Cell }
 
+// style.css gives the canvas the same shape, by --map-ratio.
 pub const width = 17.0
 pub const height = 12.1
 pub const left_margin = 0.5

@@ -30,6 +30,7 @@ fn animate(canvas: HTMLCanvasElement) {
       cursor: workshop.cursor,
       planned: workshop.outings,
       round: show.round,
+      is_changed_since_round: workshop.is_changed_since_round,
       seconds,
       nose_radius: senses.nose_radius,
       spotlight: senses.spotlight,
