@@ -29,8 +29,11 @@ var stroke: Stroke? = none
 // A building that's clicked, and not dragged, stays in hand until the next click.
 pub var is_in_hand = false
 
+// `built` is the village as the last change left it, which is what's saved, shared and played.
+// `village` is the one on show, which also has any stroke that isn't finished.
 pub live built = @holding.village
 pub live village: Village = @stroke?.after else @built
+
 pub live outings = errands.plan_outings(@village)
 pub live is_changed_since_round = @village != show.round.day.village
 pub live tools_on_offer = Tool.all.filter(offered => venue.puzzle?.tools.has(offered) else true)
@@ -70,8 +73,8 @@ pub fn press(cell: Cell) {
   if work is :carry(_) and venue.puzzle?.start.at(cell).is_building() == true {
     complain(words.refusal(:fixed_building))
   } else {
-    var begun = Stroke(@built, work, cell, puzzle_start: venue.puzzle?.start)
-    propose(edit begun)
+    @stroke = Stroke(@built, work, cell, puzzle_start: venue.puzzle?.start)
+    extend_stroke(cell)
   }
 }
 
@@ -81,24 +84,25 @@ pub fn point_at(target: Cell?) {
   (some(goal), some(current)) = (target, @stroke) else return
   if goal == current.cell { return }
 
-  var longer = copy current
   way: List<Cell> = if was_off_map { [goal] } else { current.way_to(goal) }
-  for cell in way {
-    longer.reach(cell)
-    propose(edit longer)
-  }
+  for cell in way { extend_stroke(cell) }
 }
 
-// If a puzzle refuses the stroke's latest cell, that cell is skipped, and it goes on from there.
-fn propose(edit proposed: Stroke) {
-  if venue.puzzle?.refusal(proposed.after) is some(refusal) {
+// If a puzzle refuses what the stroke would do to this cell, the cell is skipped, and the stroke
+// goes on from there.
+fn extend_stroke(cell: Cell) {
+  edit current = @stroke else return
+  var longer = copy current
+  longer.reach(cell)
+  if venue.puzzle?.refusal(longer.after) is some(refusal) {
     complain(words.refusal(refusal))
-    proposed.after = @village
+    current.skip(cell)
+  } else {
+    current = longer
   }
 
   // Nobody can walk through a village that's being dug up, so the round is played out first.
-  if proposed.after != @built { show.finish() }
-  @stroke = proposed
+  if current.after != @built { show.finish() }
 }
 
 // A drag can be refused at every cell, and once is enough to say so.

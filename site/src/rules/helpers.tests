@@ -6,6 +6,7 @@ import ./plan { Plan }
 import ./sketch
 import ./source { Source }
 import ./tile { Ground, Tile }
+import ./tools { Stroke, Work }
 import ./trails { Print, Strength }
 import ./village { Village }
 import ./walk { Walk }
@@ -22,6 +23,17 @@ pub fn first_village_with(changes: [(Cell, Tile)]) -> Village {
   var village = copy first_village
   for (cell, tile) in changes { village.put(cell, tile) }
   village
+}
+
+pub fn after_click(
+  village: Village,
+  work: Work,
+  cell: Cell,
+  puzzle_start: Village? = none,
+) -> Village {
+  var stroke = Stroke(village, work, cell, puzzle_start: puzzle_start)
+  stroke.reach(cell)
+  stroke.after
 }
 
 // A busy village, with every kind of ground and most of the buildings.

@@ -1,6 +1,6 @@
 import ./grid
-import ./helpers { at, at_dawn, morning_in }
-import ./tools { Stroke, Tool, Work }
+import ./helpers { after_click, at, at_dawn, morning_in }
+import ./tools { Tool, Work }
 
 const answers: List<(Tool, List<(Int, Int)>)> = [
   (:cobbles, [(9, 5)]),
@@ -18,7 +18,7 @@ test "each puzzle starts unsolved, and can be solved with its own tools and budg
 
   var village = copy puzzle.start
   for (x, y) in spots {
-    village = Stroke(village, tool.work_at(village, at(x, y)) else panic("no work"), at(x, y)).after
+    village = after_click(village, tool.work_at(village, at(x, y)) else panic("no work"), at(x, y))
   }
 
   expect puzzle.tools.has(tool) and puzzle.refusal(village) is none
@@ -50,8 +50,8 @@ test "wherever a new home is put first, moving it costs no more than putting it 
   (puzzle, goal) = (all[each(0..all.size - 1)], at(0, 3))
   home = Work.carry(Tool.home.tile(puzzle.start) else panic("someone has no home"))
   for site in 0..grid.cell_count {
-    placed = Stroke(puzzle.start, home, site, puzzle_start: puzzle.start).after
-    moved = Stroke(placed, home, goal, puzzle_start: puzzle.start).after
+    placed = after_click(puzzle.start, home, site, puzzle_start: puzzle.start)
+    moved = after_click(placed, home, goal, puzzle_start: puzzle.start)
     expect moved.differences(puzzle.start) == [goal]
   }
 }
@@ -61,7 +61,7 @@ fn single_answers(puzzle: Puzzle) -> List<(Int, Int)> {
   var spots = List<(Int, Int)>()
   for cell in 0..grid.cell_count {
     work = puzzle.tools[0].work_at(puzzle.start, cell) else continue
-    village = Stroke(puzzle.start, work, cell).after
+    village = after_click(puzzle.start, work, cell)
     if puzzle.refusal(village) is none and puzzle.is_solved_by(morning_in(village)) {
       spots.push((grid.column(cell), grid.row(cell)))
     }

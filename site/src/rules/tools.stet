@@ -48,24 +48,35 @@ pub fn Tool.work_at(self, village: Village, cell: Cell) -> Work? {
 
 // One press and drag. `after` is the village as it would be if the stroke ended now, and
 // `puzzle_start` is what the puzzle began with, if one is open.
-pub data Stroke {
-  work: Work,
+pub type Stroke {
+  pub readonly work: Work,
   puzzle_start: Village?,
   before: Village,
-  after: Village,
-  cell: Cell,
-  has_moved: Bool = false,
+  pub readonly after: Village,
+  pub readonly cell: Cell,
+  pub readonly has_moved: Bool = false,
 }
 
+// It has changed nothing yet. Each of its cells, from this first one on, is reached or skipped.
 pub fn Stroke.new(
   village: Village,
   work: Work,
   cell: Cell,
   puzzle_start: Village? = none,
 ) -> Stroke {
-  var stroke = Stroke { work, puzzle_start, before: village, after: village, cell }
-  stroke.reach(cell)
-  stroke
+  Stroke { work, puzzle_start, before: village, after: village, cell }
+}
+
+fn Stroke.move_to(edit self, cell: Cell) {
+  if cell != @cell { @has_moved = true }
+  @cell = cell
+}
+
+// Moves on to a cell, and does no work there.
+pub fn Stroke.skip(edit self, cell: Cell) {
+  claim @cell == cell and @after == old @after
+
+  @move_to(cell)
 }
 
 // What a building that's moved off this cell leaves behind. A puzzle's own buildings leave a lawn,
@@ -77,6 +88,7 @@ fn Stroke.ground_under(self, site: Cell) -> Tile {
   :lawn
 }
 
+// Moves on to a cell, and does its work there.
 pub fn Stroke.reach(edit self, cell: Cell) {
   claim @work == old @work and @before == old @before and @puzzle_start == old @puzzle_start
 
@@ -106,8 +118,7 @@ pub fn Stroke.reach(edit self, cell: Cell) {
     }
   }
 
-  if cell != @cell { @has_moved = true }
-  @cell = cell
+  @move_to(cell)
   match @work {
     :clear => @after.clear(cell)
     :paint(:cobbles) if @after.at(cell) is :stream | :bridge => @after.put(cell, :bridge)

@@ -1,9 +1,9 @@
-import ./helpers { clearing }
+import ./helpers { after_click, clearing }
 
 fn after_drag(row: Str, tool: Tool, from: Cell, to: Cell) -> Village? {
   village = clearing([row])
   var stroke = Stroke(village, try tool.work_at(village, from), from)
-  for cell in stroke.way_to(to) { stroke.reach(cell) }
+  for cell in [from] + stroke.way_to(to) { stroke.reach(cell) }
   stroke.after
 }
 
@@ -13,7 +13,7 @@ test "cobbles bridge a stream, and pass a building by" {
 
 test "a carried building changes only where it was and where it's put" {
   var stroke = Stroke(clearing(["kKo~."]), :carry(:door(:bakery)), 1)
-  for cell in 2..=4 { stroke.reach(cell) }
+  for cell in 1..=4 { stroke.reach(cell) }
   expect stroke.after == clearing(["k.o~K"])
   stroke.reach(0)
   expect stroke.after == stroke.before
@@ -37,8 +37,8 @@ test "paint leaves no gaps, however fast the pointer goes" (from: Cell, to: Cell
 test "in a puzzle, a building that's moved leaves what the puzzle began with" {
   ground = each("o", "~", "H", "t", ".")
   start = clearing(["k{ground}.K"])
-  expect Stroke(clearing(["kA.K"]), :carry(:door(:ada)), 2, puzzle_start: start).after
+  expect after_click(clearing(["kA.K"]), :carry(:door(:ada)), 2, puzzle_start: start)
     == clearing(["k{ground}AK"])
-  expect Stroke(start, :carry(:door(:bakery)), 2, puzzle_start: start).after
+  expect after_click(start, :carry(:door(:bakery)), 2, puzzle_start: start)
     == clearing(["k{ground}K."])
 }
