@@ -40,6 +40,8 @@ pub fn Plan.places_on_offer(self) -> List<Source> {
   Source.all.filter(place => place != @resident and not @calls.has(place))
 }
 
-pub fn usual_plan(resident: Source) -> Plan {
-  usual_plans.first_where(plan => plan.resident == resident) else panic("only residents have plans")
+pub fn plan_in(plans: [Plan], resident: Source) -> Plan {
+  plans.first_where(plan => plan.resident == resident) else panic("only residents have plans")
 }
+
+pub fn usual_plan(resident: Source) -> Plan { plan_in(usual_plans, resident) }

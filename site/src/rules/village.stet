@@ -1,6 +1,6 @@
 // The map that the player builds, and the errands that they plan.
 import ./grid { Cell, cell_count }
-import ./plan { Plan, usual_plans }
+import ./plan { Plan, plan_in, usual_plans }
 import ./source { Source }
 import ./tile { Tile }
 
@@ -47,9 +47,7 @@ pub fn Village.sources(self) -> List<Source> {
   Source.all.filter(source => @door_of(source) is not none)
 }
 
-pub fn Village.plan_of(self, resident: Source) -> Plan {
-  @plans.first_where(plan => plan.resident == resident) else panic("only residents have plans")
-}
+pub fn Village.plan_of(self, resident: Source) -> Plan { plan_in(@plans, resident) }
 
 // Puts a tile on a cell, unless a building stands there. A building that's already in the village
 // moves, and leaves a lawn behind.
