@@ -33,19 +33,21 @@ pub spec fn Print.has_faded_from(self, earlier: Print, ticks: Int) -> Bool {
     and @strength == max(0, earlier.strength - @ground.fading * ticks)
 }
 
-// Of two prints that start out alike, the one on grass stays ahead for as long as the other lasts.
-pub proof fn grass_outlasts_stone(on_grass: Print, on_stone: Print) {
+// A print on grass that's at least as strong as one on stone is the stronger after any number of
+// ticks, until the one on stone is gone. `faded` and a Day both say how a print has aged by
+// `has_faded_from`.
+pub proof fn grass_stays_ahead(
+  on_grass: Print,
+  on_stone: Print,
+  grass_later: Print,
+  stone_later: Print,
+  ticks: Int,
+) {
   require on_grass.ground == :grass and on_stone.ground == :stone
-  require on_grass.strength >= on_stone.strength
-  claim on_stone.faded().strength == 0 or on_grass.faded().strength > on_stone.faded().strength
-}
-
-// The same after any number of ticks, which is how a Day says that its prints have aged.
-pub proof fn grass_stays_ahead(start: Print, on_grass: Print, on_stone: Print, ticks: Int) {
-  require ticks > 0
-  require on_grass.has_faded_from(Print { ..start, ground: :grass }, ticks)
-  require on_stone.has_faded_from(Print { ..start, ground: :stone }, ticks)
-  claim on_stone.strength == 0 or on_grass.strength > on_stone.strength
+  require on_grass.strength >= on_stone.strength and ticks > 0
+  require grass_later.has_faded_from(on_grass, ticks)
+    and stone_later.has_faded_from(on_stone, ticks)
+  claim stone_later.strength == 0 or grass_later.strength > stone_later.strength
 }
 
 // The prints are in the order that they were made. One that has faded away stays, with no strength.
