@@ -1,7 +1,10 @@
 // Playing a puzzle: its card, its budget, and the clicks and drags that it refuses.
 import random
 import test_tabs { becomes_true, css }
-import ./helpers { name_at, open_puzzle, play_a_day, press_along, shown_in, text_of, use_tool }
+import ./helpers {
+  choose_puzzle, name_at, open_puzzle, pause_after, play_a_day, press_along, shown_in, text_of,
+  use_tool,
+}
 import ./rules/first_village { first_village }
 import ./rules/helpers as villages
 import ./rules/puzzles
@@ -52,6 +55,28 @@ test "the card stops saying Solved when the answer is undone" {
   expect tab.is_disabled("Start over") and text_of(tab, "#puzzles") == "Puzzles 1/6"
   tab.click("Redo")
   expect text_of(tab, ".brief footer > *") == "Solved. Good dog! | Next puzzle"
+}
+
+test "a puzzle that's left during the trot home isn't solved" {
+  set_time_limit(120s)
+  tab = open_puzzle("1. Wet paws")
+  use_tool(tab, "Cobbles", [(9, 5)])
+  tab.click("Start a new day")
+  tab.click("Skip to dawn")
+  pause_after(tab, 25)
+  expect text_of(tab, "p.progress") == "3 of 3 traced · 25 of 120 paces"
+  tab.click("Back to my village")
+  expect text_of(tab, "#puzzles") == "Puzzles 0/6"
+}
+
+test "Undo takes back starting over, but not choosing the open puzzle again" {
+  set_time_limit(120s)
+  tab = open_puzzle("1. Wet paws")
+  use_tool(tab, "Cobbles", [(9, 5)])
+  for button in ["Start over", "Undo"] { tab.click(button) }
+  expect name_at(tab, 9, 5) == "On this bridge"
+  choose_puzzle(tab, "1. Wet paws")
+  expect name_at(tab, 9, 5) == "In the stream" and tab.is_disabled("Undo")
 }
 
 type Departure = by_undoing | by_building | by_painting_over | in_mid_stroke | before_breakfast

@@ -1,5 +1,5 @@
 // What's there after a reload or in another tab, and the saves of older pages.
-import test_tabs { wait }
+import test_tabs { css, wait }
 import ./helpers {
   bring_back, can_bring_back, choose_puzzle, dairy_village, field_with_tree, name_at, open_page,
   play_a_day, shown_in, text_of, use_tool,
@@ -80,4 +80,5 @@ test "building goes on when nothing can be saved" {
   use_tool(tab, "Tree", [(5, 8)])
   wait(1s)
   expect name_at(tab, 5, 8) == "Under this tree"
+  expect tab.has_text(css("body"), "Your changes couldn't be saved")
 }

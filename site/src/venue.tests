@@ -88,6 +88,14 @@ test "a friend's village that's kept isn't given the morning of the one that it 
     == "Score: 0 | Points so far | 0 of 2 traced · 0 of 120 paces"
 }
 
+test "a friend's morning becomes the player's best with their village, and Undo leaves it" {
+  set_time_limit(120s)
+  tab = open_clearing(["A...K", "tttk"])
+  for button in ["Make it my village", "Undo"] { tab.click(button) }
+  tab.reload()
+  expect name_at(tab, 8, 1) == "At the bakery" and tab.is_visible("Your best morning: 29")
+}
+
 type Arrival = by_link | by_keeping | by_coming_back | from_another_tab
 
 test "however a village is reached, he waits at dawn on its own trails, and scores its own morning" {

@@ -74,7 +74,7 @@ test "a second finger is ignored, and a canceled touch builds nothing" {
   (first, second) = (pixel_of(tab, 5.0, 8.0), pixel_of(tab, 5.0, 2.0))
   tab.finger_down(css("#map"), first.0, first.1)
   tab.cancel_touch()
-  expect tab.is_disabled("Undo")
+  expect tab.is_disabled("Undo") and text_of(tab, ".time") == "Breakfast"
   tab.finger_down(css("#map"), first.0, first.1)
   tab.finger_down(css("#map"), second.0, second.1, finger: 2)
   tab.finger_move(css("#map"), second.0 + 5.0, second.1, finger: 2)
